@@ -6,29 +6,53 @@ import ./problem { Problem }
 // stand on its one blank page.
 pub fn extent(length: Int) -> Int { max(length, 1) }
 
+// The halves of a two-page spread that a page takes, in reading order.
+pub type Half = first | second | both
+
 // A page is known by the offset of its first character, so no two pages may start at the same one.
-pub type Pagination { pub readonly length: Int, pub readonly starts: List<Int> }
+pub type Pagination {
+  pub readonly length: Int,
+  pub readonly starts: List<Int>,
+  pub readonly halves: List<Half>,
+}
   claim @length >= 0 and @starts.size >= 1 and @starts[0] == 0
   claim every start in @starts { 0 <= start < extent(@length) }
   claim every j in 0..@starts.size {
     every i in 0..j { @starts[i] < @starts[j] }
   }
 
+  claim @halves.size == @starts.size and is_paired(@halves)
+
 // Cuts a chapter at each of the breaks. The chapter's own start and end may be listed or left out.
-pub fn Pagination.new(length: Int, breaks: [Int]) -> Pagination fails Problem {
+// A page is double-width if it holds one of the offsets in `wide`.
+pub fn Pagination.new(length: Int, breaks: [Int], wide: [Int] = []) -> Pagination fails Problem {
   require length >= 0
 
-  claim succeeds == are_valid_breaks(length, breaks)
-  claim if succeeds { result.length == length }
-  claim if succeeds {
-    result.starts == [0] + breaks.filter(offset => 0 < offset < length)
-  }
+  claim succeeds == is_valid_measurement(length, breaks, wide)
+  claim if succeeds { result.is_measured_as(length, breaks, wide) }
 
   check_breaks(length, breaks)
-  Pagination { length, starts: [0] + breaks.filter(offset => 0 < offset < length) }
+  if wide.first_where(offset => not (0 <= offset < extent(length))) is some(offset) {
+    fail :outside_chapter(offset)
+  }
+
+  starts: List<Int> = [0] + breaks.filter(offset => 0 < offset < length)
+  Pagination { length, starts, halves: pair_up(wide_pages(starts, wide)) }
 }
 
-pub spec fn are_valid_breaks(length: Int, breaks: [Int]) -> Bool {
+pub spec fn is_valid_measurement(length: Int, breaks: [Int], wide: [Int]) -> Bool {
+  are_valid_breaks(length, breaks) and every offset in wide { 0 <= offset < extent(length) }
+}
+
+pub spec fn Pagination.is_measured_as(self, length: Int, breaks: [Int], wide: [Int]) -> Bool {
+  @length == length
+    and @starts == [0] + breaks.filter(offset => 0 < offset < length)
+    and every page, half in @halves {
+      (half == :both) == any offset in wide { holds(@starts, page, offset) }
+    }
+}
+
+spec fn are_valid_breaks(length: Int, breaks: [Int]) -> Bool {
   (every offset in breaks { 0 <= offset <= length })
     and every i in 1..breaks.size { breaks[i - 1] < breaks[i] }
 }
@@ -40,6 +64,65 @@ fn check_breaks(length: Int, breaks: [Int]) fails Problem {
     if not (0 <= offset <= length) { fail :outside_chapter(offset) }
     if index > 0 and offset <= breaks[index - 1] { fail :break_out_of_order(offset) }
   }
+}
+
+// Says for each page whether it holds one of the offsets.
+fn wide_pages(starts: [Int], wide: [Int]) -> List<Bool> {
+  proved require starts.size >= 1 and starts[0] == 0 and every offset in wide { offset >= 0 }
+  proved require every j in 0..starts.size {
+    every i in 0..j { starts[i] < starts[j] }
+  }
+
+  claim result.size == starts.size
+  claim every page, is_wide in result {
+    is_wide == any offset in wide { holds(starts, page, offset) }
+  }
+
+  var marks = List.filled(starts.size, false)
+  for done, offset in wide {
+    invariant marks.size == starts.size
+    invariant every page, is_wide in marks {
+      is_wide == any at in 0..done { holds(starts, page, wide[at]) }
+    }
+
+    marks[find_page(starts, offset)] = true
+  }
+
+  marks
+}
+
+// A chapter begins a new spread, and so does the page after a double-width one.
+fn pair_up(is_wide: [Bool]) -> List<Half> {
+  claim result.size == is_wide.size and is_paired(result)
+  claim every page, half in result { (half == :both) == is_wide[page] }
+
+  var halves = List<Half>()
+  for wide in is_wide {
+    halves.push(if wide { :both } else if halves.last() == :first { :second } else { :first })
+  }
+
+  halves
+}
+
+// A second half always follows a first, and no ordinary page leaves such a place empty.
+pub spec fn is_paired(halves: [Half]) -> Bool {
+  every page, half in halves {
+    half == :both or (half == :second) == (page > 0 and halves[page - 1] == :first)
+  }
+}
+
+pub spec fn holds(starts: [Int], page: Int, offset: Int) -> Bool {
+  0 <= page < starts.size
+    and starts[page] <= offset
+    and (page + 1 == starts.size or offset < starts[page + 1])
+}
+
+fn find_page(starts: [Int], offset: Int) -> Int {
+  proved require starts.size >= 1 and starts[0] <= offset
+
+  claim holds(starts, result, offset)
+
+  starts.partition_point(start => start <= offset) - 1
 }
 
 pub fn Pagination.page_count(self) -> Int { @starts.size }
@@ -55,8 +138,25 @@ pub fn Pagination.end(self, page: Int) -> Int {
 pub fn Pagination.page_at(self, offset: Int) -> Int {
   require offset >= 0
 
-  claim 0 <= result < @starts.size and @starts[result] <= offset
-  claim result + 1 == @starts.size or offset < @starts[result + 1]
+  claim holds(@starts, result, offset)
 
-  @starts.partition_point(start => start <= offset) - 1
+  find_page(@starts, offset)
+}
+
+// How many pages the screen has room for.
+pub type Columns = one | two
+
+// The pages of one spread. They're the same page if it has only one.
+pub data Span { first: Int, last: Int }
+
+// Returns the spread that a page belongs to.
+pub fn Pagination.span(self, page: Int, columns: Columns) -> Span {
+  require 0 <= page < @starts.size
+
+  claim 0 <= result.first <= page <= result.last < @starts.size
+
+  if columns == :one { return Span { first: page, last: page } }
+  if @halves[page] == :second { return Span { first: page - 1, last: page } }
+  if @halves.get(page + 1) == :second { return Span { first: page, last: page + 1 } }
+  Span { first: page, last: page }
 }

@@ -21,3 +21,30 @@ test "breaks that are repeated, unsorted or outside the chapter are refused" {
   expect Pagination(25, [-1]) fails :outside_chapter(-1)
   expect Pagination(25, [26]) fails :outside_chapter(26)
 }
+
+fn spans(pages: Pagination, columns: Columns) -> List<(Int, Int)> {
+  List.filled_by(pages.page_count(), page => {
+    span = pages.span(page, columns)
+    (span.first, span.last)
+  })
+}
+
+test "pages pair up from the start of the chapter" {
+  expect spans(Pagination(5, [1, 2, 3, 4]), :two) == [(0, 1), (0, 1), (2, 3), (2, 3), (4, 4)]
+  expect spans(Pagination(3, [1, 2]), :one) == [(0, 0), (1, 1), (2, 2)]
+}
+
+test "a double-width page has a spread to itself, and pairing starts again after it" {
+  pages = Pagination(40, [10, 20, 30], wide: [each(10, 15, 19)])
+  expect pages.halves == [:first, :both, :first, :second]
+  expect spans(pages, :two) == [(0, 0), (1, 1), (2, 3), (2, 3)]
+}
+
+test "double-width pictures may be listed in any order, and more than once" {
+  expect Pagination(3, [1, 2], wide: [2, 0, 2]).halves == [:both, :first, :both]
+}
+
+test "a double-width picture outside the chapter is refused" {
+  expect Pagination(25, [], wide: [25]) fails :outside_chapter(25)
+  expect Pagination(25, [], wide: [-1]) fails :outside_chapter(-1)
+}
