@@ -1,0 +1,74 @@
+// What the caller draws.
+
+import ./pagination { Columns, Pagination, Span }
+
+pub type Direction = left_to_right | right_to_left
+
+// The characters of a chapter from start up to, but not including, end. The index counts the
+// chapter's pages from 0.
+pub data Page { chapter: Int, index: Int, start: Int, end: Int }
+
+pub type Spread =
+  // The only page on a screen that has room for one.
+  | single(Page)
+  // A double-width page. It gets the whole screen, however many pages there's room for.
+  | wide(Page)
+  // The left page and the right page. A side that's none is left blank.
+  | pair(Page?, Page?)
+
+// Returns the spread's pages in the order that they're read.
+pub fn Spread.pages(self) -> List<Page> {
+  match self {
+    :single(page) | :wide(page) | :pair(some(page), none) | :pair(none, some(page)) => [page]
+    :pair(some(left), some(right)) => {
+      if left.index < right.index { [left, right] } else { [right, left] }
+    }
+    :pair(none, none) => []
+  }
+}
+
+// Returns the spread that one of a chapter's pages belongs to.
+pub fn arrange(
+  chapter: Int,
+  pagination: Pagination,
+  index: Int,
+  columns: Columns,
+  direction: Direction,
+) -> Spread {
+  require 0 <= index < pagination.starts.size
+
+  spec span = pagination.span(index, columns)
+
+  claim result.pages().size == span.last - span.first + 1
+  claim every at, page in result.pages() { page == page_of(chapter, pagination, span.first + at) }
+
+  // A double-width page is always drawn whole and alone, and no other page is drawn that way.
+  claim every page in result.pages() {
+    (pagination.halves[page.index] == :both) == (result == :wide(page))
+  }
+
+  // The earlier page is on the side where reading starts.
+  claim if result is :pair(left, right) {
+    columns == :two
+      and (if direction == :left_to_right { left } else { right }) == result.pages()[0]
+  }
+
+  claim if result is :single(_) { columns == :one }
+
+  Span { first, last } = pagination.span(index, columns)
+  earlier = page_of(chapter, pagination, first)
+  if pagination.halves[first] == :both { return :wide(earlier) }
+  if columns == :one { return :single(earlier) }
+
+  later: Page? = if last > first { page_of(chapter, pagination, last) } else { none }
+  match direction {
+    :left_to_right => :pair(earlier, later)
+    :right_to_left => :pair(later, earlier)
+  }
+}
+
+pub fn page_of(chapter: Int, pagination: Pagination, index: Int) -> Page {
+  require 0 <= index < pagination.starts.size
+
+  Page { chapter, index, start: pagination.starts[index], end: pagination.end(index) }
+}
