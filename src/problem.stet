@@ -1,9 +1,17 @@
 // Why a call was refused. A call that's refused changes nothing.
-pub type Problem = outside_chapter(Int) | break_out_of_order(Int)
+pub type Problem =
+  | no_chapters
+  | negative_length(Int)
+  | no_such_chapter(Int)
+  | outside_chapter(Int)
+  | break_out_of_order(Int)
 
 Problem is Shown {
   fn text(self) -> Text {
     match self {
+      :no_chapters => "a book needs at least one chapter"
+      :negative_length(length) => "a length can't be {length}"
+      :no_such_chapter(chapter) => "the book has no chapter {chapter}"
       :outside_chapter(offset) => "offset {offset} is outside the chapter"
       :break_out_of_order(offset) => "the page break at {offset} isn't after the one before it"
     }

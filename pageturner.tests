@@ -1,0 +1,84 @@
+const two_up = Layout { columns: :two }
+
+fn at(chapter: Int, offset: Int) -> Place { Place { chapter, offset } }
+
+// Measures a chapter as if every page held the same number of characters.
+fn Turner.measure(edit self, index: Int, page_length: Int) -> ignorable Supplied {
+  count = @chapters[index].length.ceil_div(page_length)
+  @supply(@request(index), List.filled_by(count, page => page * page_length))
+}
+
+// Describes the screen, as in "1:20-40" for the characters 20 to 39 of chapter 1.
+fn Turner.screen(self) -> Text { describe(@spread() else return "nothing") }
+
+fn describe(shown: Spread) -> Text {
+  pages = shown.pages()
+  "{pages[0].chapter}:{pages[0].start}-{pages[pages.size - 1].end}"
+}
+
+test "a book opens at its start, with nothing to draw until that's measured" {
+  var book = Turner([25, 40])
+  expect book.screen() == "nothing"
+  expect book.measure(0, 10) is :accepted
+  expect book.spread() == :single(Page { chapter: 0, index: 0, start: 0, end: 10 })
+}
+
+test "a book needs chapters, whose lengths aren't negative" {
+  expect Turner([]) fails :no_chapters
+  expect Turner([3, -1]) fails :negative_length(-1)
+}
+
+test "the place doesn't drift through many size changes" {
+  var book = Turner([100])
+  book.jump(at(0, 57))
+  for (page_length, layout, expected) in [
+    (10, Layout {}, "0:50-60"),
+    (13, two_up, "0:52-78"),
+    (29, Layout {}, "0:29-58"),
+    (45, two_up, "0:0-90"),
+    (10, Layout {}, "0:50-60"),
+  ] {
+    book.resize(layout)
+    expect book.screen() == "nothing"
+    book.measure(0, page_length)
+    expect book.screen() == expected and book.anchor == at(0, 57)
+  }
+}
+
+test "a measurement that was begun before a size change is ignored" {
+  var book = Turner([100])
+  late = book.request(0)
+  book.resize(Layout {})
+  expect book.supply(late, [50]) == :stale and book.screen() == "nothing"
+  book.measure(0, 10)
+  expect book.supply(late, [50]) == :stale and book.screen() == "0:0-10"
+}
+
+test "a second answer replaces the first, unless it's refused" {
+  var book = Turner([100])
+  request = book.request(0)
+  book.supply(request, [10])
+  book.supply(request, [20])
+  expect book.supply(request, [30, 30]) fails :break_out_of_order(30)
+  expect book.screen() == "0:0-20"
+}
+
+test "changing direction swaps the sides, with nothing to measure" {
+  var book = Turner([20], two_up)
+  book.measure(0, 10)
+  :pair(left, right) = book.spread() else panic("expected a pair")
+  book.set_direction(:right_to_left)
+  expect book.spread() == :pair(right, left)
+}
+
+test "a place or a chapter outside the book is refused" {
+  var book = Turner([25, 0])
+  index = each(-1, 2)
+  expect book.jump(at(index, 0)) fails :no_such_chapter(_)
+  expect book.request(index) fails :no_such_chapter(_)
+  expect book.supply(Request { chapter: index, revision: 0 }, []) fails :no_such_chapter(_)
+  expect book.jump(at(0, 25)) fails :outside_chapter(25)
+  expect book.jump(at(0, -1)) fails :outside_chapter(-1)
+  expect book.jump(at(1, 1)) fails :outside_chapter(1)
+  expect book.jump(at(1, 0)) succeeds
+}

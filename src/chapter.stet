@@ -1,0 +1,39 @@
+// What's known about a chapter, and places in a list of chapters.
+
+import ./pagination { Pagination, extent }
+
+// A character of the book. Chapters and offsets both count from 0.
+pub data Place { chapter: Int, offset: Int }
+
+pub type Chapter {
+  pub readonly length: Int,
+  // Goes up whenever the page breaks may have moved, so that a late measurement can be recognized.
+  pub readonly revision: Int,
+  // This is none until the chapter has been measured at its present revision.
+  pub readonly pagination: Pagination?,
+}
+  claim @length >= 0
+  claim if @pagination is some(pagination) { pagination.length == @length }
+
+pub fn Chapter.new(length: Int) -> Chapter {
+  require length >= 0
+
+  Chapter { length, revision: 0, pagination: none }
+}
+
+pub fn Chapter.measured(self, take pagination: Pagination) -> Chapter {
+  require pagination.length == @length
+
+  Chapter { length: @length, revision: @revision, pagination }
+}
+
+// Returns the chapter's next revision, which has to be measured again.
+pub fn Chapter.revised(self, length: Int) -> Chapter {
+  require length >= 0
+
+  Chapter { length, revision: @revision + 1, pagination: none }
+}
+
+pub spec fn is_in_book(chapters: [Chapter], place: Place) -> Bool {
+  0 <= place.chapter < chapters.size and 0 <= place.offset < extent(chapters[place.chapter].length)
+}
