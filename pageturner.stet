@@ -9,7 +9,8 @@ pub module
 import ./src/chapter { Chapter, is_in_book }
 import ./src/pagination { Pagination, extent, is_valid_measurement }
 import ./src/problem
-import ./src/spread { arrange }
+import ./src/spread
+import ./src/turning { spread_at }
 
 pub type Columns = pagination.Columns
 pub type Direction = spread.Direction
@@ -61,8 +62,7 @@ pub fn Turner.spread(self) -> Spread? {
     any page in shown.pages() { has_character(page, @anchor) }
   }
 
-  pages = try @chapters[@anchor.chapter].pagination
-  arrange(@anchor.chapter, pages, pages.page_at(@anchor.offset), @layout.columns, @direction)
+  spread_at(@chapters, @anchor, @layout.columns, @direction)
 }
 
 // Whether a character is on a page. An empty chapter's blank page counts as having its offset 0.

@@ -160,3 +160,10 @@ pub fn Pagination.span(self, page: Int, columns: Columns) -> Span {
   if @halves.get(page + 1) == :second { return Span { first: page, last: page + 1 } }
   Span { first: page, last: page }
 }
+
+// Returns the offset of the first character of the spread that a page belongs to.
+pub fn Pagination.spread_start(self, page: Int, columns: Columns) -> Int {
+  require 0 <= page < @starts.size
+
+  @starts[@span(page, columns).first]
+}

@@ -1,0 +1,112 @@
+// What's on screen at a place, and where a turn leads from there.
+
+import ./chapter { Chapter, Place, is_in_book }
+import ./pagination { Columns }
+import ./spread { Direction, Page, Spread, arrange }
+
+pub type Turn = forward | back
+
+pub type Step =
+  | to(Place)
+  // The book has no more pages that way.
+  | edge
+  // There's no telling until this chapter has been measured.
+  | needs(Int)
+
+// Returns the spread that has a character, or none if its chapter isn't measured.
+pub fn spread_at(
+  chapters: [Chapter],
+  place: Place,
+  columns: Columns,
+  direction: Direction,
+) -> Spread? {
+  proved require is_in_book(chapters, place)
+
+  pages = try chapters[place.chapter].pagination
+  arrange(place.chapter, pages, pages.page_at(place.offset), columns, direction)
+}
+
+// A turn in either direction leads to the first character of the neighboring spread.
+pub fn step(chapters: [Chapter], from: Place, turn: Turn, columns: Columns) -> Step {
+  proved require is_in_book(chapters, from)
+
+  claim if result is :to(place) {
+    is_in_book(chapters, place) and chapters[place.chapter].pagination is not none
+  }
+
+  claim if result is :needs(index) {
+    0 <= index < chapters.size and chapters[index].pagination is none
+  }
+
+  pages = chapters[from.chapter].pagination else return :needs(from.chapter)
+  span = pages.span(pages.page_at(from.offset), columns)
+  page = if turn == :forward { span.last + 1 } else { span.first - 1 }
+  if 0 <= page < pages.page_count() {
+    return :to(Place { chapter: from.chapter, offset: pages.spread_start(page, columns) })
+  }
+
+  index = if turn == :forward { from.chapter + 1 } else { from.chapter - 1 }
+  neighbor = chapters.get(index) else return :edge
+  entered = neighbor.pagination else return :needs(index)
+  entry = if turn == :forward { 0 } else { entered.page_count() - 1 }
+  :to(Place { chapter: index, offset: entered.spread_start(entry, columns) })
+}
+
+pub spec fn first_page(shown: Spread) -> Page? { shown.pages().first() }
+
+pub spec fn last_page(shown: Spread) -> Page? { shown.pages().last() }
+
+pub spec fn opens_chapter(page: Page) -> Bool { page.index == 0 and page.start == 0 }
+
+pub spec fn closes_chapter(chapters: [Chapter], page: Page) -> Bool {
+  0 <= page.chapter < chapters.size and page.end == chapters[page.chapter].length
+}
+
+// Whether one page comes straight after another, with no page or character between them or in both.
+pub spec fn is_next_page(chapters: [Chapter], page: Page, next: Page) -> Bool {
+  if closes_chapter(chapters, page) {
+    next.chapter == page.chapter + 1 and opens_chapter(next)
+  } else {
+    next.chapter == page.chapter and next.index == page.index + 1 and next.start == page.end
+  }
+}
+
+pub spec fn is_next_spread(chapters: [Chapter], earlier: Spread, later: Spread) -> Bool {
+  last_page(earlier) is some(page)
+    and first_page(later) is some(next)
+    and is_next_page(chapters, page, next)
+}
+
+// Whether a spread is the book's last, for a forward turn, or its first, for a turn back.
+pub spec fn is_at_edge(chapters: [Chapter], shown: Spread, turn: Turn) -> Bool {
+  match turn {
+    :forward => last_page(shown) is some(page)
+      and page.chapter == chapters.size - 1
+      and closes_chapter(chapters, page)
+    :back => first_page(shown) is some(page) and page.chapter == 0 and opens_chapter(page)
+  }
+}
+
+// A turn skips nothing and repeats nothing, and is refused only at the book's covers.
+pub proof fn turns_to_the_neighbor(
+  chapters: [Chapter],
+  from: Place,
+  turn: Turn,
+  columns: Columns,
+  direction: Direction,
+) {
+  require is_in_book(chapters, from)
+
+  claim if step(chapters, from, turn, columns) is :to(place) {
+    spread_at(chapters, from, columns, direction) is some(before)
+      and spread_at(chapters, place, columns, direction) is some(after)
+      and match turn {
+        :forward => is_next_spread(chapters, before, after)
+        :back => is_next_spread(chapters, after, before)
+      }
+  }
+
+  claim (step(chapters, from, turn, columns) is :edge)
+    == (spread_at(chapters, from, columns, direction) is some(shown)
+      and is_at_edge(chapters, shown, turn))
+}
