@@ -10,7 +10,7 @@ import ./src/chapter { Chapter, is_in_book }
 import ./src/pagination { Pagination, extent, is_valid_measurement }
 import ./src/problem
 import ./src/spread
-import ./src/turning { spread_at }
+import ./src/turning { has_taken_turns, is_at_edge, is_next_spread, spread_at, step, take_turns }
 
 pub type Columns = pagination.Columns
 pub type Direction = spread.Direction
@@ -18,6 +18,7 @@ pub type Page = spread.Page
 pub type Place = chapter.Place
 pub type Problem = problem.Problem
 pub type Spread = spread.Spread
+pub type Turn = turning.Turn
 
 pub data Layout { columns: Columns = :one }
 
@@ -25,9 +26,18 @@ pub data Layout { columns: Columns = :one }
 pub data Request { chapter: Int, revision: Int }
 
 pub type Supplied =
-  | accepted
+  // Holds the spreads that came on screen, in order, so the last is the one to draw. There's more
+  // than one if queued turns were taken, and none if the screen didn't change.
+  | accepted(List<Spread>)
   // The size or the text changed after the request was made, so the answer was ignored.
   | stale
+
+pub type Turned =
+  | moved
+  // The turn will be taken when the measurements that it needs have been supplied.
+  | queued
+  // The book has no more pages that way.
+  | at_edge
 
 pub type Turner {
   chapters: List<Chapter>,
@@ -35,8 +45,15 @@ pub type Turner {
   pub readonly anchor: Place,
   pub readonly layout: Layout,
   pub readonly direction: Direction,
+  // The turns that are waiting for a measurement, oldest first.
+  pub readonly queue: List<Turn>,
 }
   claim is_in_book(@chapters, @anchor)
+
+  // No turn waits unless it has to.
+  claim if @queue.size > 0 {
+    step(@chapters, @anchor, @queue[0], @layout.columns) is :needs(_)
+  }
 
 // Opens a book at its start. The chapters' lengths may be in any unit, such as bytes or characters,
 // as long as every offset is in that unit too.
@@ -46,13 +63,15 @@ pub fn Turner.new(
   direction: Direction = :left_to_right,
 ) -> Turner fails Problem {
   claim succeeds == (lengths.size > 0 and every length in lengths { length >= 0 })
-  claim if succeeds { result.anchor == Place { chapter: 0, offset: 0 } }
+  claim if succeeds {
+    result.anchor == Place { chapter: 0, offset: 0 } and result.queue.size == 0
+  }
 
   if lengths.is_empty() { fail :no_chapters }
   if lengths.first_where(length => length < 0) is some(length) { fail :negative_length(length) }
 
   chapters = lengths.map(length => Chapter(length))
-  Turner { chapters, anchor: Place { chapter: 0, offset: 0 }, layout, direction }
+  Turner { chapters, anchor: Place { chapter: 0, offset: 0 }, layout, direction, queue: [] }
 }
 
 // Returns the pages to draw, or none if the anchor's chapter has to be measured first.
@@ -75,9 +94,9 @@ pub spec fn Turner.is_measured(self, index: Int) -> Bool {
 }
 
 // Call this when anything changes that could move page breaks, such as the type size or the window.
-// Every chapter then has to be measured again.
+// Every chapter then has to be measured again. Queued turns are kept, and turn the new pages.
 pub fn Turner.resize(edit self, layout: Layout) {
-  claim @anchor == old @anchor and @layout == layout
+  claim @anchor == old @anchor and @queue == old @queue and @layout == layout
   claim @chapters.size == old @chapters.size
   claim every index, after in @chapters {
     after.pagination is none
@@ -96,10 +115,44 @@ pub fn Turner.set_direction(edit self, direction: Direction) {
   @direction = direction
 }
 
-// Goes to a character, whether or not its chapter has been measured.
+// Turns one spread, and moves the anchor to its first character. If the turn needs a chapter that
+// isn't measured, or earlier turns are waiting, it's queued and the screen stays as it is.
+pub fn Turner.turn(edit self, turn: Turn) -> ignorable Turned {
+  spec before = (old self).spread()
+
+  claim identical(self, Turner { ..old self, anchor: @anchor, queue: @queue })
+  claim @queue == if result == :queued { old @queue + [turn] } else { old @queue }
+  claim if result != :moved { @anchor == old @anchor }
+  claim if result == :moved {
+    old @queue.size == 0 and before is some(from) and @spread() is some(to) and match turn {
+      :forward => is_next_spread(@chapters, from, to)
+      :back => is_next_spread(@chapters, to, from)
+    }
+  }
+
+  claim (result == :at_edge)
+    == (old @queue.size == 0 and before is some(shown) and is_at_edge(@chapters, shown, turn))
+
+  proof turning.turns_to_the_neighbor(@chapters, @anchor, turn, @layout.columns, @direction)
+  if @queue.is_empty() {
+    match step(@chapters, @anchor, turn, @layout.columns) {
+      :to(place) => {
+        @anchor = place
+        return :moved
+      }
+      :edge => return :at_edge
+      :needs(_) => {}
+    }
+  }
+
+  @queue.push(turn)
+  :queued
+}
+
+// Goes to a character, whether or not its chapter has been measured, and drops any queued turns.
 pub fn Turner.jump(edit self, place: Place) fails Problem {
   claim succeeds == is_in_book(old @chapters, place)
-  claim if succeeds { @anchor == place } else { identical(self, old self) }
+  claim if succeeds { @anchor == place and @queue.size == 0 } else { identical(self, old self) }
 
   @check_chapter(place.chapter)
   if not (0 <= place.offset < extent(@chapters[place.chapter].length)) {
@@ -107,6 +160,7 @@ pub fn Turner.jump(edit self, place: Place) fails Problem {
   }
 
   @anchor = place
+  @queue.clear()
 }
 
 // Returns a request for a chapter of your choice, as for breaks that you have in a cache.
@@ -117,6 +171,7 @@ pub fn Turner.request(self, index: Int) -> Request fails Problem {
 
 // Answers a request. Each break is the offset of a page's first character, in rising order. `wide`
 // has the offset of each double-width picture. A second answer to a request replaces the first.
+// Queued turns are then taken, as far as they can be.
 pub fn Turner.supply(
   edit self,
   request: Request,
@@ -126,10 +181,19 @@ pub fn Turner.supply(
   spec index = request.chapter
   spec is_current = (old self).is_current(request)
 
-  claim @anchor == old @anchor
+  // Turns leave the queue from the front, and nothing else moves the anchor.
+  claim has_taken_turns(@chapters, old @anchor, old @queue, @anchor, @queue, @layout.columns)
+  claim if old @queue.size == 0 { @anchor == old @anchor }
   claim if fails or not is_current { identical(self, old self) }
   claim if is_current {
     succeeds == is_valid_measurement((old @chapters)[index].length, breaks, wide)
+  }
+
+  claim @chapters.size == old @chapters.size and @layout == old @layout
+  claim every at, after in @chapters {
+    after.length == (old @chapters)[at].length
+      and after.revision == (old @chapters)[at].revision
+      and (at == index or identical(after, (old @chapters)[at]))
   }
 
   claim if succeeds { (result is :stale) == not is_current }
@@ -143,11 +207,22 @@ pub fn Turner.supply(
 
   pages = Pagination(@chapters[request.chapter].length, breaks, wide)
   @chapters[request.chapter] = @chapters[request.chapter].measured(pages)
-  :accepted
+
+  var places = List<Place>()
+  if request.chapter == @anchor.chapter { places.push(@anchor) }
+  places.append(take_turns(@chapters, edit @anchor, edit @queue, @layout.columns))
+  :accepted(places.map(place => @measured_spread(place)))
 }
 
 pub spec fn Turner.is_current(self, request: Request) -> Bool {
   0 <= request.chapter < @chapters.size and request.revision == @chapters[request.chapter].revision
+}
+
+fn Turner.measured_spread(self, place: Place) -> Spread {
+  proved require is_in_book(@chapters, place)
+
+  spread_at(@chapters, place, @layout.columns, @direction)
+    else panic("a turn only leads to a measured chapter")
 }
 
 fn Turner.check_chapter(self, index: Int) fails Problem {

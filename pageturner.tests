@@ -19,7 +19,7 @@ fn describe(shown: Spread) -> Text {
 test "a book opens at its start, with nothing to draw until that's measured" {
   var book = Turner([25, 40])
   expect book.screen() == "nothing"
-  expect book.measure(0, 10) is :accepted
+  expect book.measure(0, 10) is :accepted(_)
   expect book.spread() == :single(Page { chapter: 0, index: 0, start: 0, end: 10 })
 }
 
@@ -81,4 +81,66 @@ test "a place or a chapter outside the book is refused" {
   expect book.jump(at(0, -1)) fails :outside_chapter(-1)
   expect book.jump(at(1, 1)) fails :outside_chapter(1)
   expect book.jump(at(1, 0)) succeeds
+}
+
+fn shown_by(supplied: Supplied) -> List<Text> {
+  :accepted(spreads) = supplied else panic("the answer was stale")
+  spreads.map(describe)
+}
+
+test "turns go from cover to cover, and a refused one leaves the anchor alone" {
+  var book = Turner([30, 10], two_up)
+  for index in 0..2 { book.measure(index, 10) }
+  book.jump(at(0, 15))
+  expect book.turn(:back) == :at_edge and book.anchor == at(0, 15)
+  expect book.turn(:forward) == :moved and book.screen() == "0:20-30"
+  expect book.turn(:forward) == :moved and book.screen() == "1:0-10"
+  expect book.turn(:forward) == :at_edge and book.anchor == at(1, 0)
+}
+
+test "turns into unmeasured chapters wait, and then pass through each spread" {
+  var book = Turner([10, 20, 30])
+  expect shown_by(book.measure(0, 10)) == ["0:0-10"]
+  for _ in 0..4 { expect book.turn(:forward) == :queued }
+  expect book.screen() == "0:0-10"
+  expect shown_by(book.measure(1, 10)) == ["1:0-10", "1:10-20"] and book.queue.size == 2
+  expect shown_by(book.measure(2, 10)) == ["2:0-10", "2:10-20"] and book.queue.is_empty()
+  expect book.screen() == "2:10-20"
+}
+
+test "a turn back into an unmeasured chapter lands on its last spread" {
+  var book = Turner([45, 10], two_up)
+  book.jump(at(1, 0))
+  book.turn(:back)
+  expect shown_by(book.measure(0, 10)).is_empty()
+  expect shown_by(book.measure(1, 10)) == ["1:0-10", "0:40-45"]
+}
+
+test "a queued turn past the end doesn't cancel a later turn back" {
+  var book = Turner([20])
+  for turn in [Turn.forward, :forward, :forward, :back] { book.turn(turn) }
+  expect shown_by(book.measure(0, 10)) == ["0:0-10", "0:10-20", "0:0-10"]
+}
+
+test "a turn can't overtake one that's waiting" {
+  var book = Turner([20, 10])
+  book.measure(0, 10)
+  book.turn(:forward)
+  expect book.turn(:forward) == :queued and book.turn(:back) == :queued
+  book.measure(1, 10)
+  expect book.screen() == "0:10-20"
+}
+
+test "a queued turn outlasts a size change, but not a jump" {
+  var book = Turner([40])
+  book.turn(:forward)
+  book.resize(two_up)
+  book.measure(0, 5)
+  expect book.screen() == "0:10-20"
+
+  book.resize(Layout {})
+  book.turn(:forward)
+  book.jump(at(0, 25))
+  book.measure(0, 10)
+  expect book.screen() == "0:20-30"
 }

@@ -52,6 +52,76 @@ pub fn step(chapters: [Chapter], from: Place, turn: Turn, columns: Columns) -> S
   :to(Place { chapter: index, offset: entered.spread_start(entry, columns) })
 }
 
+// Takes turns from the front of the queue until one has to wait, and returns the places that they
+// led to. The turns can't be netted off, since one that meets the edge of the book does nothing.
+pub fn take_turns(
+  chapters: [Chapter],
+  edit anchor: Place,
+  edit queue: List<Turn>,
+  columns: Columns,
+) -> List<Place> {
+  proved require is_in_book(chapters, anchor)
+
+  claim is_in_book(chapters, anchor)
+  claim has_taken_turns(chapters, old anchor, old queue, anchor, queue, columns)
+  claim if queue.size > 0 { step(chapters, anchor, queue[0], columns) is :needs(_) }
+  claim every place in result {
+    is_in_book(chapters, place) and chapters[place.chapter].pagination is not none
+  }
+
+  var visited = List<Place>(), taken = 0
+  while taken < queue.size {
+    invariant 0 <= taken <= queue.size and is_in_book(chapters, anchor)
+    invariant after_turns(chapters, old anchor, queue[..taken], columns) == anchor
+
+    match step(chapters, anchor, queue[taken], columns) {
+      :to(place) => {
+        anchor = place
+        visited.push(place)
+      }
+      :edge => {}
+      :needs(_) => break
+    }
+
+    taken += 1
+  }
+
+  queue.remove_range(0, taken)
+  visited
+}
+
+// Whether the turns that have gone from the front of a queue lead from one place to the other.
+pub spec fn has_taken_turns(
+  chapters: [Chapter],
+  from: Place,
+  queue: [Turn],
+  to: Place,
+  rest: [Turn],
+  columns: Columns,
+) -> Bool {
+  count = queue.size - rest.size
+  count >= 0
+    and rest == queue[count..]
+    and after_turns(chapters, from, queue[..count], columns) == to
+}
+
+// Where some turns lead if each is taken at once, or none if one of them would have to wait.
+pub spec fn after_turns(
+  chapters: [Chapter],
+  from: Place,
+  turns: [Turn],
+  columns: Columns,
+) -> Place? {
+  turn = turns.last() else return from
+  place = try after_turns(chapters, from, turns[..turns.size - 1], columns)
+  if not is_in_book(chapters, place) { return none }
+  match step(chapters, place, turn, columns) {
+    :to(next) => next
+    :edge => place
+    :needs(_) => none
+  }
+}
+
 pub spec fn first_page(shown: Spread) -> Page? { shown.pages().first() }
 
 pub spec fn last_page(shown: Spread) -> Page? { shown.pages().last() }
@@ -109,4 +179,21 @@ pub proof fn turns_to_the_neighbor(
   claim (step(chapters, from, turn, columns) is :edge)
     == (spread_at(chapters, from, columns, direction) is some(shown)
       and is_at_edge(chapters, shown, turn))
+}
+
+// Once a turn can be taken, measuring the other chapters doesn't change where it leads.
+pub proof fn measuring_more_changes_no_turn(
+  chapters: [Chapter],
+  later: [Chapter],
+  from: Place,
+  turn: Turn,
+  columns: Columns,
+) {
+  require is_in_book(chapters, from) and is_in_book(later, from) and later.size == chapters.size
+  require every index, known in chapters {
+    known.pagination is none or identical(later[index].pagination, known.pagination)
+  }
+
+  claim step(chapters, from, turn, columns) is :needs(_)
+    or step(later, from, turn, columns) == step(chapters, from, turn, columns)
 }
