@@ -6,7 +6,7 @@
 
 pub module
 
-import ./src/chapter { Chapter, is_in_book }
+import ./src/chapter { Chapter, is_in_book, nearest_unmeasured }
 import ./src/pagination { Pagination, extent, is_valid_measurement }
 import ./src/problem
 import ./src/spread
@@ -161,6 +161,35 @@ pub fn Turner.jump(edit self, place: Place) fails Problem {
 
   @anchor = place
   @queue.clear()
+}
+
+// Whether the reader is waiting for the next request, because there's nothing to draw or a turn is
+// queued. Other requests only prepare for later turns and improve the estimates.
+pub fn Turner.is_waiting(self) -> Bool {
+  claim result == (@spread() is none or @queue.size > 0)
+
+  @awaited_chapter() is not none
+}
+
+// Returns what to measure next, or none if the whole book is measured. That's the chapter that the
+// reader is waiting for, or else the nearest one that isn't measured.
+pub fn Turner.next_request(self) -> Request? {
+  claim (result is none) == every index in 0..@chapters.size { @is_measured(index) }
+  claim if result is some(request) { @is_current(request) and not @is_measured(request.chapter) }
+  claim if @spread() is none { result?.chapter == @anchor.chapter }
+  claim if @queue.size > 0 {
+    result is some(request)
+      and step(@chapters, @anchor, @queue[0], @layout.columns) == :needs(request.chapter)
+  }
+
+  index = try (@awaited_chapter() else nearest_unmeasured(@chapters, @anchor.chapter))
+  Request { chapter: index, revision: @chapters[index].revision }
+}
+
+fn Turner.awaited_chapter(self) -> Int? {
+  if @chapters[@anchor.chapter].pagination is none { return @anchor.chapter }
+  :needs(index) = step(@chapters, @anchor, try @queue.first(), @layout.columns) else return none
+  index
 }
 
 // Returns a request for a chapter of your choice, as for breaks that you have in a cache.

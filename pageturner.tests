@@ -144,3 +144,22 @@ test "a queued turn outlasts a size change, but not a jump" {
   book.measure(0, 10)
   expect book.screen() == "0:20-30"
 }
+
+test "chapters are asked for outward from the reader, ahead first" {
+  var book = Turner([10, 10, 10, 10, 10, 10]), asked = List<(Int, Bool)>()
+  book.jump(at(2, 0))
+  while book.next_request() is some(request) {
+    asked.push((request.chapter, book.is_waiting()))
+    book.supply(request, [])
+  }
+
+  expect asked == [(2, true), (3, false), (1, false), (4, false), (0, false), (5, false)]
+}
+
+test "the chapter that a turn is waiting for is asked for first" {
+  var book = Turner([10, 10, 10])
+  book.jump(at(1, 0))
+  book.measure(1, 10)
+  book.turn(:back)
+  expect book.is_waiting() and book.next_request()?.chapter == 0
+}

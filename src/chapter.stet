@@ -37,3 +37,30 @@ pub fn Chapter.revised(self, length: Int) -> Chapter {
 pub spec fn is_in_book(chapters: [Chapter], place: Place) -> Bool {
   0 <= place.chapter < chapters.size and 0 <= place.offset < extent(chapters[place.chapter].length)
 }
+
+// Of two chapters that are equally near, this picks the later, since most turns go forward.
+pub fn nearest_unmeasured(chapters: [Chapter], from: Int) -> Int? {
+  require 0 <= from < chapters.size
+
+  claim (result is none) == every chapter in chapters { chapter.pagination is not none }
+  claim if result is some(found) {
+    0 <= found < chapters.size
+      and chapters[found].pagination is none
+      and every index, chapter in chapters {
+        chapter.pagination is not none or (index - from).abs() >= (found - from).abs()
+      }
+  }
+
+  for distance in 0..max(from + 1, chapters.size - from) {
+    invariant every index, chapter in chapters {
+      chapter.pagination is not none or (index - from).abs() >= distance
+    }
+
+    ahead = from + distance
+    behind = from - distance
+    if ahead < chapters.size and chapters[ahead].pagination is none { return ahead }
+    if behind >= 0 and chapters[behind].pagination is none { return behind }
+  }
+
+  none
+}
