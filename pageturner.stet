@@ -6,9 +6,10 @@
 
 pub module
 
-import ./src/chapter { Chapter, is_in_book, nearest_unmeasured }
+import ./src/chapter { Chapter, is_in_book, nearest_unmeasured, total_extent }
 import ./src/pagination { Pagination, extent, is_valid_measurement }
 import ./src/problem
+import ./src/progress
 import ./src/spread
 import ./src/turning { has_taken_turns, is_at_edge, is_next_spread, spread_at, step, take_turns }
 
@@ -17,10 +18,18 @@ pub type Direction = spread.Direction
 pub type Page = spread.Page
 pub type Place = chapter.Place
 pub type Problem = problem.Problem
+pub type Progress = progress.Progress
 pub type Spread = spread.Spread
 pub type Turn = turning.Turn
 
-pub data Layout { columns: Columns = :one }
+pub type PageLength = Int where it >= 1
+
+pub data Layout {
+  columns: Columns = :one,
+  // Roughly how many offsets fill a page. It's only used to estimate page numbers, and only until a
+  // chapter of more than one page has been measured.
+  page_length_guess: PageLength = 1500,
+}
 
 // Asks for a chapter's page breaks. Keep it while you measure, and hand it back with the answer.
 pub data Request { chapter: Int, revision: Int }
@@ -49,6 +58,7 @@ pub type Turner {
   pub readonly queue: List<Turn>,
 }
   claim is_in_book(@chapters, @anchor)
+  claim total_extent(@chapters) <= Int.max_value()
 
   // No turn waits unless it has to.
   claim if @queue.size > 0 {
@@ -62,13 +72,22 @@ pub fn Turner.new(
   layout: Layout = Layout {},
   direction: Direction = :left_to_right,
 ) -> Turner fails Problem {
-  claim succeeds == (lengths.size > 0 and every length in lengths { length >= 0 })
+  claim succeeds
+    == (lengths.size > 0
+      and (every length in lengths { length >= 0 })
+      and lengths.sum(length => extent(length)) <= Int.max_value())
+
   claim if succeeds {
     result.anchor == Place { chapter: 0, offset: 0 } and result.queue.size == 0
   }
 
   if lengths.is_empty() { fail :no_chapters }
   if lengths.first_where(length => length < 0) is some(length) { fail :negative_length(length) }
+
+  var total = 0
+  for length in lengths {
+    total = total.checked_add(extent(length)) else fail :too_long
+  }
 
   chapters = lengths.map(length => Chapter(length))
   Turner { chapters, anchor: Place { chapter: 0, offset: 0 }, layout, direction, queue: [] }
@@ -91,6 +110,24 @@ pub spec fn has_character(page: Page, place: Place) -> Bool {
 
 pub spec fn Turner.is_measured(self, index: Int) -> Bool {
   0 <= index < @chapters.size and @chapters[index].pagination is not none
+}
+
+// Says how far through the book the reader is. It always has an answer, however little is measured.
+pub fn Turner.progress(self) -> Progress {
+  claim 0 <= result.position < result.length
+  claim 1 <= result.first_page <= result.last_page <= result.page_count
+  claim result.is_exact == every index in 0..@chapters.size { @is_measured(index) }
+
+  progress.estimate(@chapters, @anchor, @layout.columns, @layout.page_length_guess)
+}
+
+// Returns the character at a position in the whole book, as for a slider that runs from 0 up to
+// `progress().length`. It's none if the position is outside the book.
+pub fn Turner.place_at(self, position: Int) -> Place? {
+  claim (result is not none) == (0 <= position < total_extent(@chapters))
+  claim if result is some(place) { is_in_book(@chapters, place) }
+
+  progress.place_at(@chapters, position)
 }
 
 // Call this when anything changes that could move page breaks, such as the type size or the window.

@@ -163,3 +163,43 @@ test "the chapter that a turn is waiting for is asked for first" {
   book.turn(:back)
   expect book.is_waiting() and book.next_request()?.chapter == 0
 }
+
+fn Turner.page_numbers(self) -> Text {
+  now = @progress()
+  "{now.first_page}-{now.last_page} of {if now.is_exact { "" } else { "about " }}{now.page_count}"
+}
+
+test "the estimate starts from the guess, learns from full pages and ends exact" {
+  var book = Turner([3, 95, 200], Layout { columns: :two, page_length_guess: 50 })
+  book.jump(at(2, 120))
+  expect book.page_numbers() == "6-6 of about 7"
+  book.measure(0, 10)  // A title page says nothing about how much a page holds.
+  expect book.page_numbers() == "6-6 of about 7"
+  book.measure(1, 10)
+  expect book.page_numbers() == "24-24 of about 31"
+  book.measure(2, 20)
+  expect book.page_numbers() == "18-19 of 21"
+  book.resize(Layout { page_length_guess: 100 })
+  expect book.page_numbers() == "4-4 of about 4"
+}
+
+test "a slider's position leads back to itself, at any size" {
+  var book = Turner([3, 0, 4])
+  position = each(0..8)
+  book.jump(book.place_at(position) else panic("it's in the book"))
+  book.resize(two_up)
+  expect book.progress().position == position
+  expect book.progress().fraction() == F64(position) / 8.0
+  expect book.place_at(-1) is none and book.place_at(8) is none
+}
+
+test "a book may be as long as an Int can count, and no longer" {
+  most = Int.max_value()
+  expect Turner([most, 0]) fails :too_long
+
+  var book = Turner([most - 2, 2], Layout { page_length_guess: each(1, most) })
+  book.jump(at(1, 1))
+  expect book.progress().position == most - 1
+  book.measure(1, 1)
+  expect book.progress().last_page == most and book.progress().page_count == most
+}

@@ -38,6 +38,10 @@ pub spec fn is_in_book(chapters: [Chapter], place: Place) -> Bool {
   0 <= place.chapter < chapters.size and 0 <= place.offset < extent(chapters[place.chapter].length)
 }
 
+pub spec fn total_extent(chapters: [Chapter]) -> Int {
+  chapters.sum(chapter => extent(chapter.length))
+}
+
 // Of two chapters that are equally near, this picks the later, since most turns go forward.
 pub fn nearest_unmeasured(chapters: [Chapter], from: Int) -> Int? {
   require 0 <= from < chapters.size

@@ -2,6 +2,7 @@
 pub type Problem =
   | no_chapters
   | negative_length(Int)
+  | too_long
   | no_such_chapter(Int)
   | outside_chapter(Int)
   | break_out_of_order(Int)
@@ -11,6 +12,7 @@ Problem is Shown {
     match self {
       :no_chapters => "a book needs at least one chapter"
       :negative_length(length) => "a length can't be {length}"
+      :too_long => "the chapters' lengths add up to more than an Int can hold"
       :no_such_chapter(chapter) => "the book has no chapter {chapter}"
       :outside_chapter(offset) => "offset {offset} is outside the chapter"
       :break_out_of_order(offset) => "the page break at {offset} isn't after the one before it"

@@ -1,0 +1,131 @@
+// How far through the book a place is, by content and by pages.
+
+import ./chapter { Chapter, Place, is_in_book, total_extent }
+import ./pagination { Columns, Span, extent }
+
+pub data Progress {
+  // How many offsets come before the anchor, and how many the book has. An empty chapter counts as
+  // one. Neither depends on the layout.
+  position: Int,
+  length: Int,
+  // The numbers of the pages on screen, counting through the book from 1. They're the same if only
+  // one page is there, or none yet. A double-width page counts as one.
+  first_page: Int,
+  last_page: Int,
+  page_count: Int,
+  // Whether every chapter is measured. Until then, the page numbers and the count are estimates.
+  is_exact: Bool,
+}
+
+// The share of the book that comes before the anchor, from 0 to 1.
+pub fn Progress.fraction(self) -> F64 { F64(@position) / F64(@length) }
+
+// So many pages hold so many offsets.
+type Density { pages: Int, length: Int } where 1 <= pages <= length
+
+pub fn estimate(chapters: [Chapter], place: Place, columns: Columns, guess: Int) -> Progress {
+  require guess >= 1
+  proved require is_in_book(chapters, place) and total_extent(chapters) <= Int.max_value()
+
+  claim result.position == total_extent(chapters[..place.chapter]) + place.offset
+  claim result.position < result.length and result.length == total_extent(chapters)
+  claim 1 <= result.first_page <= result.last_page <= result.page_count
+  claim result.is_exact == every chapter in chapters { chapter.pagination is not none }
+  claim if result.is_exact {
+    result.page_count == measured_pages(chapters)
+      and chapters[place.chapter].pagination is some(pages)
+      and pages.span(pages.page_at(place.offset), columns) is Span { first, last }
+      and result.first_page == measured_pages(chapters[..place.chapter]) + first + 1
+      and result.last_page == measured_pages(chapters[..place.chapter]) + last + 1
+  }
+
+  density = measured_density(chapters) else Density { pages: 1, length: guess }
+  earlier = chapters[..place.chapter]
+  pages_before = earlier.sum(chapter => page_count(chapter, density))
+  span = span_at(chapters[place.chapter], place.offset, columns, density)
+
+  proof pages_add_up(chapters, place.chapter, density)
+  Progress {
+    position: earlier.sum(chapter => extent(chapter.length)) + place.offset,
+    length: chapters.sum(chapter => extent(chapter.length)),
+    first_page: pages_before + span.first + 1,
+    last_page: pages_before + span.last + 1,
+    page_count: chapters.sum(chapter => page_count(chapter, density)),
+    is_exact: chapters.all(chapter => chapter.pagination is not none),
+  }
+}
+
+pub spec fn measured_pages(chapters: [Chapter]) -> Int {
+  chapters.sum(chapter => chapter.pagination?.starts.size else 0)
+}
+
+// A chapter's last page is left out, since it's seldom full. Otherwise a title page would suggest
+// that the whole book has a few words on each page.
+fn measured_density(chapters: [Chapter]) -> Density? {
+  proved require total_extent(chapters) <= Int.max_value()
+
+  var pages = 0, length = 0
+  for chapter in chapters {
+    measured = chapter.pagination else continue
+    last = measured.page_count() - 1
+    pages += last
+    length += measured.starts[last]
+  }
+
+  if pages == 0 { none } else { Density { pages, length } }
+}
+
+fn Density.page_at(self, offset: Int) -> Int {
+  require offset >= 0
+
+  claim 0 <= result <= offset
+
+  offset.mul_div(@pages, @length, :floor) else never
+}
+
+fn page_count(chapter: Chapter, density: Density) -> Int {
+  claim result >= 1
+
+  chapter.pagination?.page_count() else (density.page_at(extent(chapter.length) - 1) + 1)
+}
+
+// Returns the pages on screen, or a guess at the offset's page if the chapter isn't measured.
+fn span_at(chapter: Chapter, offset: Int, columns: Columns, density: Density) -> Span {
+  require 0 <= offset < extent(chapter.length)
+
+  claim 0 <= result.first <= result.last < page_count(chapter, density)
+
+  if chapter.pagination is some(pages) { return pages.span(pages.page_at(offset), columns) }
+  page = density.page_at(offset)
+  Span { first: page, last: page }
+}
+
+proof fn pages_add_up(chapters: [Chapter], index: Int, density: Density) {
+  require 0 <= index < chapters.size
+
+  spec before = chapters[..index].sum(chapter => page_count(chapter, density))
+
+  claim before >= 0
+  claim before + page_count(chapters[index], density)
+    <= chapters.sum(chapter => page_count(chapter, density))
+}
+
+pub fn place_at(chapters: [Chapter], position: Int) -> Place? {
+  claim (result is not none) == (0 <= position < total_extent(chapters))
+  claim if result is some(place) {
+    is_in_book(chapters, place)
+      and total_extent(chapters[..place.chapter]) + place.offset == position
+  }
+
+  if position < 0 { return none }
+
+  var offset = position
+  for index, chapter in chapters {
+    invariant offset >= 0 and offset == position - total_extent(chapters[..index])
+
+    if offset < extent(chapter.length) { return Place { chapter: index, offset } }
+    offset -= extent(chapter.length)
+  }
+
+  none
+}
