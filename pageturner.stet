@@ -7,6 +7,7 @@
 pub module
 
 import ./src/chapter { Chapter, is_in_book, nearest_unmeasured, total_extent }
+import ./src/editing
 import ./src/pagination { Pagination, extent, is_valid_measurement }
 import ./src/problem
 import ./src/progress
@@ -15,6 +16,7 @@ import ./src/turning { has_taken_turns, is_at_edge, is_next_spread, spread_at, s
 
 pub type Columns = pagination.Columns
 pub type Direction = spread.Direction
+pub type Edit = editing.Edit
 pub type Page = spread.Page
 pub type Place = chapter.Place
 pub type Problem = problem.Problem
@@ -143,6 +145,63 @@ pub fn Turner.resize(edit self, layout: Layout) {
 
   @chapters = @chapters.map(each => each.revised(each.length))
   @layout = layout
+}
+
+// Call this when a chapter's text changes. The anchor stays on its character, or if that was
+// removed, goes to where it was. Only this chapter has to be measured again.
+pub fn Turner.edit_chapter(edit self, index: Int, change: Edit) fails Problem {
+  spec before = old @chapters
+  spec from = old @anchor
+
+  claim succeeds
+    == (0 <= index < before.size
+      and change.fits(before[index].length)
+      and total_extent(before)
+          - extent(before[index].length)
+          + max(before[index].length + change.growth(), 1)
+        <= Int.max_value())
+
+  claim if fails { identical(self, old self) }
+  claim @anchor.chapter == from.chapter and @queue == old @queue
+  claim if index != from.chapter { @anchor == from }
+  claim if succeeds and index == from.chapter {
+    change.keeps_character(before[index].length, from.offset, @anchor.offset)
+  }
+
+  claim if succeeds {
+    @chapters[index].length == before[index].length + change.growth()
+      and @chapters[index].pagination is none
+      and @chapters[index].revision > before[index].revision
+  }
+
+  claim @chapters.size == before.size
+  claim every at, after in @chapters { at == index or identical(after, before[at]) }
+
+  @check_chapter(index)
+  old_length = @chapters[index].length
+  length = editing.new_length(change, old_length)
+  others = @chapters.sum(each => extent(each.length)) - extent(old_length)
+  if extent(length) > Int.max_value() - others { fail :too_long }
+
+  if index == @anchor.chapter {
+    @anchor.offset = editing.new_offset(change, old_length, @anchor.offset)
+  }
+
+  @chapters[index] = @chapters[index].revised(length)
+}
+
+// Call this when a chapter grows or shrinks at its end, or when its length turns out to be wrong.
+// Even if the length is the same, the chapter has to be measured again, as after a picture loads.
+pub fn Turner.set_length(edit self, index: Int, length: Int) fails Problem {
+  claim if fails { identical(self, old self) } else { @chapters[index].length == length }
+  claim if index != old @anchor.chapter or old @anchor.offset < length { @anchor == old @anchor }
+
+  @check_chapter(index)
+  if length < 0 { fail :negative_length(length) }
+
+  end = @chapters[index].length
+  start = min(length, end)
+  @edit_chapter(index, Edit { start, end, inserted: length - start })
 }
 
 // Swaps the sides of each spread. Measurements are kept.

@@ -5,6 +5,7 @@ pub type Problem =
   | too_long
   | no_such_chapter(Int)
   | outside_chapter(Int)
+  | reversed_range
   | break_out_of_order(Int)
 
 Problem is Shown {
@@ -15,6 +16,7 @@ Problem is Shown {
       :too_long => "the chapters' lengths add up to more than an Int can hold"
       :no_such_chapter(chapter) => "the book has no chapter {chapter}"
       :outside_chapter(offset) => "offset {offset} is outside the chapter"
+      :reversed_range => "the range ends before it starts"
       :break_out_of_order(offset) => "the page break at {offset} isn't after the one before it"
     }
   }
