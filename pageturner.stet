@@ -95,6 +95,8 @@ pub fn Turner.new(
   Turner { chapters, anchor: Place { chapter: 0, offset: 0 }, layout, direction, queue: [] }
 }
 
+pub fn Turner.chapter_count(self) -> Int { @chapters.size }
+
 // Returns the pages to draw, or none if the anchor's chapter has to be measured first.
 pub fn Turner.spread(self) -> Spread? {
   claim (result is not none) == @is_measured(@anchor.chapter)
@@ -108,6 +110,14 @@ pub fn Turner.spread(self) -> Spread? {
 // Whether a character is on a page. An empty chapter's blank page counts as having its offset 0.
 pub spec fn has_character(page: Page, place: Place) -> Bool {
   page.chapter == place.chapter and page.start <= place.offset < max(page.end, 1)
+}
+
+pub spec fn Turner.is_next_page(self, page: Page, next: Page) -> Bool {
+  turning.is_next_page(@chapters, page, next)
+}
+
+pub spec fn Turner.is_last_page(self, page: Page) -> Bool {
+  page.chapter == @chapters.size - 1 and turning.closes_chapter(@chapters, page)
 }
 
 pub spec fn Turner.is_measured(self, index: Int) -> Bool {
