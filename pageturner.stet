@@ -6,7 +6,10 @@
 
 pub module
 
-import ./src/chapter { Chapter, is_in_book, nearest_unmeasured, total_extent }
+// Offsets and lengths come from the book, so no value of theirs may crash the reader.
+must only panic explicitly
+
+import ./src/chapter { Chapter, extent_before, is_in_book, nearest_unmeasured, total_extent }
 import ./src/editing
 import ./src/pagination { Pagination, extent, is_valid_measurement }
 import ./src/problem
@@ -190,7 +193,7 @@ pub fn Turner.edit_chapter(edit self, index: Int, change: Edit) fails Problem {
   @check_chapter(index)
   old_length = @chapters[index].length
   length = editing.new_length(change, old_length)
-  others = @chapters.sum(each => extent(each.length)) - extent(old_length)
+  others = extent_before(@chapters, @chapters.size) - extent(old_length)
   if extent(length) > Int.max_value() - others { fail :too_long }
 
   if index == @anchor.chapter {

@@ -31,7 +31,8 @@ pub fn Chapter.measured(self, take pagination: Pagination) -> Chapter {
 pub fn Chapter.revised(self, length: Int) -> Chapter {
   require length >= 0
 
-  Chapter { length, revision: @revision + 1, pagination: none }
+  revision = @revision.checked_add(1) else panic("no chapter is revised 2^63 times")
+  Chapter { length, revision, pagination: none }
 }
 
 pub spec fn is_in_book(chapters: [Chapter], place: Place) -> Bool {
@@ -40,6 +41,32 @@ pub spec fn is_in_book(chapters: [Chapter], place: Place) -> Bool {
 
 pub spec fn total_extent(chapters: [Chapter]) -> Int {
   chapters.sum(chapter => extent(chapter.length))
+}
+
+// Returns how many offsets the chapters before an index have.
+pub fn extent_before(chapters: [Chapter], index: Int) -> Int {
+  proved require 0 <= index <= chapters.size and total_extent(chapters) <= Int.max_value()
+
+  claim result == total_extent(chapters[..index])
+
+  var total = 0
+  for at in 0..index {
+    invariant total == total_extent(chapters[..at])
+
+    proof extents_add_up(chapters, at)
+    total += extent(chapters[at].length)
+  }
+
+  total
+}
+
+pub proof fn extents_add_up(chapters: [Chapter], index: Int) {
+  require 0 <= index < chapters.size
+
+  claim total_extent(chapters[..index]) >= 0
+  claim total_extent(chapters[..index + 1])
+    == total_extent(chapters[..index]) + extent(chapters[index].length)
+  claim total_extent(chapters[..index + 1]) <= total_extent(chapters)
 }
 
 // Of two chapters that are equally near, this picks the later, since most turns go forward.

@@ -125,7 +125,21 @@ fn find_page(starts: [Int], offset: Int) -> Int {
   starts.partition_point(start => start <= offset) - 1
 }
 
-pub fn Pagination.page_count(self) -> Int { @starts.size }
+pub fn Pagination.page_count(self) -> Int {
+  claim result == @starts.size and result - 1 <= @starts[result - 1] < extent(@length)
+
+  proof has_an_offset_for_each_page(self, @starts.size - 1)
+  @starts.size
+}
+
+// Every page has an offset to itself, so there are never more pages than offsets.
+proof fn has_an_offset_for_each_page(pagination: Pagination, page: Int) {
+  require 0 <= page < pagination.starts.size
+
+  claim page <= pagination.starts[page] < extent(pagination.length)
+
+  if page > 0 { has_an_offset_for_each_page(pagination, page - 1) }
+}
 
 // Returns the offset just past a page's last character.
 pub fn Pagination.end(self, page: Int) -> Int {

@@ -1,6 +1,6 @@
 // How far through the book a place is, by content and by pages.
 
-import ./chapter { Chapter, Place, is_in_book, total_extent }
+import ./chapter { Chapter, Place, extent_before, extents_add_up, is_in_book, total_extent }
 import ./pagination { Columns, Span, extent }
 
 pub data Progress {
@@ -40,17 +40,18 @@ pub fn estimate(chapters: [Chapter], place: Place, columns: Columns, guess: Int)
   }
 
   density = measured_density(chapters) else Density { pages: 1, length: guess }
-  earlier = chapters[..place.chapter]
-  pages_before = earlier.sum(chapter => page_count(chapter, density))
+  earlier = pages_before(chapters, place.chapter, density)
+  total = pages_before(chapters, chapters.size, density)
   span = span_at(chapters[place.chapter], place.offset, columns, density)
 
+  proof extents_add_up(chapters, place.chapter)
   proof pages_add_up(chapters, place.chapter, density)
   Progress {
-    position: earlier.sum(chapter => extent(chapter.length)) + place.offset,
-    length: chapters.sum(chapter => extent(chapter.length)),
-    first_page: pages_before + span.first + 1,
-    last_page: pages_before + span.last + 1,
-    page_count: chapters.sum(chapter => page_count(chapter, density)),
+    position: extent_before(chapters, place.chapter) + place.offset,
+    length: extent_before(chapters, chapters.size),
+    first_page: earlier + span.first + 1,
+    last_page: earlier + span.last + 1,
+    page_count: total,
     is_exact: chapters.all(chapter => chapter.pagination is not none),
   }
 }
@@ -65,7 +66,10 @@ fn measured_density(chapters: [Chapter]) -> Density? {
   proved require total_extent(chapters) <= Int.max_value()
 
   var pages = 0, length = 0
-  for chapter in chapters {
+  for index, chapter in chapters {
+    invariant 0 <= pages <= length <= total_extent(chapters[..index])
+
+    proof extents_add_up(chapters, index)
     measured = chapter.pagination else continue
     last = measured.page_count() - 1
     pages += last
@@ -84,9 +88,27 @@ fn Density.page_at(self, offset: Int) -> Int {
 }
 
 fn page_count(chapter: Chapter, density: Density) -> Int {
-  claim result >= 1
+  claim 1 <= result <= extent(chapter.length)
 
   chapter.pagination?.page_count() else (density.page_at(extent(chapter.length) - 1) + 1)
+}
+
+// Returns how many pages the chapters before an index have.
+fn pages_before(chapters: [Chapter], index: Int, density: Density) -> Int {
+  proved require 0 <= index <= chapters.size and total_extent(chapters) <= Int.max_value()
+
+  claim result == chapters[..index].sum(chapter => page_count(chapter, density))
+
+  var total = 0
+  for at in 0..index {
+    invariant total == chapters[..at].sum(chapter => page_count(chapter, density))
+    invariant 0 <= total <= total_extent(chapters[..at])
+
+    proof extents_add_up(chapters, at)
+    total += page_count(chapters[at], density)
+  }
+
+  total
 }
 
 // Returns the pages on screen, or a guess at the offset's page if the chapter isn't measured.
