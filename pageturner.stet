@@ -40,8 +40,8 @@ pub data Layout {
 pub data Request { chapter: Int, revision: Int }
 
 pub type Supplied =
-  // Holds the spreads that came on screen, in order, so the last is the one to draw. There's more
-  // than one if queued turns were taken, and none if the screen didn't change.
+  // Holds the spreads that came on screen, in order, so the last is the one to draw. Each queued
+  // turn that moved adds one. If the list is empty, the screen is as it was.
   | accepted(List<Spread>)
   // The size or the text changed after the request was made, so the answer was ignored.
   | stale
