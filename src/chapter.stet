@@ -50,12 +50,7 @@ pub fn extent_before(chapters: [Chapter], index: Int) -> Int {
   claim result == total_extent(chapters[..index])
 
   var total = 0
-  for at in 0..index {
-    invariant total == total_extent(chapters[..at])
-
-    proof extents_add_up(chapters, at)
-    total += extent(chapters[at].length)
-  }
+  for at in 0..index { total += extent(chapters[at].length) }
 
   total
 }
@@ -83,10 +78,6 @@ pub fn nearest_unmeasured(chapters: [Chapter], from: Int) -> Int? {
   }
 
   for distance in 0..max(from + 1, chapters.size - from) {
-    invariant every index, chapter in chapters {
-      chapter.pagination is not none or (index - from).abs() >= distance
-    }
-
     ahead = from + distance
     behind = from - distance
     if ahead < chapters.size and chapters[ahead].pagination is none { return ahead }

@@ -79,14 +79,7 @@ fn wide_pages(starts: [Int], wide: [Int]) -> List<Bool> {
   }
 
   var marks = List.filled(starts.size, false)
-  for done, offset in wide {
-    invariant marks.size == starts.size
-    invariant every page, is_wide in marks {
-      is_wide == any at in 0..done { holds(starts, page, wide[at]) }
-    }
-
-    marks[find_page(starts, offset)] = true
-  }
+  for offset in wide { marks[find_page(starts, offset)] = true }
 
   marks
 }

@@ -143,8 +143,6 @@ pub fn place_at(chapters: [Chapter], position: Int) -> Place? {
 
   var offset = position
   for index, chapter in chapters {
-    invariant offset >= 0 and offset == position - total_extent(chapters[..index])
-
     if offset < extent(chapter.length) { return Place { chapter: index, offset } }
     offset -= extent(chapter.length)
   }

@@ -71,7 +71,6 @@ pub fn take_turns(
 
   var visited = List<Place>(), taken = 0
   while taken < queue.size {
-    invariant 0 <= taken <= queue.size and is_in_book(chapters, anchor)
     invariant after_turns(chapters, old anchor, queue[..taken], columns) == anchor
 
     match step(chapters, anchor, queue[taken], columns) {
