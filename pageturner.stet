@@ -86,6 +86,9 @@ pub fn Turner.new(
     result.anchor == Place { chapter: 0, offset: 0 } and result.queue.size == 0
   }
 
+  claim if succeeds { result.layout == layout and result.direction == direction }
+  claim if succeeds { result.chapters.map(each => each.length) == lengths }
+
   if lengths.is_empty() { fail :no_chapters }
   if lengths.first_where(length => length < 0) is some(length) { fail :negative_length(length) }
 
@@ -106,6 +109,8 @@ pub fn Turner.spread(self) -> Spread? {
   claim if result is some(shown) {
     any page in shown.pages() { has_character(page, @anchor) }
   }
+
+  claim if result is some(shown) { spread.suits(shown, @layout.columns, @direction) }
 
   spread_at(@chapters, @anchor, @layout.columns, @direction)
 }
@@ -132,6 +137,9 @@ pub fn Turner.progress(self) -> Progress {
   claim 0 <= result.position < result.length
   claim 1 <= result.first_page <= result.last_page <= result.page_count
   claim result.is_exact == every index in 0..@chapters.size { @is_measured(index) }
+  claim if result.is_exact {
+    progress.has_true_pages(result, @chapters, @anchor, @layout.columns)
+  }
 
   progress.estimate(@chapters, @anchor, @layout.columns, @layout.page_length_guess)
 }
@@ -208,6 +216,10 @@ pub fn Turner.edit_chapter(edit self, index: Int, change: Edit) fails Problem {
 pub fn Turner.set_length(edit self, index: Int, length: Int) fails Problem {
   claim if fails { identical(self, old self) } else { @chapters[index].length == length }
   claim if index != old @anchor.chapter or old @anchor.offset < length { @anchor == old @anchor }
+  claim @queue == old @queue
+  claim if succeeds {
+    not @is_measured(index) and @chapters[index].revision > (old @chapters)[index].revision
+  }
 
   @check_chapter(index)
   if length < 0 { fail :negative_length(length) }
@@ -262,6 +274,7 @@ pub fn Turner.turn(edit self, turn: Turn) -> ignorable Turned {
 pub fn Turner.jump(edit self, place: Place) fails Problem {
   claim succeeds == is_in_book(old @chapters, place)
   claim if succeeds { @anchor == place and @queue.size == 0 } else { identical(self, old self) }
+  claim identical(self, Turner { ..old self, anchor: @anchor, queue: @queue })
 
   @check_chapter(place.chapter)
   if not (0 <= place.offset < extent(@chapters[place.chapter].length)) {

@@ -57,9 +57,7 @@ pub fn look_at_pictures(edit book: Turner, request: Request, breaks: [Int], wide
   claim if succeeds and (old book).is_current(request) and book.spread() is some(shown) {
     every page in shown.pages() {
       every offset in wide {
-        if page.chapter == request.chapter and page.start <= offset < page.end {
-          shown == :wide(page)
-        }
+        if has_character(page, Place { chapter: request.chapter, offset }) { shown == :wide(page) }
       }
     }
   }

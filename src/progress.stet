@@ -31,13 +31,7 @@ pub fn estimate(chapters: [Chapter], place: Place, columns: Columns, guess: Int)
   claim result.position < result.length and result.length == total_extent(chapters)
   claim 1 <= result.first_page <= result.last_page <= result.page_count
   claim result.is_exact == every chapter in chapters { chapter.pagination is not none }
-  claim if result.is_exact {
-    result.page_count == measured_pages(chapters)
-      and chapters[place.chapter].pagination is some(pages)
-      and pages.span(pages.page_at(place.offset), columns) is Span { first, last }
-      and result.first_page == measured_pages(chapters[..place.chapter]) + first + 1
-      and result.last_page == measured_pages(chapters[..place.chapter]) + last + 1
-  }
+  claim if result.is_exact { has_true_pages(result, chapters, place, columns) }
 
   density = measured_density(chapters) else Density { pages: 1, length: guess }
   earlier = pages_before(chapters, place.chapter, density)
@@ -56,7 +50,21 @@ pub fn estimate(chapters: [Chapter], place: Place, columns: Columns, guess: Int)
   }
 }
 
-pub spec fn measured_pages(chapters: [Chapter]) -> Int {
+pub spec fn has_true_pages(
+  progress: Progress,
+  chapters: [Chapter],
+  place: Place,
+  columns: Columns,
+) -> Bool {
+  is_in_book(chapters, place)
+    and progress.page_count == measured_pages(chapters)
+    and chapters[place.chapter].pagination is some(pages)
+    and pages.span(pages.page_at(place.offset), columns) is Span { first, last }
+    and progress.first_page == measured_pages(chapters[..place.chapter]) + first + 1
+    and progress.last_page == measured_pages(chapters[..place.chapter]) + last + 1
+}
+
+spec fn measured_pages(chapters: [Chapter]) -> Int {
   chapters.sum(chapter => chapter.pagination?.starts.size else 0)
 }
 

@@ -47,13 +47,7 @@ pub fn arrange(
     (pagination.halves[page.index] == :both) == (result == :wide(page))
   }
 
-  // The earlier page is on the side where reading starts.
-  claim if result is :pair(left, right) {
-    columns == :two
-      and (if direction == :left_to_right { left } else { right }) == result.pages()[0]
-  }
-
-  claim if result is :single(_) { columns == :one }
+  claim suits(result, columns, direction)
 
   Span { first, last } = pagination.span(index, columns)
   earlier = page_of(chapter, pagination, first)
@@ -67,7 +61,21 @@ pub fn arrange(
   }
 }
 
-pub fn page_of(chapter: Int, pagination: Pagination, index: Int) -> Page {
+// A spread fits the screen, and its earlier page is on the side where reading starts.
+pub spec fn suits(shown: Spread, columns: Columns, direction: Direction) -> Bool {
+  match shown {
+    :single(_) => columns == :one
+    :wide(_) => true
+    :pair(left, right) => {
+      leading = if direction == :left_to_right { left } else { right }
+      columns == :two
+        and leading is some(first)
+        and shown.pages().all(page => first.index <= page.index)
+    }
+  }
+}
+
+fn page_of(chapter: Int, pagination: Pagination, index: Int) -> Page {
   require 0 <= index < pagination.starts.size
 
   Page { chapter, index, start: pagination.starts[index], end: pagination.end(index) }
