@@ -56,12 +56,13 @@ pub spec fn has_true_pages(
   place: Place,
   columns: Columns,
 ) -> Bool {
-  is_in_book(chapters, place)
-    and progress.page_count == measured_pages(chapters)
-    and chapters[place.chapter].pagination is some(pages)
-    and pages.span(pages.page_at(place.offset), columns) is Span { first, last }
-    and progress.first_page == measured_pages(chapters[..place.chapter]) + first + 1
-    and progress.last_page == measured_pages(chapters[..place.chapter]) + last + 1
+  if not is_in_book(chapters, place) { return false }
+  pages = chapters[place.chapter].pagination else return false
+  span = pages.span(pages.page_at(place.offset), columns)
+  earlier = measured_pages(chapters[..place.chapter])
+  progress.page_count == measured_pages(chapters)
+    and progress.first_page == earlier + span.first + 1
+    and progress.last_page == earlier + span.last + 1
 }
 
 spec fn measured_pages(chapters: [Chapter]) -> Int {
