@@ -183,6 +183,66 @@ test "the estimate starts from the guess, learns from full pages and ends exact"
   expect book.page_numbers() == "4-4 of about 4"
 }
 
+test "pictures at the front count as their own pages, and the text is learned from" {
+  var book = Turner([6] + List.filled(20, 30_000))
+  expect book.page_numbers() == "1-1 of about 401"
+  book.measure(0, 1)
+  expect book.page_numbers() == "1-1 of about 406"
+  book.jump(at(11, 15_000))
+  expect book.page_numbers() == "217-217 of about 406"
+  book.measure(1, 1000)
+  expect book.page_numbers() == "322-322 of about 606"
+}
+
+// Returns a book's page count when only its first chapter is measured.
+fn count_after_first(lengths: [Int], breaks: [Int]) -> Int {
+  var book = Turner(lengths)
+  book.supply(book.request(0), breaks)
+  book.progress().page_count
+}
+
+test "a few title pages don't set the estimate for a novel" {
+  expect count_after_first([800] + List.filled(20, 30_000), [20, 120, 700]) == 404
+}
+
+test "a comic's chapters are learned from, since none is short beside the others" {
+  expect count_after_first(List.filled(8, 24), List.filled_by(24, offset => offset)) == 192
+}
+
+test "exactly a quarter of the mean isn't short, and an edit elsewhere can change that" {
+  var book = Turner([100, 700])
+  book.supply(book.request(0), [10])
+  expect book.progress().page_count == 72
+  book.set_length(1, 701)
+  expect book.progress().page_count == 3
+  book.set_length(1, 700)
+  expect book.progress().page_count == 72
+}
+
+test "a book with a short chapter still ends exact" {
+  var book = Turner([6, 3000])
+  book.measure(0, 1)
+  expect book.page_numbers() == "1-1 of about 8"
+  book.measure(1, 1000)
+  expect book.page_numbers() == "1-1 of 9"
+}
+
+test "an empty chapter adds one offset to the length that the mean is taken of" {
+  expect count_after_first([100, 1099, 0], [10]) == 113
+  expect count_after_first([100, 1100, 0], [10]) == 4
+}
+
+test "what's short is decided exactly in the longest book" {
+  most = Int.max_value()
+  expect count_after_first([1 << 62, (1 << 62) - 1], [1 << 61]) == 4
+
+  // A quarter of the mean is an eighth of an offset less than this.
+  least = 1 << 60
+  expect count_after_first([least, most - least], [1 << 59]) == 16
+  expect count_after_first([least - 1, most - least + 1], [1 << 59])
+    == 2 + (most - least + 1).ceil_div(1500)
+}
+
 test "a slider's position leads back to itself, at any size" {
   var book = Turner([3, 0, 4])
   position = each(0..8)
