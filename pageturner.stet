@@ -141,7 +141,18 @@ pub fn Turner.progress(self) -> Progress {
     progress.has_true_pages(result, @chapters, @anchor, @layout.columns)
   }
 
+  claim progress.counts_pages(result, @page_counts(), @anchor.chapter)
+
   progress.estimate(@chapters, @anchor, @layout.columns, @layout.page_length_guess)
+}
+
+// How many pages `progress` takes each chapter to have.
+pub spec fn Turner.page_counts(self) -> [Int] {
+  progress.page_counts(@chapters, @layout.page_length_guess)
+}
+
+pub spec fn Turner.is_short(self, index: Int) -> Bool {
+  0 <= index < @chapters.size and progress.is_short(@chapters[index].length, @chapters)
 }
 
 // Returns the character at a position in the whole book, as for a slider that runs from 0 up to

@@ -32,8 +32,9 @@ pub fn estimate(chapters: [Chapter], place: Place, columns: Columns, guess: Int)
   claim 1 <= result.first_page <= result.last_page <= result.page_count
   claim result.is_exact == every chapter in chapters { chapter.pagination is not none }
   claim if result.is_exact { has_true_pages(result, chapters, place, columns) }
+  claim counts_pages(result, page_counts(chapters, guess), place.chapter)
 
-  density = measured_density(chapters) else Density { pages: 1, length: guess }
+  density = likely_density(chapters, guess)
   earlier = pages_before(chapters, place.chapter, density)
   total = pages_before(chapters, chapters.size, density)
   span = span_at(chapters[place.chapter], place.offset, columns, density)
@@ -69,9 +70,31 @@ spec fn measured_pages(chapters: [Chapter]) -> Int {
   chapters.sum(chapter => chapter.pagination?.starts.size else 0)
 }
 
+// Whether a length is less than a quarter of the book's mean chapter length.
+pub spec fn is_short(length: Int, chapters: [Chapter]) -> Bool {
+  4 * chapters.size * length < total_extent(chapters)
+}
+
+// How many pages each chapter is taken to have. No book is too long for an Int, so that case is
+// only here to give every list an answer.
+pub spec fn page_counts(chapters: [Chapter], guess: Int) -> [Int] {
+  if guess < 1 or total_extent(chapters) > Int.max_value() { return [] }
+  density = likely_density(chapters, guess)
+  chapters.map(chapter => page_count(chapter, density))
+}
+
+// Whether the page numbers come from these counts, for a reader in the chapter at an index.
+pub spec fn counts_pages(progress: Progress, counts: [Int], index: Int) -> Bool {
+  0 <= index < counts.size
+    and progress.page_count == counts.sum()
+    and progress.first_page > counts[..index].sum()
+    and progress.last_page <= counts[..index].sum() + counts[index]
+}
+
 // A chapter's last page is left out, since it's seldom full. Otherwise a title page would suggest
 // that the whole book has a few words on each page.
-fn measured_density(chapters: [Chapter]) -> Density? {
+fn likely_density(chapters: [Chapter], guess: Int) -> Density {
+  require guess >= 1
   proved require total_extent(chapters) <= Int.max_value()
 
   var pages = 0, length = 0
@@ -85,7 +108,7 @@ fn measured_density(chapters: [Chapter]) -> Density? {
     length += measured.starts[last]
   }
 
-  if pages == 0 { none } else { Density { pages, length } }
+  if pages == 0 { Density { pages: 1, length: guess } } else { Density { pages, length } }
 }
 
 fn Density.page_at(self, offset: Int) -> Int {
