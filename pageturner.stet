@@ -32,7 +32,7 @@ pub type PageLength = Int where it >= 1
 pub data Layout {
   columns: Columns = :one,
   // Roughly how many offsets fill a page. It's only used to estimate page numbers, and only until a
-  // chapter of more than one page has been measured.
+  // chapter that isn't short (see `progress`) has been measured at more than one page.
   page_length_guess: PageLength = 1500,
 }
 
@@ -133,6 +133,8 @@ pub spec fn Turner.is_measured(self, index: Int) -> Bool {
 }
 
 // Says how far through the book the reader is. It always has an answer, however little is measured.
+// Unmeasured chapters are estimated from the measured ones, apart from any that's short, which
+// means less than a quarter of the mean chapter length.
 pub fn Turner.progress(self) -> Progress {
   claim 0 <= result.position < result.length
   claim 1 <= result.first_page <= result.last_page <= result.page_count

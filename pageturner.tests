@@ -257,11 +257,15 @@ test "a book may be as long as an Int can count, and no longer" {
   most = Int.max_value()
   expect Turner([most, 0]) fails :too_long
 
-  var book = Turner([most - 2, 2], Layout { page_length_guess: each(1, most) })
+  (guess, pages) = each((1, most), (most, 3))
+  var book = Turner([most - 2, 2], Layout { page_length_guess: guess })
   book.jump(at(1, 1))
   expect book.progress().position == most - 1
   book.measure(1, 1)
-  expect book.progress().last_page == most and book.progress().page_count == most
+  expect book.progress().last_page == pages and book.progress().page_count == pages
+
+  // Here a page for each offset is learned, and not guessed.
+  expect count_after_first([1 << 60, most - (1 << 60)], [1]) == most - (1 << 60) + 2
 }
 
 // Returns where an anchor ends up when part of a chapter of 100 characters is replaced.

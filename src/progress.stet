@@ -75,10 +75,9 @@ pub spec fn is_short(length: Int, chapters: [Chapter]) -> Bool {
   4 * chapters.size * length < total_extent(chapters)
 }
 
-// How many pages each chapter is taken to have. No book is too long for an Int, so that case is
-// only here to give every list an answer.
+// How many pages each chapter is taken to have. It's empty for arguments that no Turner holds.
 pub spec fn page_counts(chapters: [Chapter], guess: Int) -> [Int] {
-  if guess < 1 or total_extent(chapters) > Int.max_value() { return [] }
+  if guess < 1 or chapters.size == 0 or total_extent(chapters) > Int.max_value() { return [] }
   density = likely_density(chapters, guess)
   chapters.map(chapter => page_count(chapter, density))
 }
@@ -91,24 +90,48 @@ pub spec fn counts_pages(progress: Progress, counts: [Int], index: Int) -> Bool 
     and progress.last_page <= counts[..index].sum() + counts[index]
 }
 
-// A chapter's last page is left out, since it's seldom full. Otherwise a title page would suggest
-// that the whole book has a few words on each page.
+// Learns from the chapters' samples, or uses the guess if they have no pages.
 fn likely_density(chapters: [Chapter], guess: Int) -> Density {
   require guess >= 1
-  proved require total_extent(chapters) <= Int.max_value()
+  proved require chapters.size >= 1 and total_extent(chapters) <= Int.max_value()
+
+  spec least = total_extent(chapters).ceil_div(4 * chapters.size)
+  spec all_pages = chapters.sum(chapter => sample(chapter, least).pages)
+  spec all_length = chapters.sum(chapter => sample(chapter, least).length)
+
+  claim result.pages == if all_pages == 0 { 1 } else { all_pages }
+  claim result.length == if all_pages == 0 { guess } else { all_length }
+
+  // A whole length is less than a quarter of the mean just when it's less than this.
+  short_below = extent_before(chapters, chapters.size).ceil_div(4 * chapters.size)
 
   var pages = 0, length = 0
   for index, chapter in chapters {
     invariant 0 <= pages <= length <= total_extent(chapters[..index])
+    invariant pages == chapters[..index].sum(each => sample(each, short_below).pages)
+    invariant length == chapters[..index].sum(each => sample(each, short_below).length)
 
     proof extents_add_up(chapters, index)
-    measured = chapter.pagination else continue
-    last = measured.page_count() - 1
-    pages += last
-    length += measured.starts[last]
+    found = sample(chapter, short_below)
+    pages += found.pages
+    length += found.length
   }
 
   if pages == 0 { Density { pages: 1, length: guess } } else { Density { pages, length } }
+}
+
+// The pages of a chapter that the others are estimated from, and the offsets that they hold.
+data Sample { pages: Int = 0, length: Int = 0 }
+
+// A short chapter is left out, since it's often pictures or title pages. So is any chapter's last
+// page, since it's seldom full.
+fn sample(chapter: Chapter, short_below: Int) -> Sample {
+  claim 0 <= result.pages <= result.length < extent(chapter.length)
+
+  if chapter.length < short_below { return Sample {} }
+  measured = chapter.pagination else return Sample {}
+  last = measured.page_count() - 1
+  Sample { pages: last, length: measured.starts[last] }
 }
 
 fn Density.page_at(self, offset: Int) -> Int {
