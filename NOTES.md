@@ -14,6 +14,7 @@
 5. I never see pages that were measured for an earlier size or an earlier text.
 6. When text is added or removed elsewhere, I keep my character.
 7. My page number is never beyond the page count, and both are exact once the whole book is measured.
+8. Measuring a short chapter never changes how many pages another chapter is estimated to have. README.md says what's short.
 
 ## Other rules
 - A turn in either direction puts the anchor on the first character of the new spread. One that's refused at a cover leaves it alone.
@@ -25,5 +26,4 @@
 - A second answer to the same request replaces the first. If it's for the chapter on screen, that spread is returned again to be redrawn.
 - If an edit removes the anchor's character, the anchor goes to the start of the edit, or to the chapter's last character if the chapter now ends there.
 - When nobody is waiting, the nearest unmeasured chapter is asked for, and the later of two that are equally near.
-- An unmeasured chapter is estimated from the measured chapters' pages, leaving out the last page of each. Until there are any, `page_length_guess` is used, which is 1,500 by default.
 - The fraction read is the share of the content before the anchor, so it doesn't move with the size, and is short of 100% on the last spread. There, `last_page` equals `page_count`.

@@ -56,6 +56,13 @@ demo/main.stet is a fuller reader, with word wrapping, facing pages and a double
 - Bad input fails with a `Problem`, and changes nothing.
 - A turn takes time in the logarithm of its chapter's page count. `progress`, `place_at`, `next_request`, `resize` and edits may look at every chapter.
 
+## How pages are estimated
+A measured chapter counts its true pages. The rest are estimated from the mean length of the pages measured so far, leaving out each chapter's last page, and all the pages of a short chapter. Until a chapter that isn't short has been measured at more than one page, `page_length_guess` is used, which is 1,500 by default.
+
+A chapter is **short** if its length is less than a quarter of the book's mean chapter length. The mean is `progress().length` divided by the number of chapters, with no rounding, and exactly a quarter isn't short. Today's lengths decide, so an edit to any chapter can change which are short.
+
+So a few pictures or title pages at the front don't set the estimate for a novel. But a long chapter that's unlike the rest can still mislead it.
+
 ## What's proved
 - With no turn waiting, any number of size changes, direction changes and measurements leaves the anchor where it was. Whenever its chapter is measured, its character is on screen.
 - Turning forward from the start of a measured book shows every page exactly once, in order, and comes to an end. A turn in either direction goes to the neighboring spread, and is refused only at the covers.
@@ -65,14 +72,16 @@ demo/main.stet is a fuller reader, with word wrapping, facing pages and a double
 - A size change or an edit outdates the measurements and requests that it affects, and an answer to an outdated request changes nothing.
 - An edit leaves the anchor on its character, unless it removes that character.
 - The page numbers are never beyond the page count, and are exact once every chapter is measured.
+- Measuring a short chapter never changes how many pages another chapter is estimated to have.
 - No length or offset causes an overflow or an index out of range.
 
 The laws that span several calls are in proved.stet, and the rest are beside the code.
 
 ## What's only tested
 - The list of spreads that `supply` returns, and so that every page is handed to you once when turns had to wait.
-- Where the anchor goes when its character is removed, and how good the estimates are.
+- Where the anchor goes when its character is removed.
+- The rest of the rule for estimates: that every chapter that isn't short is learned from, and the numbers that come of it.
 
-tests/model.tests compares generated mixes of calls and late answers with a plain model. test/large_book.stet reads a million pages in 10,000 chapters.
+tests/model.tests compares generated mixes of calls and late answers with a plain model, and tests/estimates.tests compares the estimates with another. test/large_book.stet reads a million pages in 10,000 chapters.
 
 Two things are checked at run time: that a queued turn leads to a measured chapter, and that a chapter's count of revisions fits in an Int.
