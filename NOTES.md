@@ -1,11 +1,5 @@
 # Notes
 
-## Open questions about the spec
-- **May a spread hold pages of two chapters?** Here it may not. If it could, the pairing would depend on every earlier chapter, and pages would swap sides as those were measured. So a comic goes in as one chapter with an offset for each picture, and not as a chapter for each picture.
-- **Do the spreads that queued turns go past count as shown?** Three queued turns end three spreads on, as they would have without the wait. The spreads on the way are handed to the caller in order, and it decides whether to flick through them.
-- **Is a double-width picture one page or two?** Here it's one page that fills a spread. With one page on screen it's still shown whole, and the caller scales it.
-- **Does "chapter lengths change" mean pages or content?** Both are handled.
-
 ## Rules that must always hold
 1. However often I change the type size or rotate the screen, the same character stays on screen until I turn or jump.
 2. Turning forward through the book shows me every page exactly once, in order.
@@ -17,6 +11,10 @@
 8. Measuring a short chapter never changes how many pages another chapter is estimated to have. README.md says what's short.
 
 ## Other rules
+- A spread never holds pages of two chapters, so pages don't swap sides as earlier chapters are measured. Pictures that should face each other go in one chapter, with an offset for each.
+- The spreads that queued turns go past count as shown. They're handed to the caller in order, and it decides whether to flick through them.
+- A double-width picture is one page that fills a spread. With one page on screen it's still shown whole, and the caller scales it.
+- A chapter's length may change in pages or in content, and the place is kept through both.
 - A turn in either direction puts the anchor on the first character of the new spread. One that's refused at a cover leaves it alone.
 - While a turn is queued, the screen stays as it is, and later turns queue behind it, even ones that go the other way.
 - Queued turns outlast a size change or an edit, and then turn the new pages.
