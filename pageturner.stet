@@ -153,10 +153,6 @@ pub spec fn Turner.page_counts(self) -> [Int] {
   progress.page_counts(@chapters, @layout.page_length_guess)
 }
 
-pub spec fn Turner.is_short(self, index: Int) -> Bool {
-  0 <= index < @chapters.size and progress.is_short(@chapters[index].length, @chapters)
-}
-
 // Returns the character at a position in the whole book, as for a slider that runs from 0 up to
 // `progress().length`. It's none if the position is outside the book.
 pub fn Turner.place_at(self, position: Int) -> Place? {
@@ -366,11 +362,22 @@ pub fn Turner.supply(
       and pages.is_measured_as((old @chapters)[index].length, breaks, wide)
   }
 
+  // Measuring a short chapter never changes how many pages another is estimated to have.
+  claim if progress.is_short(old @chapters, index) {
+    progress.differ_only_at((old self).page_counts(), @page_counts(), index)
+  }
+
   @check_chapter(request.chapter)
   if request.revision != @chapters[request.chapter].revision { return :stale }
 
   pages = Pagination(@chapters[request.chapter].length, breaks, wide)
   @chapters[request.chapter] = @chapters[request.chapter].measured(pages)
+  proof progress.short_chapter_has_no_say(
+    old @chapters,
+    @chapters,
+    index,
+    @layout.page_length_guess,
+  )
 
   var places = List<Place>()
   if request.chapter == @anchor.chapter { places.push(@anchor) }

@@ -64,17 +64,3 @@ pub fn look_at_pictures(edit book: Turner, request: Request, breaks: [Int], wide
 
   book.supply(request, breaks, wide)
 }
-
-// Measuring a short chapter never changes how many pages another chapter is estimated to have.
-pub fn measure_short_chapter(edit book: Turner, request: Request, breaks: [Int], wide: [Int]) {
-  proved require book.is_short(request.chapter)
-
-  spec before = (old book).page_counts()
-
-  claim book.page_counts().size == before.size
-  claim every index, count in book.page_counts() {
-    index == request.chapter or count == before[index]
-  }
-
-  book.supply(request, breaks, wide)
-}

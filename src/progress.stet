@@ -70,9 +70,9 @@ spec fn measured_pages(chapters: [Chapter]) -> Int {
   chapters.sum(chapter => chapter.pagination?.starts.size else 0)
 }
 
-// Whether a length is less than a quarter of the book's mean chapter length.
-pub spec fn is_short(length: Int, chapters: [Chapter]) -> Bool {
-  4 * chapters.size * length < total_extent(chapters)
+// Whether a chapter's length is less than a quarter of the mean.
+pub spec fn is_short(chapters: [Chapter], index: Int) -> Bool {
+  0 <= index < chapters.size and 4 * chapters.size * chapters[index].length < total_extent(chapters)
 }
 
 // How many pages each chapter is taken to have. It's empty for arguments that no Turner holds.
@@ -88,6 +88,23 @@ pub spec fn counts_pages(progress: Progress, counts: [Int], index: Int) -> Bool 
     and progress.page_count == counts.sum()
     and progress.first_page > counts[..index].sum()
     and progress.last_page <= counts[..index].sum() + counts[index]
+}
+
+pub spec fn differ_only_at(before: [Int], after: [Int], index: Int) -> Bool {
+  after.size == before.size and every at, count in after { at == index or count == before[at] }
+}
+
+pub proof fn short_chapter_has_no_say(before: [Chapter], after: [Chapter], index: Int, guess: Int) {
+  require after.size == before.size
+  require every at, chapter in after {
+    chapter.length == before[at].length and (at == index or identical(chapter, before[at]))
+  }
+
+  claim if is_short(before, index) {
+    differ_only_at(page_counts(before, guess), page_counts(after, guess), index)
+  }
+
+  prove total_extent(after) == total_extent(before)
 }
 
 // Learns from the chapters' samples, or uses the guess if they have no pages.
