@@ -1,7 +1,8 @@
 // Compares the estimated page numbers with the README's rule, in books whose chapters differ far
-// more in length than those of model.tests.
+// more in length than those of model.tests. They have more chapters too, so it also compares which
+// one is asked for.
 
-import pageturner { Layout, Turner }
+import pageturner { Layout, Place, Turner }
 
 type Digit = Int where 0 <= it <= 9
 type Guess = Int where 1 <= it <= 2000
@@ -22,10 +23,28 @@ fn Length.offsets(self) -> Int { @digit * @scale.unit }
 // `starts` has the first offset of each page, and is empty until the chapter is measured.
 data Chapter { length: Int, starts: List<Int> = [] }
 
-type Model { chapters: List<Chapter>, guess: Int }
+type Model { chapters: List<Chapter>, guess: Int, anchor: Place = Place { chapter: 0, offset: 0 } }
+
+// The position in the book at which a chapter starts.
+fn Model.start_of(self, index: Int) -> Int { @chapters[..index].sum(each => max(each.length, 1)) }
+
+fn Model.length(self) -> Int { @start_of(@chapters.size) }
+
+fn Model.indexes(self) -> List<Int> { List.filled_by(@chapters.size, index => index) }
+
+fn Model.jump(edit self, position: Int) {
+  chapter = @indexes().count(index => @start_of(index) <= position) - 1
+  @anchor = Place { chapter, offset: position - @start_of(chapter) }
+}
+
+// No turn is ever queued here, so this is just the nearest one that isn't measured.
+fn Model.next_chapter(self) -> Int? {
+  unmeasured = @indexes().filter(index => @chapters[index].starts.is_empty())
+  unmeasured.min_by(index => ((index - @anchor.chapter).abs(), -index))
+}
 
 fn Model.is_short(self, chapter: Chapter) -> Bool {
-  4 * i128(chapter.length) * @chapters.size < @chapters.sum(each => max(each.length, 1))
+  4 * i128(chapter.length) * @chapters.size < @length()
 }
 
 // Counts a chapter's pages up to the one that holds an offset, including that one.
@@ -69,10 +88,15 @@ test "the page numbers follow the rule for estimates, through any mix of calls" 
       :set_length(pick, length) => {
         index = Int(pick) % lengths.size
         model.chapters[index] = Chapter { length: length.offsets() }
+        if index == model.anchor.chapter and model.anchor.offset >= length.offsets() {
+          model.anchor.offset = max(length.offsets() - 1, 0)
+        }
+
         book.set_length(index, length.offsets())
       }
       :jump(tenth) => {
-        position = book.progress().length / 10 * tenth
+        position = model.length() / 10 * tenth
+        model.jump(position)
         book.jump(book.place_at(position) else panic("it's in the book"))
       }
       :resize(next) => {
@@ -82,9 +106,15 @@ test "the page numbers follow the rule for estimates, through any mix of calls" 
       }
     }
 
+    current = model.chapters[model.anchor.chapter]
+    expect book.anchor == model.anchor
+    expect book.is_waiting() == current.starts.is_empty()
+    expect book.next_request()?.chapter == model.next_chapter()
+
     counts = model.page_counts()
-    within = model.pages_to(model.chapters[book.anchor.chapter], book.anchor.offset)
+    within = model.pages_to(current, model.anchor.offset)
+    expect book.progress().length == model.length()
     expect book.progress().page_count == counts.sum()
-    expect book.progress().first_page == counts[..book.anchor.chapter].sum() + within
+    expect book.progress().first_page == counts[..model.anchor.chapter].sum() + within
   }
 }

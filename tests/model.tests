@@ -6,6 +6,7 @@ import pageturner { Direction, Edit, Layout, Page, Place, Request, Spread, Turn,
 type Glyph = letter | picture | wide_picture
 type Content = List<Glyph> where it.size <= 12
 type Contents = List<Content> where 1 <= it.size <= 4
+type Length = Int where 0 <= it <= 12
 type Capacity = Int where 1 <= it <= 4
 
 data Screen { capacity: Capacity, is_two_up: Bool, direction: Direction }
@@ -137,6 +138,25 @@ fn Model.catch_up(edit self) -> List<Spread> {
   shown
 }
 
+// The chapter that holds the reader up: their own, or the one that a queued turn leads into.
+fn Model.awaited_chapter(self) -> Int? {
+  if not @measured.has(@anchor.chapter) { return @anchor.chapter }
+  @queue.first().map(turn => @anchor.chapter + if turn == :forward { 1 } else { -1 })
+}
+
+fn Model.next_chapter(self) -> Int? {
+  if @awaited_chapter() is some(chapter) { return chapter }
+  unmeasured = List.filled_by(@chapters.size, at => at).filter(at => not @measured.has(at))
+  unmeasured.min_by(at => ((at - @anchor.chapter).abs(), -at))
+}
+
+fn Model.set_length(edit self, chapter: Int, length: Int) {
+  @chapters[chapter].truncate(length)
+  @chapters[chapter].grow_to(length, :letter)
+  _ = @measured.swap_remove(chapter)
+  if chapter == @anchor.chapter and @anchor.offset >= length { @anchor.offset = max(length - 1, 0) }
+}
+
 fn Model.splice(edit self, chapter: Int, start: Int, end: Int, added: [Glyph]) {
   glyphs = copy @chapters[chapter]
   @chapters[chapter] = glyphs[..start] + added + glyphs[end..]
@@ -152,8 +172,10 @@ fn Model.splice(edit self, chapter: Int, start: Int, end: Int, added: [Glyph]) {
 type Action =
   | turn(Turn)
   | jump(u8, u8)
-  | resize(Screen)
+  | resize(Capacity, Bool)
+  | set_direction(Direction)
   | splice(u8, u8, u8, Content)
+  | set_length(u8, Length)
   | serve
   | begin_measuring(u8)
   | finish_measuring(u8)
@@ -180,12 +202,15 @@ test "any mix of calls agrees with the model" (
         model.queue.clear()
         book.jump(model.anchor)
       }
-      :resize(next) => {
-        model.screen = next
+      :resize(capacity, is_two_up) => {
+        model.screen = Screen { ..model.screen, capacity, is_two_up }
         model.measured = Set()
         outdated.append(answers.map(answer => answer.request))
-        book.resize(next.layout())
-        book.set_direction(next.direction)
+        book.resize(model.screen.layout())
+      }
+      :set_direction(direction) => {
+        model.screen.direction = direction
+        book.set_direction(direction)
       }
       :splice(pick, a, b, added) => {
         chapter = Int(pick) % contents.size
@@ -193,6 +218,12 @@ test "any mix of calls agrees with the model" (
         model.splice(chapter, ends[0], ends[1], added)
         outdated.append(answers.map(answer => answer.request).filter(r => r.chapter == chapter))
         book.edit_chapter(chapter, Edit { start: ends[0], end: ends[1], inserted: added.size })
+      }
+      :set_length(pick, length) => {
+        chapter = Int(pick) % contents.size
+        model.set_length(chapter, length)
+        outdated.append(answers.map(answer => answer.request).filter(r => r.chapter == chapter))
+        book.set_length(chapter, length)
       }
       :serve => if book.next_request() is some(request) {
         answer = measure(request, model.chapters[request.chapter], model.screen)
@@ -230,6 +261,10 @@ fn supply_both(edit book: Turner, edit model: Model, answer: Answer) {
 fn expect_same(book: Turner, model: Model) {
   expect book.anchor == model.anchor and book.queue == model.queue
   expect book.spread() == model.spread()
+  expect book.layout == model.screen.layout() and book.direction == model.screen.direction
+  expect book.chapter_count() == model.chapters.size
+  expect book.is_waiting() == (model.awaited_chapter() is not none)
+  expect book.next_request()?.chapter == model.next_chapter()
 
   progress = book.progress()
   expect book.place_at(progress.position) == model.anchor
