@@ -70,6 +70,10 @@ pub type Turner {
     step(@chapters, @anchor, @queue[0], @layout.columns) is :needs(_)
   }
 
+  // Each setting is changed by just one call.
+  claim every pub method except [set_direction] { @direction == old @direction }
+  claim every pub method except [resize] { @layout == old @layout }
+
 // Opens a book at its start. The chapters' lengths may be in any unit, such as bytes or characters,
 // as long as every offset is in that unit too.
 pub fn Turner.new(
@@ -349,7 +353,7 @@ pub fn Turner.supply(
     succeeds == is_valid_measurement((old @chapters)[index].length, breaks, wide)
   }
 
-  claim @chapters.size == old @chapters.size and @layout == old @layout
+  claim @chapters.size == old @chapters.size
   claim every at, after in @chapters {
     after.length == (old @chapters)[at].length
       and after.revision == (old @chapters)[at].revision
