@@ -200,6 +200,7 @@ pub fn Turner.edit_chapter(edit self, index: Int, change: Edit) fails Problem {
   claim if index != from.chapter { @anchor == from }
   claim if succeeds and index == from.chapter {
     change.keeps_character(before[index].length, from.offset, @anchor.offset)
+      and change.stays_at_gap(before[index].length, from.offset, @anchor.offset)
   }
 
   claim if succeeds {
@@ -227,12 +228,28 @@ pub fn Turner.edit_chapter(edit self, index: Int, change: Edit) fails Problem {
 // Call this when a chapter grows or shrinks at its end, or when its length turns out to be wrong.
 // Even if the length is the same, the chapter has to be measured again, as after a picture loads.
 pub fn Turner.set_length(edit self, index: Int, length: Int) fails Problem {
+  spec before = old @chapters
+  spec from = old @anchor
+
+  claim succeeds
+    == (0 <= index < before.size
+      and length >= 0
+      and total_extent(before) - extent(before[index].length) + max(length, 1) <= Int.max_value())
+
   claim if fails { identical(self, old self) } else { @chapters[index].length == length }
-  claim if index != old @anchor.chapter or old @anchor.offset < length { @anchor == old @anchor }
+  claim if succeeds and index == from.chapter and from.offset >= length {
+    @anchor.chapter == index and @anchor.offset == max(length - 1, 0)
+  } else {
+    @anchor == from
+  }
+
   claim @queue == old @queue
   claim if succeeds {
-    not @is_measured(index) and @chapters[index].revision > (old @chapters)[index].revision
+    not @is_measured(index) and @chapters[index].revision > before[index].revision
   }
+
+  claim @chapters.size == before.size
+  claim every at, after in @chapters { at == index or identical(after, before[at]) }
 
   @check_chapter(index)
   if length < 0 { fail :negative_length(length) }

@@ -33,6 +33,7 @@ pub fn new_offset(change: Edit, length: Int, offset: Int) -> Int {
 
   claim 0 <= result < extent(length + change.growth())
   claim change.keeps_character(length, offset, result)
+  claim change.stays_at_gap(length, offset, result)
 
   // An empty chapter has no character to follow, and its reader hasn't seen any of the new text.
   if offset < change.start or length == 0 { return offset }
@@ -50,4 +51,13 @@ pub fn new_offset(change: Edit, length: Int, offset: Int) -> Int {
 pub spec fn Edit.keeps_character(self, length: Int, from: Int, to: Int) -> Bool {
   (if from < @start { to == from })
     and if @end <= from < length { length + @growth() - to == length - from }
+}
+
+// A reader whose character is removed, or who had none, is left where the edit starts. If the
+// chapter now ends there, that's on its last character.
+pub spec fn Edit.stays_at_gap(self, length: Int, from: Int, to: Int) -> Bool {
+  ends_at_gap = @start > 0 and @end == length and @inserted == 0
+  if @start <= from < @end or length == 0 {
+    to == if ends_at_gap { @start - 1 } else { @start }
+  }
 }
