@@ -15,7 +15,9 @@ import ./src/pagination { Pagination, extent, is_valid_measurement }
 import ./src/problem
 import ./src/progress
 import ./src/spread
-import ./src/turning { has_taken_turns, is_at_edge, is_next_spread, spread_at, step, take_turns }
+import ./src/turning {
+  has_taken_turns, is_at_edge, is_next_spread, spread_at, starts_at, step, take_turns,
+}
 
 pub type Columns = pagination.Columns
 pub type Direction = spread.Direction
@@ -273,7 +275,12 @@ pub fn Turner.turn(edit self, turn: Turn) -> ignorable Turned {
 
   claim identical(self, Turner { ..old self, anchor: @anchor, queue: @queue })
   claim @queue == if result == :queued { old @queue + [turn] } else { old @queue }
-  claim if result != :moved { @anchor == old @anchor }
+  claim if result == :moved {
+    @spread() is some(shown) and starts_at(shown, @anchor)
+  } else {
+    @anchor == old @anchor
+  }
+
   claim if result == :moved {
     old @queue.size == 0 and before is some(from) and @spread() is some(to) and match turn {
       :forward => is_next_spread(@chapters, from, to)

@@ -125,6 +125,11 @@ pub spec fn first_page(shown: Spread) -> Page? { shown.pages().first() }
 
 pub spec fn last_page(shown: Spread) -> Page? { shown.pages().last() }
 
+// Whether a place is a spread's first character.
+pub spec fn starts_at(shown: Spread, place: Place) -> Bool {
+  first_page(shown) is some(page) and page.chapter == place.chapter and page.start == place.offset
+}
+
 pub spec fn opens_chapter(page: Page) -> Bool { page.index == 0 and page.start == 0 }
 
 pub spec fn closes_chapter(chapters: [Chapter], page: Page) -> Bool {
@@ -169,6 +174,7 @@ pub proof fn turns_to_the_neighbor(
   claim if step(chapters, from, turn, columns) is :to(place) {
     spread_at(chapters, from, columns, direction) is some(before)
       and spread_at(chapters, place, columns, direction) is some(after)
+      and starts_at(after, place)
       and match turn {
         :forward => is_next_spread(chapters, before, after)
         :back => is_next_spread(chapters, after, before)
