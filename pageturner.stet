@@ -341,6 +341,10 @@ pub fn Turner.next_request(self) -> Request? {
       and step(@chapters, @anchor, @queue[0], @layout.columns) == :needs(request.chapter)
   }
 
+  claim if not @is_waiting() and result is some(request) {
+    chapter.is_nearest_unmeasured(@chapters, @anchor.chapter, request.chapter)
+  }
+
   index = try (@awaited_chapter() else nearest_unmeasured(@chapters, @anchor.chapter))
   Request { chapter: index, revision: @chapters[index].revision }
 }
@@ -353,6 +357,9 @@ fn Turner.awaited_chapter(self) -> Int? {
 
 // Returns a request for a chapter of your choice, as for breaks that you have in a cache.
 pub fn Turner.request(self, index: Int) -> Request fails Problem {
+  claim succeeds == (0 <= index < @chapters.size)
+  claim if succeeds { result.chapter == index and @is_current(result) }
+
   @check_chapter(index)
   Request { chapter: index, revision: @chapters[index].revision }
 }

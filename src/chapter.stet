@@ -69,13 +69,7 @@ pub fn nearest_unmeasured(chapters: [Chapter], from: Int) -> Int? {
   require 0 <= from < chapters.size
 
   claim (result is none) == every chapter in chapters { chapter.pagination is not none }
-  claim if result is some(found) {
-    0 <= found < chapters.size
-      and chapters[found].pagination is none
-      and every index, chapter in chapters {
-        chapter.pagination is not none or (index - from).abs() >= (found - from).abs()
-      }
-  }
+  claim if result is some(found) { is_nearest_unmeasured(chapters, from, found) }
 
   for distance in 0..max(from + 1, chapters.size - from) {
     ahead = from + distance
@@ -85,4 +79,14 @@ pub fn nearest_unmeasured(chapters: [Chapter], from: Int) -> Int? {
   }
 
   none
+}
+
+// Every other unmeasured chapter is further away, or else is as near and earlier in the book.
+pub spec fn is_nearest_unmeasured(chapters: [Chapter], from: Int, found: Int) -> Bool {
+  0 <= found < chapters.size
+    and chapters[found].pagination is none
+    and every index, chapter in chapters {
+      further_by = (index - from).abs() - (found - from).abs()
+      chapter.pagination is not none or further_by > 0 or (further_by == 0 and index <= found)
+    }
 }
