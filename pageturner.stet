@@ -397,6 +397,23 @@ pub fn Turner.supply(
       and pages.is_measured_as((old @chapters)[index].length, breaks, wide)
   }
 
+  // It returns the reader's own spread if that was measured, and then one for each turn that moved.
+  claim if succeeds and result is :accepted(shown) {
+    taken = (old @queue)[..old @queue.size - @queue.size]
+    reached = turning.places_reached(@chapters, old @anchor, taken, @layout.columns)
+    @are_spreads_at(
+      shown,
+      if index == old @anchor.chapter { [old @anchor] + reached } else { reached },
+    )
+  }
+
+  // A caller who draws the last of them, or nothing if there are none, has the right screen.
+  claim if succeeds and result is :accepted(shown) {
+    @spread() == (shown.last() else (old self).spread())
+  }
+
+  claim if @anchor != old @anchor { @spread() is some(shown) and starts_at(shown, @anchor) }
+
   // Measuring a short chapter never changes how many pages another is estimated to have.
   claim if progress.is_short(old @chapters, index) {
     progress.differ_only_at((old self).page_counts(), @page_counts(), index)
@@ -424,11 +441,17 @@ pub spec fn Turner.is_current(self, request: Request) -> Bool {
   0 <= request.chapter < @chapters.size and request.revision == @chapters[request.chapter].revision
 }
 
-fn Turner.measured_spread(self, place: Place) -> Spread {
-  proved require is_in_book(@chapters, place)
+spec fn Turner.are_spreads_at(self, spreads: [Spread], places: [Place]) -> Bool {
+  spreads.size == places.size and every at, place in places {
+    is_in_book(@chapters, place)
+      and spread_at(@chapters, place, @layout.columns, @direction) == spreads[at]
+  }
+}
 
-  spread_at(@chapters, place, @layout.columns, @direction)
-    else panic("a turn only leads to a measured chapter")
+fn Turner.measured_spread(self, place: Place) -> Spread {
+  proved require is_in_book(@chapters, place) and @is_measured(place.chapter)
+
+  spread_at(@chapters, place, @layout.columns, @direction) else never
 }
 
 fn Turner.check_chapter(self, index: Int) fails Problem {

@@ -30,10 +30,7 @@ pub fn spread_at(
 pub fn step(chapters: [Chapter], from: Place, turn: Turn, columns: Columns) -> Step {
   proved require is_in_book(chapters, from)
 
-  claim if result is :to(place) {
-    is_in_book(chapters, place) and chapters[place.chapter].pagination is not none
-  }
-
+  claim if result is :to(place) { is_spread_start(chapters, place, columns) }
   claim if result is :needs(index) {
     0 <= index < chapters.size and chapters[index].pagination is none
   }
@@ -64,14 +61,18 @@ pub fn take_turns(
 
   claim is_in_book(chapters, anchor)
   claim has_taken_turns(chapters, old anchor, old queue, anchor, queue, columns)
+  claim result
+    == places_reached(chapters, old anchor, (old queue)[..old queue.size - queue.size], columns)
+  claim anchor == (result.last() else old anchor)
   claim if queue.size > 0 { step(chapters, anchor, queue[0], columns) is :needs(_) }
-  claim every place in result {
-    is_in_book(chapters, place) and chapters[place.chapter].pagination is not none
-  }
+  claim every place in result { is_spread_start(chapters, place, columns) }
 
   var visited = List<Place>(), taken = 0
   while taken < queue.size {
     invariant after_turns(chapters, old anchor, queue[..taken], columns) == anchor
+    invariant visited == places_reached(chapters, old anchor, queue[..taken], columns)
+    invariant anchor == (visited.last() else old anchor)
+    invariant every place in visited { is_spread_start(chapters, place, columns) }
 
     match step(chapters, anchor, queue[taken], columns) {
       :to(place) => {
@@ -119,6 +120,27 @@ pub spec fn after_turns(
     :edge => place
     :needs(_) => none
   }
+}
+
+// Where each of those turns leads, in order. One that's refused at a cover adds nothing.
+pub spec fn places_reached(
+  chapters: [Chapter],
+  from: Place,
+  turns: [Turn],
+  columns: Columns,
+) -> [Place] {
+  turn = turns.last() else return []
+  earlier = turns[..turns.size - 1]
+  reached = places_reached(chapters, from, earlier, columns)
+  place = after_turns(chapters, from, earlier, columns) else return reached
+  if not is_in_book(chapters, place) { return reached }
+  if step(chapters, place, turn, columns) is :to(next) { reached + [next] } else { reached }
+}
+
+pub spec fn is_spread_start(chapters: [Chapter], place: Place, columns: Columns) -> Bool {
+  is_in_book(chapters, place)
+    and chapters[place.chapter].pagination is some(pages)
+    and place.offset == pages.spread_start(pages.page_at(place.offset), columns)
 }
 
 pub spec fn first_page(shown: Spread) -> Page? { shown.pages().first() }
