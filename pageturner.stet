@@ -117,6 +117,7 @@ pub fn Turner.spread(self) -> Spread? {
   }
 
   claim if result is some(shown) { spread.suits(shown, @layout.columns, @direction) }
+  claim if result is some(shown) { turning.is_unbroken(@chapters, shown) }
 
   spread_at(@chapters, @anchor, @layout.columns, @direction)
 }
@@ -400,16 +401,30 @@ pub fn Turner.supply(
   // It returns the reader's own spread if that was measured, and then one for each turn that moved.
   claim if succeeds and result is :accepted(shown) {
     taken = (old @queue)[..old @queue.size - @queue.size]
-    reached = turning.places_reached(@chapters, old @anchor, taken, @layout.columns)
-    @are_spreads_at(
-      shown,
-      if index == old @anchor.chapter { [old @anchor] + reached } else { reached },
-    )
+    moves = turning.places_reached(@chapters, old @anchor, taken, @layout.columns)
+    @are_spreads_at(shown, if index == old @anchor.chapter { [old @anchor] + moves } else { moves })
   }
 
   // A caller who draws the last of them, or nothing if there are none, has the right screen.
   claim if succeeds and result is :accepted(shown) {
     @spread() == (shown.last() else (old self).spread())
+  }
+
+  // If the reader has only turned forward, they carry on from the screen with no gap or repeat.
+  claim if succeeds and result is :accepted(shown) and turning.are_forward(old @queue) {
+    every at in 1..shown.size { is_next_spread(@chapters, shown[at - 1], shown[at]) }
+  }
+
+  claim if succeeds
+      and result is :accepted(shown)
+      and turning.are_forward(old @queue)
+      and index != old @anchor.chapter
+      and shown.size > 0 {
+    (old self).spread() is some(before) and is_next_spread(@chapters, before, shown[0])
+  }
+
+  claim if succeeds and result is :accepted(shown) {
+    every each in shown { turning.is_unbroken(@chapters, each) }
   }
 
   claim if @anchor != old @anchor { @spread() is some(shown) and starts_at(shown, @anchor) }
@@ -433,7 +448,15 @@ pub fn Turner.supply(
 
   var places = List<Place>()
   if request.chapter == @anchor.chapter { places.push(@anchor) }
-  places.append(take_turns(@chapters, edit @anchor, edit @queue, @layout.columns))
+  reached = take_turns(@chapters, edit @anchor, edit @queue, @layout.columns)
+  proof turning.walks_through_neighbors(
+    @chapters,
+    old @anchor,
+    reached,
+    @layout.columns,
+    @direction,
+  )
+  places.append(reached)
   :accepted(places.map(place => @measured_spread(place)))
 }
 

@@ -1,7 +1,9 @@
 // The rules that take several calls to state. This file is only here for its proofs, and the
 // package's users can't import it.
 
-import ./pageturner { Direction, Layout, Page, Place, Request, Turner, has_character }
+import ./pageturner { Direction, Layout, Page, Place, Request, Turned, Turner, has_character }
+
+const first_character = Place { chapter: 0, offset: 0 }
 
 // Anything that happens while the reader only changes settings. An answer may be late or invalid.
 pub type Reflow = resize(Layout) | set_direction(Direction) | supply(Request, List<Int>, List<Int>)
@@ -24,6 +26,88 @@ pub fn reflow(edit book: Turner, changes: [Reflow]) {
       :set_direction(direction) => book.set_direction(direction)
       :supply(request, breaks, wide) => _ = book.supply(request, breaks, wide) catch _ { continue }
     }
+  }
+}
+
+// Anything that happens while the reader only turns forward. An answer may be late or invalid.
+pub type Reading = turn | set_direction(Direction) | supply(Request, List<Int>, List<Int>)
+
+// However turns and answers are interleaved, the pages that the caller is handed run from the
+// book's first to the one on screen, and each comes straight after the one before.
+pub fn read_while_measuring(edit book: Turner, events: [Reading]) -> List<Page> {
+  require book.anchor == first_character and book.queue.is_empty()
+
+  claim has_read_to_screen(book, result)
+
+  var seen = pages_on_screen(book)
+  for event in events {
+    invariant has_read_to_screen(book, seen)
+
+    match event {
+      :turn => _ = turn_and_read(edit book, edit seen)
+      :set_direction(direction) => book.set_direction(direction)
+      :supply(request, breaks, wide) => if not is_redraw(book, request) {
+        supply_and_read(edit book, edit seen, request, breaks, wide)
+      }
+    }
+  }
+
+  seen
+}
+
+spec fn has_read_to_screen(book: Turner, seen: [Page]) -> Bool {
+  (every turn in book.queue { turn == :forward })
+    and if book.spread() is some(shown) {
+      runs_from_the_start(book, seen) and seen.last() == shown.pages().last()
+    } else {
+      seen.size == 0 and book.anchor == first_character
+    }
+}
+
+spec fn runs_from_the_start(book: Turner, pages: [Page]) -> Bool {
+  pages.size >= 1
+    and pages[0].chapter == 0
+    and pages[0].index == 0
+    and pages[0].start == 0
+    and every at in 1..pages.size { book.is_next_page(pages[at - 1], pages[at]) }
+}
+
+// A second answer for the chapter on screen is meant to hand its spread over again.
+fn is_redraw(book: Turner, request: Request) -> Bool {
+  book.spread() is not none and request == (book.request(book.anchor.chapter) catch _ { never })
+}
+
+fn turn_and_read(edit book: Turner, edit seen: List<Page>) -> Turned {
+  proved require has_read_to_screen(book, seen)
+
+  claim has_read_to_screen(book, seen)
+
+  turned = book.turn(:forward)
+  if turned == :moved { seen.append(pages_on_screen(book)) }
+  turned
+}
+
+fn supply_and_read(
+  edit book: Turner,
+  edit seen: List<Page>,
+  request: Request,
+  breaks: [Int],
+  wide: [Int],
+) {
+  proved require has_read_to_screen(book, seen) and not is_redraw(book, request)
+
+  claim has_read_to_screen(book, seen)
+
+  supplied = book.supply(request, breaks, wide) catch _ { return }
+  :accepted(spreads) = supplied else return
+  for at, shown in spreads {
+    invariant if at == 0 {
+      seen == old seen
+    } else {
+      runs_from_the_start(book, seen) and seen.last() == spreads[at - 1].pages().last()
+    }
+
+    seen.append(shown.pages())
   }
 }
 

@@ -22,6 +22,8 @@ pub fn spread_at(
 ) -> Spread? {
   proved require is_in_book(chapters, place)
 
+  claim if result is some(shown) { is_unbroken(chapters, shown) }
+
   pages = try chapters[place.chapter].pagination
   arrange(place.chapter, pages, pages.page_at(place.offset), columns, direction)
 }
@@ -64,7 +66,9 @@ pub fn take_turns(
   claim result
     == places_reached(chapters, old anchor, (old queue)[..old queue.size - queue.size], columns)
   claim anchor == (result.last() else old anchor)
+  claim if chapters[old anchor.chapter].pagination is none { result.size == 0 }
   claim if queue.size > 0 { step(chapters, anchor, queue[0], columns) is :needs(_) }
+  claim if are_forward(old queue) { is_forward_walk(chapters, old anchor, result, columns) }
   claim every place in result { is_spread_start(chapters, place, columns) }
 
   var visited = List<Place>(), taken = 0
@@ -72,6 +76,8 @@ pub fn take_turns(
     invariant after_turns(chapters, old anchor, queue[..taken], columns) == anchor
     invariant visited == places_reached(chapters, old anchor, queue[..taken], columns)
     invariant anchor == (visited.last() else old anchor)
+    invariant if are_forward(queue) { is_forward_walk(chapters, old anchor, visited, columns) }
+    invariant if chapters[old anchor.chapter].pagination is none { visited.size == 0 }
     invariant every place in visited { is_spread_start(chapters, place, columns) }
 
     match step(chapters, anchor, queue[taken], columns) {
@@ -137,6 +143,23 @@ pub spec fn places_reached(
   if step(chapters, place, turn, columns) is :to(next) { reached + [next] } else { reached }
 }
 
+pub spec fn are_forward(turns: [Turn]) -> Bool {
+  every turn in turns { turn == :forward }
+}
+
+// Whether each place is one forward turn on from the one before.
+pub spec fn is_forward_walk(
+  chapters: [Chapter],
+  from: Place,
+  places: [Place],
+  columns: Columns,
+) -> Bool {
+  every at, place in places {
+    before = if at == 0 { from } else { places[at - 1] }
+    is_in_book(chapters, before) and step(chapters, before, :forward, columns) == :to(place)
+  }
+}
+
 pub spec fn is_spread_start(chapters: [Chapter], place: Place, columns: Columns) -> Bool {
   is_in_book(chapters, place)
     and chapters[place.chapter].pagination is some(pages)
@@ -165,6 +188,12 @@ pub spec fn is_next_page(chapters: [Chapter], page: Page, next: Page) -> Bool {
   } else {
     next.chapter == page.chapter and next.index == page.index + 1 and next.start == page.end
   }
+}
+
+// Whether a spread has one page, or two that follow each other.
+pub spec fn is_unbroken(chapters: [Chapter], shown: Spread) -> Bool {
+  pages = shown.pages()
+  pages.size == 1 or (pages.size == 2 and is_next_page(chapters, pages[0], pages[1]))
 }
 
 pub spec fn is_next_spread(chapters: [Chapter], earlier: Spread, later: Spread) -> Bool {
@@ -206,6 +235,33 @@ pub proof fn turns_to_the_neighbor(
   claim (step(chapters, from, turn, columns) is :edge)
     == (spread_at(chapters, from, columns, direction) is some(shown)
       and is_at_edge(chapters, shown, turn))
+}
+
+pub proof fn walks_through_neighbors(
+  chapters: [Chapter],
+  from: Place,
+  places: [Place],
+  columns: Columns,
+  direction: Direction,
+) {
+  claim every at, place in places {
+    previous = if at == 0 { from } else { places[at - 1] }
+    if is_forward_walk(chapters, from, places, columns) {
+      spread_at(chapters, previous, columns, direction) is some(before)
+        and spread_at(chapters, place, columns, direction) is some(after)
+        and is_next_spread(chapters, before, after)
+    }
+  } by {
+    if is_forward_walk(chapters, from, places, columns) {
+      turns_to_the_neighbor(
+        chapters,
+        if at == 0 { from } else { places[at - 1] },
+        :forward,
+        columns,
+        direction,
+      )
+    }
+  }
 }
 
 // Once a turn can be taken, measuring the other chapters doesn't change where it leads.

@@ -1,0 +1,24 @@
+// These show that a real book meets each law's conditions, and that the law then has pages to
+// speak of.
+
+fn starts(pages: [Page]) -> List<(Int, Int)> { pages.map(page => (page.chapter, page.start)) }
+
+test "answers that are outdated, invalid, early or repeated hand over no page twice" {
+  var book = Turner([30, 0, 20])
+  late = book.request(0)
+  book.resize(Layout { columns: each(:one, :two) })
+  events: List<Reading> = [
+    :turn,
+    :supply(late, [5], []),
+    :supply(book.request(0), [10, 10], []),
+    :supply(book.request(1), [], []),
+    :supply(book.request(1), [], []),
+    :turn,
+    :set_direction(:right_to_left),
+    :supply(book.request(0), [10, 20], []),
+    :turn,
+    :turn,
+  ]
+  expect starts(read_while_measuring(edit book, events)) == [(0, 0), (0, 10), (0, 20), (1, 0)]
+  expect book.is_waiting()
+}
