@@ -139,6 +139,10 @@ pub spec fn Turner.is_measured(self, index: Int) -> Bool {
   0 <= index < @chapters.size and @chapters[index].pagination is not none
 }
 
+pub spec fn Turner.unmeasured_count(self) -> Int {
+  @chapters.count(each => each.pagination is none)
+}
+
 // Says how far through the book the reader is. It always has an answer, however little is measured.
 // Unmeasured chapters are estimated from the measured ones, apart from any that's short, which
 // means less than a quarter of the mean chapter length.
@@ -381,9 +385,7 @@ pub fn Turner.supply(
   claim has_taken_turns(@chapters, old @anchor, old @queue, @anchor, @queue, @layout.columns)
   claim if old @queue.size == 0 { @anchor == old @anchor }
   claim if fails or not is_current { identical(self, old self) }
-  claim if is_current {
-    succeeds == is_valid_measurement((old @chapters)[index].length, breaks, wide)
-  }
+  claim if is_current { succeeds == (old self).is_valid_answer(index, breaks, wide) }
 
   claim @chapters.size == old @chapters.size
   claim every at, after in @chapters {
@@ -396,6 +398,10 @@ pub fn Turner.supply(
   claim if succeeds and is_current {
     @chapters[index].pagination is some(pages)
       and pages.is_measured_as((old @chapters)[index].length, breaks, wide)
+  }
+
+  claim if succeeds and is_current and not (old self).is_measured(index) {
+    @unmeasured_count() == (old self).unmeasured_count() - 1
   }
 
   // It returns the reader's own spread if that was measured, and then one for each turn that moved.
@@ -462,6 +468,10 @@ pub fn Turner.supply(
 
 pub spec fn Turner.is_current(self, request: Request) -> Bool {
   0 <= request.chapter < @chapters.size and request.revision == @chapters[request.chapter].revision
+}
+
+pub spec fn Turner.is_valid_answer(self, index: Int, breaks: [Int], wide: [Int]) -> Bool {
+  0 <= index < @chapters.size and is_valid_measurement(@chapters[index].length, breaks, wide)
 }
 
 spec fn Turner.are_spreads_at(self, spreads: [Spread], places: [Place]) -> Bool {

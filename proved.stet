@@ -55,6 +55,43 @@ pub fn read_while_measuring(edit book: Turner, events: [Reading]) -> List<Page> 
   seen
 }
 
+pub data Answer { breaks: List<Int> = [], wide: List<Int> = [] }
+
+// Turning forward from the start shows every page exactly once, however little is measured. After
+// any such events, a reader who goes on turning reaches the last page, as long as the caller gives
+// a chapter's answer whenever they wait for it.
+pub fn read_through(edit book: Turner, events: [Reading], answers: [Answer]) -> List<Page> {
+  require book.anchor == first_character and book.queue.is_empty()
+  proved require has_valid_answers(book, answers)
+
+  claim terminates
+  claim runs_from_the_start(book, result)
+  claim book.is_last_page(result[result.size - 1])
+
+  var seen = read_while_measuring(edit book, events)
+  loop {
+    invariant has_read_to_screen(book, seen) and has_valid_answers(book, answers)
+    decreases (
+      book.unmeasured_count(),
+      book.chapter_count() - book.anchor.chapter,
+      Int.max_value() - book.anchor.offset,
+      if book.queue.is_empty() { 1 } else { 0 },
+    )
+
+    if book.is_waiting() and book.next_request() is some(request) {
+      Answer { breaks, wide } = answers[request.chapter]
+      supply_and_read(edit book, edit seen, request, breaks, wide)
+    } else if turn_and_read(edit book, edit seen) == :at_edge {
+      return seen
+    }
+  }
+}
+
+pub spec fn has_valid_answers(book: Turner, answers: [Answer]) -> Bool {
+  answers.size == book.chapter_count()
+    and every index, answer in answers { book.is_valid_answer(index, answer.breaks, answer.wide) }
+}
+
 spec fn has_read_to_screen(book: Turner, seen: [Page]) -> Bool {
   (every turn in book.queue { turn == :forward })
     and if book.spread() is some(shown) {
@@ -97,6 +134,10 @@ fn supply_and_read(
   proved require has_read_to_screen(book, seen) and not is_redraw(book, request)
 
   claim has_read_to_screen(book, seen)
+  claim if (old book).next_request() == request
+      and (old book).is_valid_answer(request.chapter, breaks, wide) {
+    book.unmeasured_count() < (old book).unmeasured_count()
+  }
 
   supplied = book.supply(request, breaks, wide) catch _ { return }
   :accepted(spreads) = supplied else return
@@ -108,29 +149,6 @@ fn supply_and_read(
     }
 
     seen.append(shown.pages())
-  }
-}
-
-// Turning forward from the start of a measured book shows every page exactly once: the pages seen
-// run from the first to the last, and each comes straight after the one before.
-pub fn read_through(edit book: Turner) -> List<Page> {
-  require book.next_request() is none and book.anchor == Place { chapter: 0, offset: 0 }
-
-  claim terminates
-  claim result.size >= 1 and result[0].chapter == 0 and result[0].index == 0
-  claim every at in 1..result.size { book.is_next_page(result[at - 1], result[at]) }
-  claim book.is_last_page(result[result.size - 1])
-
-  var seen = pages_on_screen(book)
-  loop {
-    invariant book.queue.is_empty() and book.next_request() is none
-    invariant seen.size >= 1 and seen[0].chapter == 0 and seen[0].index == 0
-    invariant every at in 1..seen.size { book.is_next_page(seen[at - 1], seen[at]) }
-    invariant seen.last() == pages_on_screen(book).last()
-    decreases (book.chapter_count() - book.anchor.chapter, Int.max_value() - book.anchor.offset)
-
-    if book.turn(:forward) != :moved { return seen }
-    seen.append(pages_on_screen(book))
   }
 }
 

@@ -22,3 +22,10 @@ test "answers that are outdated, invalid, early or repeated hand over no page tw
   expect starts(read_while_measuring(edit book, events)) == [(0, 0), (0, 10), (0, 20), (1, 0)]
   expect book.is_waiting()
 }
+
+test "a book with nothing measured is read to its last page" {
+  var book = Turner([30, 0, 20], Layout { columns: each(:one, :two) })
+  answers = [Answer { breaks: [10, 20], wide: [15] }, Answer {}, Answer { breaks: [10] }]
+  expect starts(read_through(edit book, [:turn, :turn], answers))
+    == [(0, 0), (0, 10), (0, 20), (1, 0), (2, 0), (2, 10)]
+}
