@@ -116,10 +116,28 @@ pub fn Turner.spread(self) -> Spread? {
     any page in shown.pages() { has_character(page, @anchor) }
   }
 
-  claim if result is some(shown) { spread.suits(shown, @layout.columns, @direction) }
-  claim if result is some(shown) { turning.is_unbroken(@chapters, shown) }
+  claim if result is some(shown) { @is_fit_to_draw(shown) }
 
   spread_at(@chapters, @anchor, @layout.columns, @direction)
+}
+
+// What's true of every spread that the caller is handed.
+spec fn Turner.is_fit_to_draw(self, shown: Spread) -> Bool {
+  spread.suits(shown, @layout.columns, @direction)
+    and turning.is_unbroken(@chapters, shown)
+    and every page in shown.pages() { @is_as_measured(shown, page) }
+}
+
+pub spec fn Turner.is_as_measured(self, shown: Spread, page: Page) -> Bool {
+  @chapters.get(page.chapter)?.pagination is some(pages)
+    and spread.is_as_measured(shown, page, pages)
+}
+
+// Whether a chapter has the measurement that it had in an earlier state, or else has none.
+pub spec fn Turner.has_no_new_pages(self, earlier: Turner, index: Int) -> Bool {
+  if @is_measured(index) {
+    earlier.is_measured(index) and identical(@chapters[index], earlier.chapters[index])
+  }
 }
 
 // Whether a character is on a page. An empty chapter's blank page counts as having its offset 0.
@@ -430,7 +448,7 @@ pub fn Turner.supply(
   }
 
   claim if succeeds and result is :accepted(shown) {
-    every each in shown { turning.is_unbroken(@chapters, each) }
+    every each in shown { @is_fit_to_draw(each) }
   }
 
   claim if @anchor != old @anchor { @spread() is some(shown) and starts_at(shown, @anchor) }
@@ -483,6 +501,8 @@ spec fn Turner.are_spreads_at(self, spreads: [Spread], places: [Place]) -> Bool 
 
 fn Turner.measured_spread(self, place: Place) -> Spread {
   proved require is_in_book(@chapters, place) and @is_measured(place.chapter)
+
+  claim @is_fit_to_draw(result)
 
   spread_at(@chapters, place, @layout.columns, @direction) else never
 }

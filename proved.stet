@@ -1,7 +1,9 @@
 // The rules that take several calls to state. This file is only here for its proofs, and the
 // package's users can't import it.
 
-import ./pageturner { Direction, Layout, Page, Place, Request, Turned, Turner, has_character }
+import ./pageturner {
+  Direction, Edit, Layout, Page, Place, Request, Spread, Turn, Turned, Turner, has_character,
+}
 
 const first_character = Place { chapter: 0, offset: 0 }
 
@@ -154,15 +156,84 @@ fn supply_and_read(
 
 fn pages_on_screen(book: Turner) -> List<Page> { book.spread()?.pages() else [] }
 
-// Whatever spread is on screen, a page with a double-width picture is the whole of it.
-pub fn look_at_pictures(edit book: Turner, request: Request, breaks: [Int], wide: [Int]) {
-  claim if succeeds and (old book).is_current(request) and book.spread() is some(shown) {
-    every page in shown.pages() {
-      every offset in wide {
-        if has_character(page, Place { chapter: request.chapter, offset }) { shown == :wide(page) }
-      }
+// Every call that changes a Turner, with any arguments.
+pub type Call =
+  | turn(Turn)
+  | jump(Place)
+  | resize(Layout)
+  | set_direction(Direction)
+  | edit_chapter(Int, Edit)
+  | set_length(Int, Int)
+  | supply(Request, List<Int>, List<Int>)
+
+// Returns the spreads that the call handed over, or none unless it was an answer that was accepted.
+fn make(edit book: Turner, call: Call) -> List<Spread>? {
+  match call {
+    :turn(turn) => book.turn(turn)
+    :jump(place) => book.jump(place)
+    :resize(layout) => book.resize(layout)
+    :set_direction(direction) => book.set_direction(direction)
+    :edit_chapter(index, change) => book.edit_chapter(index, change)
+    :set_length(index, length) => book.set_length(index, length)
+    :supply(request, breaks, wide) => if book.supply(request, breaks, wide) is :accepted(shown) {
+      return shown
     }
   }
 
-  book.supply(request, breaks, wide)
+  none
+}
+
+// Returns every spread that's on screen or handed over, from now until an answer for the chapter is
+// accepted.
+fn watch(edit book: Turner, chapter: Int, calls: [Call]) -> List<Spread> {
+  claim are_as_measured(old book, chapter, result)
+
+  var screens = on_screen(book)
+  for call in calls {
+    invariant book.has_no_new_pages(old book, chapter)
+      and are_as_measured(old book, chapter, screens)
+
+    handed = make(edit book, call) catch _ { none }
+    if handed is some(spreads) {
+      if call is :supply(request, _, _) and request.chapter == chapter { break }
+      screens.append(spreads)
+    }
+
+    screens.append(on_screen(book))
+  }
+
+  screens
+}
+
+fn on_screen(book: Turner) -> List<Spread> { [book.spread() else return []] }
+
+spec fn are_as_measured(book: Turner, chapter: Int, screens: [Spread]) -> Bool {
+  every shown in screens {
+    every page in shown.pages() { page.chapter != chapter or book.is_as_measured(shown, page) }
+  }
+}
+
+// Whatever calls follow an answer, a page with one of its double-width pictures is the whole of its
+// spread. That lasts until the chapter's next answer is accepted, and then holds of that one.
+pub fn look_at_pictures(
+  edit book: Turner,
+  request: Request,
+  breaks: [Int],
+  wide: [Int],
+  later: [Call],
+) -> List<Spread> {
+  claim if succeeds {
+    every shown in result { keeps_pictures_whole(shown, request.chapter, wide) }
+  }
+
+  :accepted(handed) = book.supply(request, breaks, wide) else return []
+  handed + watch(edit book, request.chapter, later)
+}
+
+spec fn keeps_pictures_whole(shown: Spread, chapter: Int, wide: [Int]) -> Bool {
+  every page in shown.pages() {
+    every offset in wide {
+      if has_character(page, Place { chapter, offset }) { shown == :wide(page) }
+    }
+  }
 }

@@ -29,3 +29,25 @@ test "a book with nothing measured is read to its last page" {
   expect starts(read_through(edit book, [:turn, :turn], answers))
     == [(0, 0), (0, 10), (0, 20), (1, 0), (2, 0), (2, 10)]
 }
+
+test "a picture is watched through turns, jumps and direction changes, until it's measured again" {
+  var book = Turner([30, 10], Layout { columns: :two })
+  request = book.request(0)
+  later: List<Call> = [
+    :turn(:forward),
+    :set_direction(:right_to_left),
+    :supply(request, [99], []),
+    :jump(Place { chapter: 1, offset: 0 }),
+    :turn(:back),
+    :turn(:back),
+    :turn(:back),
+    :supply(book.request(1), [], []),
+    :supply(request, [], []),
+  ]
+  screens = look_at_pictures(edit book, request, [10, 20], [15], later)
+
+  // A spread that an answer hands over is listed again as the one on screen.
+  expect starts(screens.flat_map(shown => shown.pages()))
+    == [(0, 0), (0, 0), (0, 10), (0, 10), (0, 10), (1, 0), (0, 20), (0, 10), (0, 0), (0, 0)]
+  expect screens.count(shown => shown is :wide(_)) == 4
+}

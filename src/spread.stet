@@ -18,6 +18,12 @@ pub type Spread =
 
 // Returns the spread's pages in the order that they're read.
 pub fn Spread.pages(self) -> List<Page> {
+  // The other claims see a spread through this list, so it has to hold just what's drawn.
+  claim match self {
+    :single(page) | :wide(page) => result == [page]
+    :pair(left, right) => every page: Page { result.has(page) == (left == page or right == page) }
+  }
+
   match self {
     :single(page) | :wide(page) | :pair(some(page), none) | :pair(none, some(page)) => [page]
     :pair(some(left), some(right)) => {
@@ -43,10 +49,7 @@ pub fn arrange(
   claim every at, page in result.pages() { page == page_of(chapter, pagination, span.first + at) }
 
   // A double-width page is always drawn whole and alone, and no other page is drawn that way.
-  claim every page in result.pages() {
-    (pagination.halves[page.index] == :both) == (result == :wide(page))
-  }
-
+  claim every page in result.pages() { is_as_measured(result, page, pagination) }
   claim suits(result, columns, direction)
 
   Span { first, last } = pagination.span(index, columns)
@@ -73,6 +76,14 @@ pub spec fn suits(shown: Spread, columns: Columns, direction: Direction) -> Bool
         and shown.pages().all(page => first.index <= page.index)
     }
   }
+}
+
+// Whether a page is cut where it was measured, and fills its spread just if it's double-width.
+pub spec fn is_as_measured(shown: Spread, page: Page, pagination: Pagination) -> Bool {
+  0 <= page.index < pagination.starts.size
+    and page.start == pagination.starts[page.index]
+    and page.end == (pagination.starts.get(page.index + 1) else pagination.length)
+    and (shown == :wide(page)) == (pagination.halves[page.index] == :both)
 }
 
 fn page_of(chapter: Int, pagination: Pagination, index: Int) -> Page {
