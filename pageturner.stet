@@ -76,6 +76,12 @@ pub type Turner {
   claim every pub method except [set_direction] { @direction == old @direction }
   claim every pub method except [resize] { @layout == old @layout }
 
+  // No call makes an outdated request current again.
+  claim every pub method {
+    @chapters.size == old @chapters.size
+      and every index, after in @chapters { after.revision >= (old @chapters)[index].revision }
+  }
+
 // Opens a book at its start. The chapters' lengths may be in any unit, such as bytes or characters,
 // as long as every offset is in that unit too.
 pub fn Turner.new(
@@ -403,7 +409,12 @@ pub fn Turner.supply(
   claim has_taken_turns(@chapters, old @anchor, old @queue, @anchor, @queue, @layout.columns)
   claim if old @queue.size == 0 { @anchor == old @anchor }
   claim if fails or not is_current { identical(self, old self) }
-  claim if is_current { succeeds == (old self).is_valid_answer(index, breaks, wide) }
+  claim succeeds
+    == if is_current {
+      (old self).is_valid_answer(index, breaks, wide)
+    } else {
+      0 <= index < @chapters.size
+    }
 
   claim @chapters.size == old @chapters.size
   claim every at, after in @chapters {
@@ -486,6 +497,10 @@ pub fn Turner.supply(
 
 pub spec fn Turner.is_current(self, request: Request) -> Bool {
   0 <= request.chapter < @chapters.size and request.revision == @chapters[request.chapter].revision
+}
+
+pub spec fn Turner.is_outdated(self, request: Request) -> Bool {
+  0 <= request.chapter < @chapters.size and request.revision < @chapters[request.chapter].revision
 }
 
 pub spec fn Turner.is_valid_answer(self, index: Int, breaks: [Int], wide: [Int]) -> Bool {

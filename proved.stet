@@ -2,7 +2,8 @@
 // package's users can't import it.
 
 import ./pageturner {
-  Direction, Edit, Layout, Page, Place, Request, Spread, Turn, Turned, Turner, has_character,
+  Direction, Edit, Layout, Page, Place, Request, Spread, Supplied, Turn, Turned, Turner,
+  has_character,
 }
 
 const first_character = Place { chapter: 0, offset: 0 }
@@ -213,8 +214,9 @@ spec fn are_as_measured(book: Turner, chapter: Int, screens: [Spread]) -> Bool {
   }
 }
 
-// Whatever calls follow an answer, a page with one of its double-width pictures is the whole of its
-// spread. That lasts until the chapter's next answer is accepted, and then holds of that one.
+// Whatever calls follow an answer, its chapter's pages are cut at just its breaks, and a page with
+// one of its double-width pictures is the whole of its spread. That lasts until the chapter's next
+// answer is accepted, and then holds of that one.
 pub fn look_at_pictures(
   edit book: Turner,
   request: Request,
@@ -226,8 +228,19 @@ pub fn look_at_pictures(
     every shown in result { keeps_pictures_whole(shown, request.chapter, wide) }
   }
 
+  claim if succeeds {
+    every shown in result {
+      every page in shown.pages() { page.chapter != request.chapter or is_cut_at(page, breaks) }
+    }
+  }
+
   :accepted(handed) = book.supply(request, breaks, wide) else return []
   handed + watch(edit book, request.chapter, later)
+}
+
+spec fn is_cut_at(page: Page, breaks: [Int]) -> Bool {
+  (page.start == 0 or breaks.has(page.start))
+    and every offset in breaks { not (page.start < offset < page.end) }
 }
 
 spec fn keeps_pictures_whole(shown: Spread, chapter: Int, wide: [Int]) -> Bool {
@@ -235,5 +248,55 @@ spec fn keeps_pictures_whole(shown: Spread, chapter: Int, wide: [Int]) -> Bool {
     every offset in wide {
       if has_character(page, Place { chapter, offset }) { shown == :wide(page) }
     }
+  }
+}
+
+// After a size change or an edit, no page of the chapter is shown until an answer is accepted.
+pub fn look_after_change(
+  edit book: Turner,
+  chapter: Int,
+  change: Call,
+  later: [Call],
+) -> List<Spread> {
+  require reflows(change, chapter)
+
+  claim if succeeds {
+    every shown in result {
+      every page in shown.pages() { page.chapter != chapter }
+    }
+  }
+
+  _ = make(edit book, change)
+  watch(edit book, chapter, later)
+}
+
+// And that can't be an answer to a request from before the change, however long it takes to come.
+pub fn answer_late(
+  edit book: Turner,
+  chapter: Int,
+  change: Call,
+  later: [Call],
+  answer: Answer,
+) -> Supplied {
+  require reflows(change, chapter)
+
+  claim if succeeds { result is :stale }
+
+  request = book.request(chapter)
+  _ = make(edit book, change)
+  for call in later {
+    invariant book.is_outdated(request)
+
+    _ = make(edit book, call) catch _ { continue }
+  }
+
+  book.supply(request, answer.breaks, answer.wide)
+}
+
+pub fn reflows(call: Call, chapter: Int) -> Bool {
+  match call {
+    :resize(_) => true
+    :edit_chapter(index, _) | :set_length(index, _) => index == chapter
+    :turn(_) | :jump(_) | :set_direction(_) | :supply(_, _, _) => false
   }
 }

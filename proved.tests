@@ -51,3 +51,12 @@ test "a picture is watched through turns, jumps and direction changes, until it'
     == [(0, 0), (0, 0), (0, 10), (0, 10), (0, 10), (1, 0), (0, 20), (0, 10), (0, 0), (0, 0)]
   expect screens.count(shown => shown is :wide(_)) == 4
 }
+
+test "going back to the old size and length doesn't bring back the old pages or requests" {
+  var book = Turner([30, 10])
+  for index in 0..2 { book.supply(book.request(index), [10]) }
+  change = each(Call.resize(Layout { columns: :two }), Call.set_length(0, 40))
+  later: List<Call> = [:turn(:forward), :resize(Layout {}), :set_length(0, 30)]
+  expect look_after_change(edit book, 0, change, later).is_empty()
+  expect answer_late(edit book, 0, change, later, Answer { breaks: [10] }) == :stale
+}

@@ -47,6 +47,7 @@ pub spec fn is_valid_measurement(length: Int, breaks: [Int], wide: [Int]) -> Boo
 pub spec fn Pagination.is_measured_as(self, length: Int, breaks: [Int], wide: [Int]) -> Bool {
   @length == length
     and @starts == [0] + breaks.filter(offset => 0 < offset < length)
+    and (every start in @starts { start == 0 or breaks.has(start) })
     and every page, half in @halves {
       (half == :both) == any offset in wide { holds(@starts, page, offset) }
     }
