@@ -167,6 +167,18 @@ pub spec fn Turner.unmeasured_count(self) -> Int {
   @chapters.count(each => each.pagination is none)
 }
 
+// Whether another Turner has the same chapters and columns, and every measurement that this one
+// has.
+pub spec fn Turner.agrees_with(self, fuller: Turner) -> Bool {
+  @layout.columns == fuller.layout.columns
+    and turning.is_measured_further(@chapters, fuller.chapters)
+}
+
+// Where the queued turns would lead with another Turner's measurements.
+pub spec fn Turner.destination(self, fuller: Turner) -> Place? {
+  turning.after_turns(fuller.chapters, @anchor, @queue, @layout.columns)
+}
+
 // Says how far through the book the reader is. It always has an answer, however little is measured.
 // Unmeasured chapters are estimated from the measured ones, apart from any that's short, which
 // means less than a quarter of the mean chapter length.
@@ -407,6 +419,20 @@ pub fn Turner.supply(
 
   // Turns leave the queue from the front, and nothing else moves the anchor.
   claim has_taken_turns(@chapters, old @anchor, old @queue, @anchor, @queue, @layout.columns)
+  claim every fuller: Turner {
+    if @agrees_with(fuller) { @destination(fuller) == (old self).destination(fuller) }
+  } by {
+    turning.turns_can_wait(
+      @chapters,
+      fuller.chapters,
+      old @anchor,
+      old @queue,
+      @anchor,
+      @queue,
+      @layout.columns,
+    )
+  }
+
   claim if old @queue.size == 0 { @anchor == old @anchor }
   claim if fails or not is_current { identical(self, old self) }
   claim succeeds

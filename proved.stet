@@ -157,6 +157,42 @@ fn supply_and_read(
 
 fn pages_on_screen(book: Turner) -> List<Page> { book.spread()?.pages() else [] }
 
+pub type Browsing = turn(Turn) | supply(Request, List<Int>, List<Int>)
+
+// Two readers make the same turns, in either direction. One has the whole book measured, and the
+// other's answers come at any time. It returns whether those always gave the same pages. If so,
+// once no turn is left waiting, both readers are on the same character.
+pub fn turn_in_both(
+  edit book: Turner,
+  edit measured: Turner,
+  events: [Browsing],
+) -> ProofOnly<Bool> {
+  require book.anchor == measured.anchor and book.queue.is_empty()
+  require measured.next_request() is none
+
+  claim if result and book.queue.is_empty() { book.anchor == measured.anchor }
+
+  spec var has_agreed = book.agrees_with(measured)
+  for event in events {
+    invariant measured.next_request() is none
+    invariant if has_agreed {
+      book.agrees_with(measured) and book.destination(measured) == measured.anchor
+    }
+
+    match event {
+      :turn(turn) => {
+        book.turn(turn)
+        measured.turn(turn)
+      }
+      :supply(request, breaks, wide) => _ = book.supply(request, breaks, wide) catch _ { continue }
+    }
+
+    spec has_agreed = has_agreed and book.agrees_with(measured)
+  }
+
+  proof_only(has_agreed)
+}
+
 // Every call that changes a Turner, with any arguments.
 pub type Call =
   | turn(Turn)

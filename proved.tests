@@ -30,6 +30,21 @@ test "a book with nothing measured is read to its last page" {
     == [(0, 0), (0, 10), (0, 20), (1, 0), (2, 0), (2, 10)]
 }
 
+test "a reader who waited ends up beside one who didn't" {
+  var book = Turner([20, 20]), measured = Turner([20, 20])
+  for index in 0..2 { measured.supply(measured.request(index), [10]) }
+  events: List<Browsing> = [
+    :turn(:back),
+    :turn(:forward),
+    :turn(:forward),
+    :supply(book.request(0), [10], []),
+    :turn(:back),
+    :supply(book.request(1), [10], []),
+  ]
+  _ = turn_in_both(edit book, edit measured, events)
+  expect book.anchor == Place { chapter: 0, offset: 10 } and measured.anchor == book.anchor
+}
+
 test "a picture is watched through turns, jumps and direction changes, until it's measured again" {
   var book = Turner([30, 10], Layout { columns: :two })
   request = book.request(0)

@@ -264,6 +264,14 @@ pub proof fn walks_through_neighbors(
   }
 }
 
+// Whether two lists have the same chapters, and the later has every measurement of the earlier.
+pub spec fn is_measured_further(chapters: [Chapter], later: [Chapter]) -> Bool {
+  later.size == chapters.size and every index, known in chapters {
+    later[index].length == known.length
+      and (known.pagination is none or identical(later[index].pagination, known.pagination))
+  }
+}
+
 // Once a turn can be taken, measuring the other chapters doesn't change where it leads.
 pub proof fn measuring_more_changes_no_turn(
   chapters: [Chapter],
@@ -272,11 +280,34 @@ pub proof fn measuring_more_changes_no_turn(
   turn: Turn,
   columns: Columns,
 ) {
-  require is_in_book(chapters, from) and is_in_book(later, from) and later.size == chapters.size
-  require every index, known in chapters {
-    known.pagination is none or identical(later[index].pagination, known.pagination)
-  }
+  require is_in_book(chapters, from) and is_measured_further(chapters, later)
 
   claim step(chapters, from, turn, columns) is :needs(_)
     or step(later, from, turn, columns) == step(chapters, from, turn, columns)
+}
+
+// Taking some turns now, and the rest when more is measured, is the same as taking them all then.
+pub proof fn turns_can_wait(
+  chapters: [Chapter],
+  later: [Chapter],
+  from: Place,
+  queue: [Turn],
+  to: Place,
+  rest: [Turn],
+  columns: Columns,
+) {
+  require has_taken_turns(chapters, from, queue, to, rest, columns)
+    and is_measured_further(chapters, later)
+
+  claim after_turns(later, to, rest, columns) == after_turns(later, from, queue, columns)
+  decreases queue.size
+
+  turn = queue.last() else return
+  earlier = queue[..queue.size - 1]
+  if rest.size > 0 {
+    turns_can_wait(chapters, later, from, earlier, to, rest[..rest.size - 1], columns)
+  } else if after_turns(chapters, from, earlier, columns) is some(place) {
+    turns_can_wait(chapters, later, from, earlier, place, rest, columns)
+    measuring_more_changes_no_turn(chapters, later, place, turn, columns)
+  }
 }
