@@ -100,6 +100,7 @@ pub fn Turner.new(
 
   claim if succeeds { result.layout == layout and result.direction == direction }
   claim if succeeds { result.chapters.map(each => each.length) == lengths }
+  claim if succeeds { result.unmeasured_count() == lengths.size }
 
   if lengths.is_empty() { fail :no_chapters }
   if lengths.first_where(length => length < 0) is some(length) { fail :negative_length(length) }
@@ -183,6 +184,7 @@ pub spec fn Turner.destination(self, fuller: Turner) -> Place? {
 // Unmeasured chapters are estimated from the measured ones, apart from any that's short, which
 // means less than a quarter of the mean chapter length.
 pub fn Turner.progress(self) -> Progress {
+  claim result.position == @position_of(@anchor) and result.length == total_extent(@chapters)
   claim 0 <= result.position < result.length
   claim 1 <= result.first_page <= result.last_page <= result.page_count
   claim result.is_exact == every index in 0..@chapters.size { @is_measured(index) }
@@ -195,6 +197,13 @@ pub fn Turner.progress(self) -> Progress {
   progress.estimate(@chapters, @anchor, @layout.columns, @layout.page_length_guess)
 }
 
+// How many offsets of the book come before a place. The layout has no part in it.
+spec fn Turner.position_of(self, place: Place) -> Int {
+  require is_in_book(@chapters, place)
+
+  total_extent(@chapters[..place.chapter]) + place.offset
+}
+
 // How many pages `progress` takes each chapter to have.
 pub spec fn Turner.page_counts(self) -> [Int] {
   progress.page_counts(@chapters, @layout.page_length_guess)
@@ -204,7 +213,9 @@ pub spec fn Turner.page_counts(self) -> [Int] {
 // `progress().length`. It's none if the position is outside the book.
 pub fn Turner.place_at(self, position: Int) -> Place? {
   claim (result is not none) == (0 <= position < total_extent(@chapters))
-  claim if result is some(place) { is_in_book(@chapters, place) }
+  claim if result is some(place) {
+    is_in_book(@chapters, place) and @position_of(place) == position
+  }
 
   progress.place_at(@chapters, position)
 }
