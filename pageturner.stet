@@ -430,6 +430,9 @@ pub fn Turner.supply(
 
   // Turns leave the queue from the front, and nothing else moves the anchor.
   claim has_taken_turns(@chapters, old @anchor, old @queue, @anchor, @queue, @layout.columns)
+  claim if old @queue.size == 0 { @anchor == old @anchor }
+
+  // Taking some of them now doesn't change where they all lead.
   claim every fuller: Turner {
     if @agrees_with(fuller) { @destination(fuller) == (old self).destination(fuller) }
   } by {
@@ -444,7 +447,6 @@ pub fn Turner.supply(
     )
   }
 
-  claim if old @queue.size == 0 { @anchor == old @anchor }
   claim if fails or not is_current { identical(self, old self) }
   claim succeeds
     == if is_current {
@@ -499,6 +501,7 @@ pub fn Turner.supply(
     every each in shown { @is_fit_to_draw(each) }
   }
 
+  // A turn that waited leaves the anchor on its spread's first character, as any other does.
   claim if @anchor != old @anchor { @spread() is some(shown) and starts_at(shown, @anchor) }
 
   // Measuring a short chapter never changes how many pages another is estimated to have.

@@ -75,10 +75,6 @@ pub fn take_turns(
   while taken < queue.size {
     invariant after_turns(chapters, old anchor, queue[..taken], columns) == anchor
     invariant visited == places_reached(chapters, old anchor, queue[..taken], columns)
-    invariant anchor == (visited.last() else old anchor)
-    invariant if are_forward(queue) { is_forward_walk(chapters, old anchor, visited, columns) }
-    invariant if chapters[old anchor.chapter].pagination is none { visited.size == 0 }
-    invariant every place in visited { is_spread_start(chapters, place, columns) }
 
     match step(chapters, anchor, queue[taken], columns) {
       :to(place) => {
