@@ -22,6 +22,8 @@
 - An empty chapter has one blank page, and counts as one offset in the progress. A book with no chapters is refused.
 - A chapter's start and end may be listed as breaks, and add no page. A repeated or unsorted break is refused.
 - A second answer to the same request replaces the first. If it's for the chapter on screen, that spread is returned again to be redrawn.
+- An answer to an outdated request is ignored and not refused, even if its breaks are invalid.
+- When an empty chapter gains text, a reader who's in it stays at its start.
 - If an edit removes the anchor's character, the anchor goes to the start of the edit, or to the chapter's last character if the chapter now ends there.
 - When nobody is waiting, the nearest unmeasured chapter is asked for, and the later of two that are equally near.
 - The fraction read is the share of the content before the anchor, so it doesn't move with the size, and is short of 100% on the last spread. There, `last_page` equals `page_count`.

@@ -64,24 +64,44 @@ A chapter is **short** if its length is less than a quarter of the book's mean c
 So a few pictures or title pages at the front don't set the estimate for a novel. But a long chapter that's unlike the rest can still mislead it.
 
 ## What's proved
-- With no turn waiting, any number of size changes, direction changes and measurements leaves the anchor where it was. Whenever its chapter is measured, its character is on screen.
-- Turning forward from the start of a measured book shows every page exactly once, in order, and comes to an end. A turn in either direction goes to the neighboring spread, and is refused only at the covers.
-- The pages are cut at exactly the breaks that you supplied, and every valid answer to a current request is accepted.
-- A page with a double-width picture is a whole spread. In a pair, the earlier page is on the side where reading starts.
-- Queued turns are taken in order, wait only while they need a measurement, and lead where they would have with more chapters measured. Only a jump drops them. The chapter that they need is the next request.
-- A size change or an edit outdates the measurements and requests that it affects, and an answer to an outdated request changes nothing.
-- An edit leaves the anchor on its character, unless it removes that character.
+The laws that span several calls are in proved.stet, under the names in brackets. The rest are beside the code.
+
+**The reader's place**
+- With no turn waiting, any number of size changes, direction changes and measurements leaves the anchor where it was. Whenever its chapter is measured, its character is on screen (`reflow`).
+- An edit or a new length leaves the anchor on its character. If that's removed, the anchor goes to the start of the edit, or to the chapter's last character if the chapter now ends there.
+- Every valid jump, edit and new length is accepted, as long as the book's length fits in an Int.
+- Only `set_direction` changes the reading direction, and only `resize` changes the layout.
+
+**Turns**
+- Turning forward from the start hands you every page exactly once, in order, however the turns are interleaved with answers and direction changes (`read_while_measuring`). If you give a valid answer whenever the reader waits, they reach the last page (`read_through`).
+- A turn in either direction goes to the neighboring spread, puts the anchor on its first character, and is refused only at the covers.
+- Queued turns are taken in order, and wait only while they need a measurement. Only a jump drops them. The reader ends up where the same turns lead in a book that had those pages from the start (`turn_in_both`).
+- `supply` returns the reader's own spread if it measured that, and then one for each queued turn that moved. The last is the one on screen, and if there are none, the screen is as it was.
+- The next request is for the chapter that the reader is waiting for, or else the nearest unmeasured one, and the later of two that are equally near.
+
+**What's drawn,** whether it comes from `spread` or from `supply`
+- Every valid answer to a current request is accepted. Whatever calls follow, the chapter's pages are cut at exactly the breaks of its latest accepted answer, and a page with a double-width picture is a whole spread (`look_at_pictures`).
+- In a pair, the earlier page is on the side where reading starts.
+- After a size change or an edit, no page of a chapter that it affects is shown until an answer is accepted (`look_after_change`). An answer to a request from before that change is never accepted, and changes nothing (`answer_late`).
+
+**Progress**
+- The position counts the offsets before the anchor, and `place_at` returns the place that has a given position.
 - The page numbers are never beyond the page count, and are exact once every chapter is measured.
 - Measuring a short chapter never changes how many pages another chapter is estimated to have.
-- No length or offset causes an overflow or an index out of range.
 
-The laws that span several calls are in proved.stet, and the rest are beside the code.
+No length or offset causes an overflow or an index out of range.
+
+## Where the proofs stop
+- "Every page exactly once" is about a reading with no jump, turn back, size change or edit. It also leaves out a second answer for the chapter on screen, which hands you that spread again to redraw.
+- The comparison with a book that was already measured is about turns and answers alone. After a size change or an edit, the queued turns are proved to be kept, and they turn the new pages.
+- Your measurements are taken on trust. A picture is known by one offset, so if it takes up several, it's up to you to put no break among them.
+- A request is taken to come unaltered from the same Turner.
 
 ## What's only tested
-- The list of spreads that `supply` returns, and so that every page is handed to you once when turns had to wait.
-- Where the anchor goes when its character is removed.
+- That on a two-page screen, a page faces a blank only when it has no partner.
 - The rest of the rule for estimates: that every chapter that isn't short is learned from, and the numbers that come of it.
+- Which `Problem` a refused call fails with, and the fraction read.
 
-tests/model.tests compares generated mixes of calls and late answers with a plain model, and tests/estimates.tests compares the estimates with another. test/large_book.stet reads a million pages in 10,000 chapters.
+tests/model.tests compares generated mixes of calls and late answers with a plain model, and tests/estimates.tests compares the estimates with another. Both also compare the anchor, `is_waiting` and the next request after every call. proved.tests runs the laws on turns, pictures and outdated pages with small books, and test/large_book.stet reads a million pages in 10,000 chapters.
 
-Two things are checked at run time: that a queued turn leads to a measured chapter, and that a chapter's count of revisions fits in an Int.
+Two things are checked at run time: that a `page_length_guess` is at least 1, and that a chapter's count of revisions fits in an Int.
