@@ -276,7 +276,10 @@ pub proof fn measuring_more_changes_no_turn(
   turn: Turn,
   columns: Columns,
 ) {
-  require is_in_book(chapters, from) and is_measured_further(chapters, later)
+  require is_in_book(chapters, from) and is_in_book(later, from) and later.size == chapters.size
+  require every index, known in chapters {
+    known.pagination is none or identical(later[index].pagination, known.pagination)
+  }
 
   claim step(chapters, from, turn, columns) is :needs(_)
     or step(later, from, turn, columns) == step(chapters, from, turn, columns)
