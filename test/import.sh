@@ -17,3 +17,39 @@ sed -n 's|^  draw(book)  // ||p' src/main.stet > expected.txt
 stet run > printed.txt
 diff expected.txt printed.txt
 stet prove
+
+# A program only proves what it reaches, so this one makes every call, and has a claim of its own.
+cat > src/main.stet <<'END'
+must only panic explicitly
+
+import books/pageturner { Edit, Layout, Place, Turner, has_character }
+
+fn rotate(edit book: Turner, breaks: [Int]) {
+  proved require book.queue.size == 0
+
+  claim if book.spread() is some(shown) {
+    any page in shown.pages() { has_character(page, old book.anchor) }
+  }
+
+  book.resize(Layout { columns: :two })
+  if book.next_request() is some(request) { book.supply(request, breaks) }
+}
+
+fn main() {
+  var book = Turner.new([900, 2500])
+  rotate(edit book, [500])
+  book.set_direction(:right_to_left)
+  book.edit_chapter(1, Edit { start: 0, end: 10 })
+  book.set_length(1, 2000)
+  book.jump(book.place_at(1000) else Place { chapter: 0, offset: 0 })
+  book.turn(:forward)
+  book.supply(book.request(1), [500, 1000], wide: [500])
+  Console.print("{book.chapter_count()} {book.is_waiting()} {book.progress().fraction()}")
+}
+END
+
+for name in $(sed -n 's/^pub fn [A-Za-z]*\.\([a-z_]*\)(.*/\1/p' "$package"/pageturner.stet); do
+  grep -q "\.$name(" src/main.stet || { echo "this program has to call $name"; exit 1; }
+done
+
+stet prove
