@@ -35,8 +35,11 @@ pub fn Chapter.revised(self, length: Int) -> Chapter {
   Chapter { length, revision, pagination: none }
 }
 
+// Every real list meets the limit on size. A proof's lists needn't, and a program that imports the
+// package has to show that they do wherever a claim passes one to ordinary code.
 pub spec fn is_in_book(chapters: [Chapter], place: Place) -> Bool {
-  0 <= place.chapter < chapters.size and 0 <= place.offset < extent(chapters[place.chapter].length)
+  0 <= place.chapter < chapters.size <= Size.max_items()
+    and 0 <= place.offset < extent(chapters[place.chapter].length)
 }
 
 pub spec fn total_extent(chapters: [Chapter]) -> Int {

@@ -77,7 +77,8 @@ pub spec fn is_short(chapters: [Chapter], index: Int) -> Bool {
 
 // How many pages each chapter is taken to have. It's empty for arguments that no Turner holds.
 pub spec fn page_counts(chapters: [Chapter], guess: Int) -> [Int] {
-  if guess < 1 or chapters.size == 0 or total_extent(chapters) > Int.max_value() { return [] }
+  if not (1 <= guess <= Int.max_value() and 1 <= chapters.size <= Size.max_items()) { return [] }
+  if total_extent(chapters) > Int.max_value() { return [] }
   density = likely_density(chapters, guess)
   chapters.map(chapter => page_count(chapter, density))
 }
