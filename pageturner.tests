@@ -63,6 +63,19 @@ test "a second answer replaces the first, unless it's refused" {
   expect book.screen() == "0:0-20"
 }
 
+test "a request that's answered twice hands over no page twice" {
+  var book = Turner([10, 20]), asked = List<Request>(), shown = shown_by(book.measure(0, 10))
+
+  // The caller starts measuring after each turn, and the second comes before the first answer.
+  for _ in 0..2 {
+    book.turn(:forward)
+    asked.push(book.next_request() else panic("a turn is waiting"))
+  }
+
+  for request in asked { shown.append(shown_by(book.supply(request, [10]))) }
+  expect shown == ["0:0-10", "1:0-10", "1:10-20"]
+}
+
 test "changing direction swaps the sides, with nothing to measure" {
   var book = Turner([20], two_up)
   book.measure(0, 10)
