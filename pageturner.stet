@@ -484,6 +484,16 @@ pub fn Turner.supply(
     @spread() == (shown.last() else (old self).spread())
   }
 
+  // The reader is never handed the spread that they're already looking at.
+  claim if succeeds and result is :accepted(shown) and shown.first() is some(first) {
+    (old self).spread() != first
+  }
+
+  // Repeating a chapter's answer does nothing at all.
+  claim if succeeds and is_current and (old self).has_answer(index, breaks, wide) {
+    identical(self, old self) and result is :accepted(shown) and shown.size == 0
+  }
+
   // If the reader has only turned forward, they carry on from the screen with no gap or repeat.
   claim if succeeds and result is :accepted(shown) and turning.are_forward(old @queue) {
     every at in 1..shown.size { is_next_spread(@chapters, shown[at - 1], shown[at]) }
@@ -545,6 +555,12 @@ pub spec fn Turner.is_outdated(self, request: Request) -> Bool {
 
 pub spec fn Turner.is_valid_answer(self, index: Int, breaks: [Int], wide: [Int]) -> Bool {
   0 <= index < @chapters.size and is_valid_measurement(@chapters[index].length, breaks, wide)
+}
+
+// Whether a chapter's pages are those that an answer describes.
+spec fn Turner.has_answer(self, index: Int, breaks: [Int], wide: [Int]) -> Bool {
+  @chapters.get(index)?.pagination is some(pages)
+    and pages.is_measured_as(@chapters[index].length, breaks, wide)
 }
 
 spec fn Turner.are_spreads_at(self, spreads: [Spread], places: [Place]) -> Bool {

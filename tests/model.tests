@@ -68,8 +68,12 @@ fn measure(request: Request, glyphs: [Glyph], screen: Screen) -> Answer {
 // Answers the next request, if there is one, and returns the spreads that came on screen.
 fn serve(edit book: Turner, contents: [Content], screen: Screen) -> List<Spread> {
   request = book.next_request() else return []
-  answer = measure(request, contents[request.chapter], screen)
-  :accepted(shown) = book.supply(request, answer.breaks, answer.wide) else panic("it's current")
+  supply(edit book, measure(request, contents[request.chapter], screen))
+}
+
+fn supply(edit book: Turner, answer: Answer) -> List<Spread> {
+  supplied = book.supply(answer.request, answer.breaks, answer.wide)
+  :accepted(shown) = supplied else panic("it's current")
   shown
 }
 
@@ -86,6 +90,36 @@ test "however slow the measuring, reading on shows every page once" (
   for turn in 0..pages.size {
     if is_served.get(turn) == true { shown.append(serve(edit book, contents, screen)) }
     if book.turn(:forward) == :moved { shown.push(book.spread() else panic("it moved there")) }
+  }
+
+  while book.is_waiting() { shown.append(serve(edit book, contents, screen)) }
+  expect shown.flat_map(spread => spread.pages()) == pages
+}
+
+// A u8 picks among the answers that have been measured so far, and may pick one again.
+type Overlap = turn | begin_measuring | finish_measuring(u8)
+
+test "however answers overlap or repeat, reading on shows every page once" (
+  contents: Contents,
+  screen: Screen,
+  events: List<Overlap>,
+) {
+  var pages = List<Page>()
+  for chapter, glyphs in contents { pages.append(pages_of(chapter, glyphs, screen)) }
+
+  var book = open(contents, screen), answers = List<Answer>(), shown = List<Spread>()
+  for event in events + List.filled(pages.size, Overlap.turn) {
+    match event {
+      :turn => if book.turn(:forward) == :moved {
+        shown.push(book.spread() else panic("it moved there"))
+      }
+      :begin_measuring => if book.next_request() is some(request) {
+        answers.push(measure(request, contents[request.chapter], screen))
+      }
+      :finish_measuring(pick) => if not answers.is_empty() {
+        shown.append(supply(edit book, answers[Int(pick) % answers.size]))
+      }
+    }
   }
 
   while book.is_waiting() { shown.append(serve(edit book, contents, screen)) }
