@@ -21,7 +21,7 @@
 - A page with no partner, at a chapter's end or before a double-width page, is on the side where reading starts and faces a blank.
 - An empty chapter has one blank page, and counts as one offset in the progress. A book with no chapters is refused.
 - A chapter's start and end may be listed as breaks, and add no page. A repeated or unsorted break is refused.
-- A second answer to the same request replaces the first. If it's for the chapter on screen, that spread is returned again to be redrawn.
+- A second answer to the same request replaces the first. The reader's spread is returned to be redrawn only if the answer changes it.
 - An answer to an outdated request is ignored and not refused, even if its breaks are invalid.
 - When an empty chapter gains text, a reader who's in it stays at its start.
 - If an edit removes the anchor's character, the anchor goes to the start of the edit, or to the chapter's last character if the chapter now ends there.

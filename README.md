@@ -52,7 +52,7 @@ demo/main.stet is a fuller reader, with word wrapping, facing pages and a double
 | `place_at(position)` | Turns a slider's position into a place to jump to. |
 
 - Offsets may be bytes, characters or any other unit. Give each picture at least one offset, since two pages can't start at the same one.
-- Measuring may take as long as it likes, and answers may come in any order. A request doesn't say which book it's from, so hand it back only to the Turner that made it.
+- Measuring may take as long as it likes, and answers may come in any order. `next_request` gives the same request until it's answered, and answering it twice does no harm. A request doesn't say which book it's from, so hand it back only to the Turner that made it.
 - Bad input fails with a `Problem`, and changes nothing.
 - A turn takes time in the logarithm of its chapter's page count. `progress`, `place_at`, `next_request`, `resize` and edits may look at every chapter.
 
@@ -76,7 +76,7 @@ The laws that span several calls are in proved.stet, under the names in brackets
 - Turning forward from the start hands you every page exactly once, in order, however the turns are interleaved with answers and direction changes (`read_while_measuring`). If you give a valid answer whenever the reader waits, they reach the last page (`read_through`).
 - A turn in either direction goes to the neighboring spread, puts the anchor on its first character, and is refused only at the covers.
 - Queued turns are taken in order, and wait only while they need a measurement. Only a jump drops them. The reader ends up where the same turns lead in a book that had those pages from the start (`turn_in_both`).
-- `supply` returns the reader's own spread if it measured that, and then one for each queued turn that moved. The last is the one on screen, and if there are none, the screen is as it was.
+- `supply` returns the reader's own spread if that's new or changed, and then one for each queued turn that moved. The last is the one on screen, and if there are none, the screen is as it was. Repeating an answer changes nothing, and returns no spread.
 - The next request is for the chapter that the reader is waiting for, or else the nearest unmeasured one, and the later of two that are equally near.
 
 **What's drawn,** whether it comes from `spread` or from `supply`
@@ -92,7 +92,7 @@ The laws that span several calls are in proved.stet, under the names in brackets
 No length or offset causes an overflow or an index out of range.
 
 ## Where the proofs stop
-- "Every page exactly once" is about a reading with no jump, turn back, size change or edit. It also leaves out a second answer for the chapter on screen, which hands you that spread again to redraw.
+- "Every page exactly once" is about a reading with no jump, turn back, size change or edit. It also leaves out a second answer that gives the chapter on screen different pages.
 - The comparison with a book that was already measured is about turns and answers alone. After a size change or an edit, the queued turns are proved to be kept, and they turn the new pages.
 - Your measurements are taken on trust. A picture is known by one offset, so if it takes up several, it's up to you to put no break among them.
 - A request is taken to come unaltered from the same Turner.

@@ -472,11 +472,12 @@ pub fn Turner.supply(
     @unmeasured_count() == (old self).unmeasured_count() - 1
   }
 
-  // It returns the reader's own spread if that was measured, and then one for each turn that moved.
+  // It returns the reader's own spread if that's new, and then one for each turn that moved.
   claim if succeeds and result is :accepted(shown) {
     taken = (old @queue)[..old @queue.size - @queue.size]
     moves = turning.places_reached(@chapters, old @anchor, taken, @layout.columns)
-    @are_spreads_at(shown, if index == old @anchor.chapter { [old @anchor] + moves } else { moves })
+    is_new = spread_at(@chapters, old @anchor, @layout.columns, @direction) != (old self).spread()
+    @are_spreads_at(shown, if is_new { [old @anchor] + moves } else { moves })
   }
 
   // A caller who draws the last of them, or nothing if there are none, has the right screen.
@@ -522,6 +523,7 @@ pub fn Turner.supply(
   @check_chapter(request.chapter)
   if request.revision != @chapters[request.chapter].revision { return :stale }
 
+  on_screen = @spread()
   pages = Pagination(@chapters[request.chapter].length, breaks, wide)
   @chapters[request.chapter] = @chapters[request.chapter].measured(pages)
   proof progress.short_chapter_has_no_say(
@@ -531,8 +533,22 @@ pub fn Turner.supply(
     @layout.page_length_guess,
   )
 
+  prove if index != @anchor.chapter {
+    spread_at(@chapters, @anchor, @layout.columns, @direction) == on_screen
+  }
+
+  prove if (old self).has_answer(index, breaks, wide) { identical(@chapters, old @chapters) } by {
+    if (old @chapters)[index].pagination is some(earlier)
+        and @chapters[index].pagination is some(later) {
+      pagination.one_answer_has_one_pagination(earlier, later, earlier.length, breaks, wide)
+    }
+  }
+
   var places = List<Place>()
-  if request.chapter == @anchor.chapter { places.push(@anchor) }
+  if spread_at(@chapters, @anchor, @layout.columns, @direction) != on_screen {
+    places.push(@anchor)
+  }
+
   reached = take_turns(@chapters, edit @anchor, edit @queue, @layout.columns)
   proof turning.walks_through_neighbors(
     @chapters,
@@ -541,6 +557,14 @@ pub fn Turner.supply(
     @layout.columns,
     @direction,
   )
+  prove if reached.first() is some(place) {
+    spread_at(@chapters, place, @layout.columns, @direction)
+      != spread_at(@chapters, old @anchor, @layout.columns, @direction)
+  } by {
+    turning.turns_to_the_neighbor(@chapters, old @anchor, :forward, @layout.columns, @direction)
+    turning.turns_to_the_neighbor(@chapters, old @anchor, :back, @layout.columns, @direction)
+  }
+
   places.append(reached)
   :accepted(places.map(place => @measured_spread(place)))
 }

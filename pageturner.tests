@@ -76,6 +76,15 @@ test "a request that's answered twice hands over no page twice" {
   expect shown == ["0:0-10", "1:0-10", "1:10-20"]
 }
 
+test "a second answer hands over the reader's spread only if it changes it" {
+  var book = Turner([100], two_up)
+  request = book.request(0)
+  expect shown_by(book.supply(request, [10, 20])) == ["0:0-20"]
+  expect shown_by(book.supply(request, [0, 10, 20, 30])).is_empty()
+  expect shown_by(book.supply(request, [15, 20])) == ["0:0-20"]
+  expect shown_by(book.supply(request, [15, 20], wide: [0])) == ["0:0-15"]
+}
+
 test "changing direction swaps the sides, with nothing to measure" {
   var book = Turner([20], two_up)
   book.measure(0, 10)

@@ -112,7 +112,8 @@ spec fn runs_from_the_start(book: Turner, pages: [Page]) -> Bool {
     and every at in 1..pages.size { book.is_next_page(pages[at - 1], pages[at]) }
 }
 
-// A second answer for the chapter on screen is meant to hand its spread over again.
+// A second answer for the chapter on screen may cut it into other pages, as a size change would.
+// If it gives the same pages, `supply` claims that it does nothing, so skipping it loses no case.
 fn is_redraw(book: Turner, request: Request) -> Bool {
   book.spread() is not none and request == (book.request(book.anchor.chapter) catch _ { never })
 }

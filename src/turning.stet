@@ -68,6 +68,16 @@ pub fn take_turns(
   claim anchor == (result.last() else old anchor)
   claim if chapters[old anchor.chapter].pagination is none { result.size == 0 }
   claim if queue.size > 0 { step(chapters, anchor, queue[0], columns) is :needs(_) }
+  claim if (old queue).size == 0
+      or step(chapters, old anchor, (old queue)[0], columns) is :needs(_) {
+    result.size == 0 and queue == old queue
+  }
+
+  claim if result.first() is some(place) {
+    step(chapters, old anchor, :forward, columns) == :to(place)
+      or step(chapters, old anchor, :back, columns) == :to(place)
+  }
+
   claim if are_forward(old queue) { is_forward_walk(chapters, old anchor, result, columns) }
   claim every place in result { is_spread_start(chapters, place, columns) }
 

@@ -282,12 +282,10 @@ test "any mix of calls agrees with the model" (
 }
 
 fn supply_both(edit book: Turner, edit model: Model, answer: Answer) {
+  was_blank = model.spread() is none
   model.measured.add(answer.request.chapter)
   var shown = List<Spread>()
-  if answer.request.chapter == model.anchor.chapter {
-    shown.push(model.spreads()[model.spread_number()])
-  }
-
+  if was_blank and model.spread() is some(spread) { shown.push(spread) }
   shown.append(model.catch_up())
   expect book.supply(answer.request, answer.breaks, answer.wide) == :accepted(shown)
 }
