@@ -75,7 +75,7 @@ The laws that span several calls are in proved.stet, under the names in brackets
 **Turns**
 - Turning forward from the start hands you every page exactly once, in order, however the turns are interleaved with answers and direction changes (`read_while_measuring`). If you give a valid answer whenever the reader waits, they reach the last page (`read_through`).
 - A turn in either direction goes to the neighboring spread, puts the anchor on its first character, and is refused only at the covers.
-- Queued turns are taken in order, and wait only while they need a measurement. Only a jump drops them. The reader ends up where the same turns lead in a book that had those pages from the start (`turn_in_both`).
+- Queued turns are taken in order, and wait only for the reader's own chapter or the one that they lead into. Only a jump drops them. The reader ends up where the same turns lead in a book that had those pages from the start (`turn_in_both`).
 - `supply` returns the reader's own spread if that's new or changed, and then one for each queued turn that moved. The last is the one on screen, and if there are none, the screen is as it was. Repeating an answer changes nothing, and returns no spread.
 - The next request is for the chapter that the reader is waiting for, or else the nearest unmeasured one, and the later of two that are equally near.
 

@@ -343,6 +343,8 @@ pub fn Turner.turn(edit self, turn: Turn) -> ignorable Turned {
   claim (result == :at_edge)
     == (old @queue.size == 0 and before is some(shown) and is_at_edge(@chapters, shown, turn))
 
+  claim (result == :queued) == (old @queue.size > 0 or (old self).needed_for(turn) is not none)
+
   proof turning.turns_to_the_neighbor(@chapters, @anchor, turn, @layout.columns, @direction)
   if @queue.is_empty() {
     match step(@chapters, @anchor, turn, @layout.columns) {
@@ -357,6 +359,15 @@ pub fn Turner.turn(edit self, turn: Turn) -> ignorable Turned {
 
   @queue.push(turn)
   :queued
+}
+
+// The chapter that a turn can't be taken without: the reader's own if that isn't measured, or else
+// an unmeasured one that the turn leads into. This goes by the screen, and not by `step`.
+spec fn Turner.needed_for(self, turn: Turn) -> Int? {
+  shown = @spread() else return @anchor.chapter
+  if not turning.leaves_chapter(@chapters, shown, turn) { return none }
+  index = if turn == :forward { @anchor.chapter + 1 } else { @anchor.chapter - 1 }
+  if 0 <= index < @chapters.size and not @is_measured(index) { index } else { none }
 }
 
 // Goes to a character, whether or not its chapter has been measured, and drops any queued turns.
@@ -391,6 +402,7 @@ pub fn Turner.next_request(self) -> Request? {
   claim if @queue.size > 0 {
     result is some(request)
       and step(@chapters, @anchor, @queue[0], @layout.columns) == :needs(request.chapter)
+      and @needed_for(@queue[0]) == request.chapter
   }
 
   claim if not @is_waiting() and result is some(request) {

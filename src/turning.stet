@@ -218,6 +218,14 @@ pub spec fn is_at_edge(chapters: [Chapter], shown: Spread, turn: Turn) -> Bool {
   }
 }
 
+// Whether a spread is its chapter's last, for a forward turn, or its first, for a turn back.
+pub spec fn leaves_chapter(chapters: [Chapter], shown: Spread, turn: Turn) -> Bool {
+  match turn {
+    :forward => last_page(shown) is some(page) and closes_chapter(chapters, page)
+    :back => first_page(shown) is some(page) and opens_chapter(page)
+  }
+}
+
 // A turn skips nothing and repeats nothing, and is refused only at the book's covers.
 pub proof fn turns_to_the_neighbor(
   chapters: [Chapter],
