@@ -81,7 +81,7 @@ The laws that span several calls are in proved.stet, under the names in brackets
 
 **What's drawn,** whether it comes from `spread` or from `supply`
 - Every valid answer to a current request is accepted. Whatever calls follow, the chapter's pages are cut at exactly the breaks of its latest accepted answer, and a page with a double-width picture is a whole spread (`look_at_pictures`).
-- In a pair, the earlier page is on the side where reading starts.
+- In a pair, the earlier page is on the side where reading starts. A page faces a blank only at its chapter's end or before a double-width page.
 - After a size change or an edit, no page of a chapter that it affects is shown until an answer is accepted (`look_after_change`). An answer to a request from before that change is never accepted, and changes nothing (`answer_late`).
 
 **Progress**
@@ -98,7 +98,6 @@ No length or offset causes an overflow or an index out of range.
 - A request is taken to come unaltered from the same Turner.
 
 ## What's only tested
-- That on a two-page screen, a page faces a blank only when it has no partner.
 - The rest of the rule for estimates: that every chapter that isn't short is learned from, and the numbers that come of it.
 - Which `Problem` a refused call fails with, and the fraction read.
 

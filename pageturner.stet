@@ -138,6 +138,7 @@ spec fn Turner.is_fit_to_draw(self, shown: Spread) -> Bool {
 pub spec fn Turner.is_as_measured(self, shown: Spread, page: Page) -> Bool {
   @chapters.get(page.chapter)?.pagination is some(pages)
     and spread.is_as_measured(shown, page, pages)
+    and spread.has_no_needless_blank(shown, pages)
 }
 
 // Whether a chapter has the measurement that it had in an earlier state, or else has none.

@@ -50,7 +50,7 @@ pub fn arrange(
 
   // A double-width page is always drawn whole and alone, and no other page is drawn that way.
   claim every page in result.pages() { is_as_measured(result, page, pagination) }
-  claim suits(result, columns, direction)
+  claim suits(result, columns, direction) and has_no_needless_blank(result, pagination)
 
   Span { first, last } = pagination.span(index, columns)
   earlier = page_of(chapter, pagination, first)
@@ -75,6 +75,13 @@ pub spec fn suits(shown: Spread, columns: Columns, direction: Direction) -> Bool
         and leading is some(first)
         and shown.pages().all(page => first.index <= page.index)
     }
+  }
+}
+
+// A page faces a blank only at its chapter's end, or before a double-width page.
+pub spec fn has_no_needless_blank(shown: Spread, pagination: Pagination) -> Bool {
+  if shown is :pair(some(page), none) | :pair(none, some(page)) {
+    pagination.halves.get(page.index + 1) is none | some(:both)
   }
 }
 
