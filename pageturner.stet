@@ -570,6 +570,8 @@ pub fn Turner.supply(
     @layout.columns,
     @direction,
   )
+
+  // A turn that moves leaves the spread that it started from.
   prove if reached.first() is some(place) {
     spread_at(@chapters, place, @layout.columns, @direction)
       != spread_at(@chapters, old @anchor, @layout.columns, @direction)

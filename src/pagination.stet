@@ -53,6 +53,7 @@ pub spec fn Pagination.is_measured_as(self, length: Int, breaks: [Int], wide: [I
     }
 }
 
+// An answer says which pages are double-width, and that decides the half that every other takes.
 pub proof fn one_answer_has_one_pagination(
   a: Pagination,
   b: Pagination,
@@ -64,19 +65,7 @@ pub proof fn one_answer_has_one_pagination(
 
   claim identical(a, b)
 
-  prove every page in 0..a.halves.size { a.halves[page] == b.halves[page] } by {
-    pairs_one_way(a.halves, b.halves, page)
-  }
-}
-
-// Which pages are double-width decides the half that every other page takes.
-proof fn pairs_one_way(a: [Half], b: [Half], page: Int) {
-  require 0 <= page < a.size and a.size == b.size and is_paired(a) and is_paired(b)
-  require every at, half in a { (half == :both) == (b[at] == :both) }
-
-  claim a[page] == b[page]
-
-  if page > 0 { pairs_one_way(a, b, page - 1) }
+  prove every page in 0..a.halves.size { a.halves[page] == b.halves[page] }
 }
 
 spec fn are_valid_breaks(length: Int, breaks: [Int]) -> Bool {

@@ -84,6 +84,8 @@ pub fn take_turns(
   var visited = List<Place>(), taken = 0
   while taken < queue.size {
     invariant after_turns(chapters, old anchor, queue[..taken], columns) == anchor
+
+    // The places so far are those that the turns so far led to.
     invariant visited == places_reached(chapters, old anchor, queue[..taken], columns)
 
     match step(chapters, anchor, queue[taken], columns) {
