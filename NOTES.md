@@ -1,10 +1,16 @@
 # Notes
 
+## Open questions about the spec
+- **Should the estimate learn from a last page that's longer than the others?** Here it doesn't, as the settled rule says. But take 300 like chapters, each a picture of one offset and then a page of 1,200 characters. That's 600 pages, and the count is 359,101 with one chapter measured and 180,450 with half of them. Learning from a last page that's longer than the mean of its chapter's others would give 600, but would change answers that were asked for: lengths of 100 and 700 with a break at 10 would give 16 and not 72.
+- **Should a request say which book it's from?** Here it doesn't, so a new Turner accepts a late answer that was meant for an old one, and then draws the wrong pages without warning. That can happen on opening another book, reopening at another size, or adding a chapter, which takes a new Turner. Today the caller has to drop those answers. `Turner` could take an id from the caller, and treat any other id's answers as outdated.
+- **Where should a queued turn lead if the size changes while it waits?** Here it turns the new pages, so no text is skipped. A reader on the page from 500 to a chapter's end at 1,000, who turns and then resizes to pages of 100, lands on 600. Had the turn not waited, they'd be in the next chapter. The turn could keep that destination, or be dropped.
+- **Should a double-width picture be given as a range?** Here it's one offset. If it takes up 10 to 20 and the caller puts a break at 15, the answer is accepted and the picture is split. With a range, that break could be refused.
+
 ## Rules that must always hold
 1. However often I change the type size or rotate the screen, the same character stays on screen until I turn or jump.
 2. Turning forward through the book shows me every page exactly once, in order.
 3. A double-width picture is never split across two spreads, and never shares one.
-4. A turn that has to wait isn't lost: I end up where I would have if nothing had needed measuring.
+4. A turn that has to wait isn't lost. Unless the size or the text changes meanwhile, I end up where I would have if nothing had needed measuring.
 5. I never see pages that were measured for an earlier size or an earlier text.
 6. When text is added or removed elsewhere, I keep my character.
 7. My page number is never beyond the page count, and both are exact once the whole book is measured.

@@ -52,8 +52,9 @@ demo/main.stet is a fuller reader, with word wrapping, facing pages and a double
 | `place_at(position)` | Turns a slider's position into a place to jump to. |
 
 - Offsets may be bytes, characters or any other unit. Give each picture at least one offset, since two pages can't start at the same one.
-- Measuring may take as long as it likes, and answers may come in any order. `next_request` gives the same request until it's answered, and answering it twice does no harm. A request doesn't say which book it's from, so hand it back only to the Turner that made it.
-- Bad input fails with a `Problem`, and changes nothing.
+- Measuring may take as long as it likes, and answers may come in any order. `next_request` gives the same request until it's answered, and answering it twice does no harm.
+- A request doesn't say which book it's from, so hand it back only to the Turner that made it. When you open or reopen a book, drop the answers that are still on their way, or the new Turner may accept them.
+- Bad input fails with a `Problem`, and changes nothing. The exception is a `page_length_guess` below 1, which panics where you build the `Layout`. If you work it out from the window's size, pass `max(guess, 1)`.
 - A turn takes time in the logarithm of its chapter's page count. `progress`, `place_at`, `next_request`, `resize` and edits may look at every chapter.
 
 ## How pages are estimated
@@ -61,7 +62,7 @@ A measured chapter counts its true pages. The rest are estimated from the mean l
 
 A chapter is **short** if its length is less than a quarter of the book's mean chapter length. The mean is `progress().length` divided by the number of chapters, with no rounding, and exactly a quarter isn't short. Today's lengths decide, so an edit to any chapter can change which are short.
 
-So a few pictures or title pages at the front don't set the estimate for a novel. But a long chapter that's unlike the rest can still mislead it.
+So a few pictures or title pages at the front don't set the estimate for a novel. But a long chapter that's unlike the rest can still mislead it. So can chapters whose text is nearly all on their last page, such as a picture followed by a poem.
 
 ## What's proved
 The laws that span several calls are in proved.stet, under the names in brackets. The rest are beside the code.
@@ -101,6 +102,6 @@ No length or offset causes an overflow or an index out of range.
 - The rest of the rule for estimates: that every chapter that isn't short is learned from, and the numbers that come of it.
 - Which `Problem` a refused call fails with, and the fraction read.
 
-tests/model.tests compares generated mixes of calls and late answers with a plain model, and tests/estimates.tests compares the estimates with another. Both also compare the anchor, `is_waiting` and the next request after every call. proved.tests runs the laws on turns, pictures and outdated pages with small books, and test/large_book.stet reads a million pages in 10,000 chapters.
+tests/model.tests compares generated mixes of calls and late answers with a plain model, and tests/estimates.tests compares the estimates with another. Both also compare the anchor, `is_waiting` and the next request after every call. proved.tests runs the laws on turns, pictures and outdated pages with small books, and test/large_book.stet reads a million pages in 10,000 chapters. test/import.sh adds the package to a new project, runs the example above, and proves a program that makes every call.
 
 Two things are checked at run time: that a `page_length_guess` is at least 1, and that a chapter's count of revisions fits in an Int.
