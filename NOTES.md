@@ -1,9 +1,7 @@
 # Notes
 
 ## Open questions about the spec
-- **Should the estimate learn from a last page that's longer than the others?** Here it doesn't, as the settled rule says. But take 300 like chapters, each a picture of one offset and then a page of 1,200 characters. That's 600 pages, and the count is 359,101 with one chapter measured and 180,450 with half of them. Learning from a last page that's longer than the mean of its chapter's others would give 600, but would change answers that were asked for: lengths of 100 and 700 with a break at 10 would give 16 and not 72.
 - **Should a request say which book it's from?** Here it doesn't, so a new Turner accepts a late answer that was meant for an old one, and then draws the wrong pages without warning. That can happen on opening another book, reopening at another size, or adding a chapter, which takes a new Turner. Today the caller has to drop those answers. `Turner` could take an id from the caller, and treat any other id's answers as outdated.
-- **Where should a queued turn lead if the size changes while it waits?** Here it turns the new pages, so no text is skipped. A reader on the page from 500 to a chapter's end at 1,000, who turns and then resizes to pages of 100, lands on 600. Had the turn not waited, they'd be in the next chapter. The turn could keep that destination, or be dropped.
 - **Should a double-width picture be given as a range?** Here it's one offset. If it takes up 10 to 20 and the caller puts a break at 15, the answer is accepted and the picture is split. With a range, that break could be refused.
 
 ## Rules that must always hold
@@ -23,7 +21,7 @@
 - A chapter's length may change in pages or in content, and the place is kept through both.
 - A turn in either direction puts the anchor on the first character of the new spread. One that's refused at a cover leaves it alone.
 - While a turn is queued, the screen stays as it is, and later turns queue behind it, even ones that go the other way.
-- Queued turns outlast a size change or an edit, and then turn the new pages.
+- A queued turn that outlasts a size change or an edit turns the new pages, so that no text is skipped. It may then land somewhere other than a turn that hadn't waited.
 - A page with no partner, at a chapter's end or before a double-width page, is on the side where reading starts and faces a blank.
 - An empty chapter has one blank page, and counts as one offset in the progress. A book with no chapters is refused.
 - A chapter's start and end may be listed as breaks, and add no page. A repeated or unsorted break is refused.
@@ -32,4 +30,5 @@
 - When an empty chapter gains text, a reader who's in it stays at its start.
 - If an edit removes the anchor's character, the anchor goes to the start of the edit, or to the chapter's last character if the chapter now ends there.
 - When nobody is waiting, the nearest unmeasured chapter is asked for, and the later of two that are equally near.
+- The estimate never learns from a chapter's last page, even one that's longer than the others. README.md says when that misleads it.
 - The fraction read is the share of the content before the anchor, so it doesn't move with the size, and is short of 100% on the last spread. There, `last_page` equals `page_count`.

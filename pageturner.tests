@@ -167,6 +167,15 @@ test "a queued turn outlasts a size change, but not a jump" {
   expect book.screen() == "0:20-30"
 }
 
+test "a queued turn skips no text when the pages shrink while it waits" {
+  var book = Turner([1000, 1000])
+  book.measure(0, 500)
+  book.turn(:forward)
+  expect book.turn(:forward) == :queued
+  if each(true, false) { book.resize(Layout {}) } else { book.set_length(0, 1100) }
+  expect shown_by(book.measure(0, 100)) == ["0:500-600", "0:600-700"]
+}
+
 test "chapters are asked for outward from the reader, ahead first" {
   var book = Turner([10, 10, 10, 10, 10, 10]), asked = List<(Int, Bool)>()
   book.jump(at(2, 0))
