@@ -8,7 +8,8 @@ import books/pageturner { Layout, Turner }
 
 fn main() {
   lengths: List<Int> = [900, 2500]
-  var book = Turner(lengths, Layout { columns: :two })
+  opening = 1  // Use a new number each time that you open or reopen a book.
+  var book = Turner(lengths, opening, Layout { columns: :two })
   book.turn(:forward)  // Nothing is measured yet, so this is queued.
   measure(edit book, lengths, 500)
   draw(book)  // Chapter 1: 0 to 500, and 500 to 1000
@@ -39,7 +40,7 @@ demo/main.stet is a fuller reader, with word wrapping, facing pages and a double
 ## The calls
 | Call | What it does |
 |-|-|
-| `Turner(lengths, layout, direction)` | Opens a book at its start. The layout has `columns`, which is `:one` or `:two`, and a `page_length_guess` for early estimates. |
+| `Turner(lengths, opening, layout, direction)` | Opens a book at its start. `opening` is any Int that you choose for this opening, and each request carries it. The layout has `columns`, which is `:one` or `:two`, and a `page_length_guess` for early estimates. |
 | `spread()` | Returns what to draw: `:single(page)`, `:wide(page)` or `:pair(left, right)`, where a side may be blank. It's none until the reader's chapter is measured. |
 | `next_request()` | Returns the chapter to measure next. `is_waiting()` says whether the reader is held up by it, and `request(chapter)` lets you pick another. |
 | `supply(request, breaks, wide)` | Takes the offsets at which pages start, and those of double-width pictures. It returns `:stale`, or `:accepted` with the spreads that came on screen. |
@@ -71,7 +72,7 @@ The laws that span several calls are in proved.stet, under the names in brackets
 - With no turn waiting, any number of size changes, direction changes and measurements leaves the anchor where it was. Whenever its chapter is measured, its character is on screen (`reflow`).
 - An edit or a new length leaves the anchor on its character. If that's removed, the anchor goes to the start of the edit, or to the chapter's last character if the chapter now ends there.
 - Every valid jump, edit and new length is accepted, as long as the book's length fits in an Int.
-- Only `set_direction` changes the reading direction, and only `resize` changes the layout.
+- Only `set_direction` changes the reading direction, and only `resize` changes the layout. No call changes the opening's number.
 
 **Turns**
 - Turning forward from the start hands you every page exactly once, in order, however the turns are interleaved with answers and direction changes (`read_while_measuring`). If you give a valid answer whenever the reader waits, they reach the last page (`read_through`).

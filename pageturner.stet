@@ -39,7 +39,7 @@ pub data Layout {
 }
 
 // Asks for a chapter's page breaks. Keep it while you measure, and hand it back with the answer.
-pub data Request { chapter: Int, revision: Int }
+pub data Request { opening: Int, chapter: Int, revision: Int }
 
 pub type Supplied =
   // Holds the spreads that came on screen, in order, so the last is the one to draw. Each queued
@@ -56,6 +56,8 @@ pub type Turned =
   | at_edge
 
 pub type Turner {
+  // The number that the caller gave this opening of the book.
+  pub readonly opening: Int,
   chapters: List<Chapter>,
   // The character that's kept on screen. Save it, and jump to it to reopen the book.
   pub readonly anchor: Place,
@@ -77,15 +79,18 @@ pub type Turner {
   claim every pub method except [resize] { @layout == old @layout }
 
   // No call makes an outdated request current again.
+  claim every pub method { @opening == old @opening }
   claim every pub method {
     @chapters.size == old @chapters.size
       and every index, after in @chapters { after.revision >= (old @chapters)[index].revision }
   }
 
 // Opens a book at its start. The chapters' lengths may be in any unit, such as bytes or characters,
-// as long as every offset is in that unit too.
+// as long as every offset is in that unit too. Give each opening a number of its own, even of the
+// same book, since that's all that tells its requests from another's.
 pub fn Turner.new(
   lengths: [Int],
+  opening: Int,
   layout: Layout = Layout {},
   direction: Direction = :left_to_right,
 ) -> Turner fails Problem {
@@ -98,6 +103,7 @@ pub fn Turner.new(
     result.anchor == Place { chapter: 0, offset: 0 } and result.queue.size == 0
   }
 
+  claim if succeeds { result.opening == opening }
   claim if succeeds { result.layout == layout and result.direction == direction }
   claim if succeeds { result.chapters.map(each => each.length) == lengths }
   claim if succeeds { result.unmeasured_count() == lengths.size }
@@ -111,7 +117,8 @@ pub fn Turner.new(
   }
 
   chapters = lengths.map(length => Chapter(length))
-  Turner { chapters, anchor: Place { chapter: 0, offset: 0 }, layout, direction, queue: [] }
+  anchor = Place { chapter: 0, offset: 0 }
+  Turner { opening, chapters, anchor, layout, direction, queue: [] }
 }
 
 pub fn Turner.chapter_count(self) -> Int { @chapters.size }
@@ -411,7 +418,7 @@ pub fn Turner.next_request(self) -> Request? {
   }
 
   index = try (@awaited_chapter() else nearest_unmeasured(@chapters, @anchor.chapter))
-  Request { chapter: index, revision: @chapters[index].revision }
+  Request { opening: @opening, chapter: index, revision: @chapters[index].revision }
 }
 
 fn Turner.awaited_chapter(self) -> Int? {
@@ -426,7 +433,7 @@ pub fn Turner.request(self, index: Int) -> Request fails Problem {
   claim if succeeds { result.chapter == index and @is_current(result) }
 
   @check_chapter(index)
-  Request { chapter: index, revision: @chapters[index].revision }
+  Request { opening: @opening, chapter: index, revision: @chapters[index].revision }
 }
 
 // Answers a request. Each break is the offset of a page's first character, in rising order. `wide`

@@ -17,19 +17,29 @@ fn describe(shown: Spread) -> Text {
 }
 
 test "a book opens at its start, with nothing to draw until that's measured" {
-  var book = Turner([25, 40])
+  var book = Turner([25, 40], opening: 1)
   expect book.screen() == "nothing"
   expect book.measure(0, 10) is :accepted(_)
   expect book.spread() == :single(Page { chapter: 0, index: 0, start: 0, end: 10 })
 }
 
 test "a book needs chapters, whose lengths aren't negative" {
-  expect Turner([]) fails :no_chapters
-  expect Turner([3, -1]) fails :negative_length(-1)
+  expect Turner([], opening: 1) fails :no_chapters
+  expect Turner([3, -1], opening: 1) fails :negative_length(-1)
+}
+
+test "an opening keeps its number, which may be any Int, and its requests give it" {
+  opening = each(Int.min_value(), -1, 0, Int.max_value())
+  var book = Turner([25, 40], opening)
+  book.resize(two_up)
+  book.set_length(1, 50)
+  book.measure(0, 10)
+  expect book.opening == opening
+  expect book.request(0).opening == opening and book.next_request()?.opening == opening
 }
 
 test "the place doesn't drift through many size changes" {
-  var book = Turner([100])
+  var book = Turner([100], opening: 1)
   book.jump(at(0, 57))
   for (page_length, layout, expected) in [
     (10, Layout {}, "0:50-60"),
@@ -46,7 +56,7 @@ test "the place doesn't drift through many size changes" {
 }
 
 test "a measurement that was begun before a size change is ignored" {
-  var book = Turner([100])
+  var book = Turner([100], opening: 1)
   late = book.request(0)
   book.resize(Layout {})
   expect book.supply(late, [50]) == :stale and book.screen() == "nothing"
@@ -55,7 +65,7 @@ test "a measurement that was begun before a size change is ignored" {
 }
 
 test "a second answer replaces the first, unless it's refused" {
-  var book = Turner([100])
+  var book = Turner([100], opening: 1)
   request = book.request(0)
   book.supply(request, [10])
   book.supply(request, [20])
@@ -64,7 +74,9 @@ test "a second answer replaces the first, unless it's refused" {
 }
 
 test "a request that's answered twice hands over no page twice" {
-  var book = Turner([10, 20]), asked = List<Request>(), shown = shown_by(book.measure(0, 10))
+  var book = Turner([10, 20], opening: 1)
+  var asked = List<Request>()
+  var shown = shown_by(book.measure(0, 10))
 
   // The caller starts measuring after each turn, and the second comes before the first answer.
   for _ in 0..2 {
@@ -77,7 +89,7 @@ test "a request that's answered twice hands over no page twice" {
 }
 
 test "a second answer hands over the reader's spread only if it changes it" {
-  var book = Turner([100], two_up)
+  var book = Turner([100], opening: 1, two_up)
   request = book.request(0)
   expect shown_by(book.supply(request, [10, 20])) == ["0:0-20"]
   expect shown_by(book.supply(request, [0, 10, 20, 30])).is_empty()
@@ -86,7 +98,7 @@ test "a second answer hands over the reader's spread only if it changes it" {
 }
 
 test "changing direction swaps the sides, with nothing to measure" {
-  var book = Turner([20], two_up)
+  var book = Turner([20], opening: 1, two_up)
   book.measure(0, 10)
   :pair(left, right) = book.spread() else panic("expected a pair")
   book.set_direction(:right_to_left)
@@ -94,11 +106,12 @@ test "changing direction swaps the sides, with nothing to measure" {
 }
 
 test "a place or a chapter outside the book is refused" {
-  var book = Turner([25, 0])
+  var book = Turner([25, 0], opening: 1)
   index = each(-1, 2)
   expect book.jump(at(index, 0)) fails :no_such_chapter(_)
   expect book.request(index) fails :no_such_chapter(_)
-  expect book.supply(Request { chapter: index, revision: 0 }, []) fails :no_such_chapter(_)
+  request = Request { opening: 1, chapter: index, revision: 0 }
+  expect book.supply(request, []) fails :no_such_chapter(_)
   expect book.jump(at(0, 25)) fails :outside_chapter(25)
   expect book.jump(at(0, -1)) fails :outside_chapter(-1)
   expect book.jump(at(1, 1)) fails :outside_chapter(1)
@@ -111,7 +124,7 @@ fn shown_by(supplied: Supplied) -> List<Text> {
 }
 
 test "turns go from cover to cover, and a refused one leaves the anchor alone" {
-  var book = Turner([30, 10], two_up)
+  var book = Turner([30, 10], opening: 1, two_up)
   for index in 0..2 { book.measure(index, 10) }
   book.jump(at(0, 15))
   expect book.turn(:back) == :at_edge and book.anchor == at(0, 15)
@@ -121,7 +134,7 @@ test "turns go from cover to cover, and a refused one leaves the anchor alone" {
 }
 
 test "turns into unmeasured chapters wait, and then pass through each spread" {
-  var book = Turner([10, 20, 30])
+  var book = Turner([10, 20, 30], opening: 1)
   expect shown_by(book.measure(0, 10)) == ["0:0-10"]
   for _ in 0..4 { expect book.turn(:forward) == :queued }
   expect book.screen() == "0:0-10"
@@ -131,7 +144,7 @@ test "turns into unmeasured chapters wait, and then pass through each spread" {
 }
 
 test "a turn back into an unmeasured chapter lands on its last spread" {
-  var book = Turner([45, 10], two_up)
+  var book = Turner([45, 10], opening: 1, two_up)
   book.jump(at(1, 0))
   book.turn(:back)
   expect shown_by(book.measure(0, 10)).is_empty()
@@ -139,13 +152,13 @@ test "a turn back into an unmeasured chapter lands on its last spread" {
 }
 
 test "a queued turn past the end doesn't cancel a later turn back" {
-  var book = Turner([20])
+  var book = Turner([20], opening: 1)
   for turn in [Turn.forward, :forward, :forward, :back] { book.turn(turn) }
   expect shown_by(book.measure(0, 10)) == ["0:0-10", "0:10-20", "0:0-10"]
 }
 
 test "a turn can't overtake one that's waiting" {
-  var book = Turner([20, 10])
+  var book = Turner([20, 10], opening: 1)
   book.measure(0, 10)
   book.turn(:forward)
   expect book.turn(:forward) == :queued and book.turn(:back) == :queued
@@ -154,7 +167,7 @@ test "a turn can't overtake one that's waiting" {
 }
 
 test "a queued turn outlasts a size change, but not a jump" {
-  var book = Turner([40])
+  var book = Turner([40], opening: 1)
   book.turn(:forward)
   book.resize(two_up)
   book.measure(0, 5)
@@ -168,7 +181,7 @@ test "a queued turn outlasts a size change, but not a jump" {
 }
 
 test "a queued turn skips no text when the pages shrink while it waits" {
-  var book = Turner([1000, 1000])
+  var book = Turner([1000, 1000], opening: 1)
   book.measure(0, 500)
   book.turn(:forward)
   expect book.turn(:forward) == :queued
@@ -177,7 +190,7 @@ test "a queued turn skips no text when the pages shrink while it waits" {
 }
 
 test "chapters are asked for outward from the reader, ahead first" {
-  var book = Turner([10, 10, 10, 10, 10, 10]), asked = List<(Int, Bool)>()
+  var book = Turner([10, 10, 10, 10, 10, 10], opening: 1), asked = List<(Int, Bool)>()
   book.jump(at(2, 0))
   while book.next_request() is some(request) {
     asked.push((request.chapter, book.is_waiting()))
@@ -188,7 +201,7 @@ test "chapters are asked for outward from the reader, ahead first" {
 }
 
 test "the chapter that a turn is waiting for is asked for first" {
-  var book = Turner([10, 10, 10])
+  var book = Turner([10, 10, 10], opening: 1)
   book.jump(at(1, 0))
   book.measure(1, 10)
   book.turn(:back)
@@ -201,7 +214,7 @@ fn Turner.page_numbers(self) -> Text {
 }
 
 test "the estimate starts from the guess, learns from full pages and ends exact" {
-  var book = Turner([3, 95, 200], Layout { columns: :two, page_length_guess: 50 })
+  var book = Turner([3, 95, 200], opening: 1, Layout { columns: :two, page_length_guess: 50 })
   book.jump(at(2, 120))
   expect book.page_numbers() == "6-6 of about 7"
   book.measure(0, 10)  // A title page says nothing about how much a page holds.
@@ -215,7 +228,7 @@ test "the estimate starts from the guess, learns from full pages and ends exact"
 }
 
 test "pictures at the front count as their own pages, and the text is learned from" {
-  var book = Turner([6] + List.filled(20, 30_000))
+  var book = Turner([6] + List.filled(20, 30_000), opening: 1)
   expect book.page_numbers() == "1-1 of about 401"
   book.measure(0, 1)
   expect book.page_numbers() == "1-1 of about 406"
@@ -227,7 +240,7 @@ test "pictures at the front count as their own pages, and the text is learned fr
 
 // Returns a book's page count when only its first chapter is measured.
 fn count_after_first(lengths: [Int], breaks: [Int]) -> Int {
-  var book = Turner(lengths)
+  var book = Turner(lengths, opening: 1)
   book.supply(book.request(0), breaks)
   book.progress().page_count
 }
@@ -241,7 +254,7 @@ test "a comic's chapters are learned from, since none is short beside the others
 }
 
 test "exactly a quarter of the mean isn't short, and an edit elsewhere can change that" {
-  var book = Turner([100, 700])
+  var book = Turner([100, 700], opening: 1)
   book.supply(book.request(0), [10])
   expect book.progress().page_count == 72
   book.set_length(1, 701)
@@ -251,7 +264,7 @@ test "exactly a quarter of the mean isn't short, and an edit elsewhere can chang
 }
 
 test "a book with a short chapter still ends exact" {
-  var book = Turner([6, 3000])
+  var book = Turner([6, 3000], opening: 1)
   book.measure(0, 1)
   expect book.page_numbers() == "1-1 of about 8"
   book.measure(1, 1000)
@@ -275,7 +288,7 @@ test "what's short is decided exactly in the longest book" {
 }
 
 test "a slider's position leads back to itself, at any size" {
-  var book = Turner([3, 0, 4])
+  var book = Turner([3, 0, 4], opening: 1)
   position = each(0..8)
   book.jump(book.place_at(position) else panic("it's in the book"))
   book.resize(two_up)
@@ -286,10 +299,10 @@ test "a slider's position leads back to itself, at any size" {
 
 test "a book may be as long as an Int can count, and no longer" {
   most = Int.max_value()
-  expect Turner([most, 0]) fails :too_long
+  expect Turner([most, 0], opening: 1) fails :too_long
 
   (guess, pages) = each((1, most), (most, 3))
-  var book = Turner([most - 2, 2], Layout { page_length_guess: guess })
+  var book = Turner([most - 2, 2], opening: 1, Layout { page_length_guess: guess })
   book.jump(at(1, 1))
   expect book.progress().position == most - 1
   book.measure(1, 1)
@@ -301,7 +314,7 @@ test "a book may be as long as an Int can count, and no longer" {
 
 // Returns where an anchor ends up when part of a chapter of 100 characters is replaced.
 fn anchor_after(offset: Int, start: Int, end: Int, inserted: Int) -> Int {
-  var book = Turner([100])
+  var book = Turner([100], opening: 1)
   book.jump(at(0, offset))
   book.edit_chapter(0, Edit { start, end, inserted })
   book.anchor.offset
@@ -317,7 +330,7 @@ test anchor_after {
 }
 
 test "only the edited chapter is measured again, and an answer for its old text is ignored" {
-  var book = Turner([30, 30])
+  var book = Turner([30, 30], opening: 1)
   for index in 0..2 { book.measure(index, 10) }
   late = book.request(1)
   book.edit_chapter(1, Edit { start: 0, end: 0, inserted: 5 })
@@ -326,7 +339,7 @@ test "only the edited chapter is measured again, and an answer for its old text 
 }
 
 test "a new length keeps the anchor, unless it cuts that off" {
-  var book = Turner([0])
+  var book = Turner([0], opening: 1)
   book.set_length(0, 100)
   expect book.anchor == at(0, 0)
   book.jump(at(0, 99))
@@ -337,7 +350,7 @@ test "a new length keeps the anchor, unless it cuts that off" {
 }
 
 test "an edit that doesn't fit its chapter is refused" {
-  var book = Turner([10, 10])
+  var book = Turner([10, 10], opening: 1)
   most = Int.max_value()
   expect book.edit_chapter(2, Edit { start: 0, end: 0 }) fails :no_such_chapter(2)
   expect book.edit_chapter(0, Edit { start: -1, end: 0 }) fails :outside_chapter(-1)

@@ -4,7 +4,7 @@
 fn starts(pages: [Page]) -> List<(Int, Int)> { pages.map(page => (page.chapter, page.start)) }
 
 test "answers that are outdated, invalid, early or repeated hand over no page twice" {
-  var book = Turner([30, 0, 20])
+  var book = Turner([30, 0, 20], opening: 1)
   late = book.request(0)
   book.resize(Layout { columns: each(:one, :two) })
   events: List<Reading> = [
@@ -24,14 +24,14 @@ test "answers that are outdated, invalid, early or repeated hand over no page tw
 }
 
 test "a book with nothing measured is read to its last page" {
-  var book = Turner([30, 0, 20], Layout { columns: each(:one, :two) })
+  var book = Turner([30, 0, 20], opening: 1, Layout { columns: each(:one, :two) })
   answers = [Answer { breaks: [10, 20], wide: [15] }, Answer {}, Answer { breaks: [10] }]
   expect starts(read_through(edit book, [:turn, :turn], answers))
     == [(0, 0), (0, 10), (0, 20), (1, 0), (2, 0), (2, 10)]
 }
 
 test "a reader who waited ends up beside one who didn't" {
-  var book = Turner([20, 20]), measured = Turner([20, 20])
+  var book = Turner([20, 20], opening: 1), measured = Turner([20, 20], opening: 1)
   for index in 0..2 { measured.supply(measured.request(index), [10]) }
   events: List<Browsing> = [
     :turn(:back),
@@ -46,7 +46,7 @@ test "a reader who waited ends up beside one who didn't" {
 }
 
 test "a picture is watched through turns, jumps and direction changes, until it's measured again" {
-  var book = Turner([30, 10], Layout { columns: :two })
+  var book = Turner([30, 10], opening: 1, Layout { columns: :two })
   request = book.request(0)
   later: List<Call> = [
     :turn(:forward),
@@ -68,7 +68,7 @@ test "a picture is watched through turns, jumps and direction changes, until it'
 }
 
 test "going back to the old size and length doesn't bring back the old pages or requests" {
-  var book = Turner([30, 10])
+  var book = Turner([30, 10], opening: 1)
   for index in 0..2 { book.supply(book.request(index), [10]) }
   change = each(Call.resize(Layout { columns: :two }), Call.set_length(0, 40))
   later: List<Call> = [:turn(:forward), :resize(Layout {}), :set_length(0, 30)]

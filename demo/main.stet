@@ -87,7 +87,7 @@ fn show(event: Str, edit book: Turner, size: PageSize) {
 
 fn main() {
   portrait = PageSize { width: 26, height: 3 }
-  var book = Turner(chapters.map(text => text.size))
+  var book = Turner(chapters.map(text => text.size), opening: 1)
   show("Open", edit book, portrait)
   book.turn(:forward)
   show("Turn", edit book, portrait)

@@ -12,7 +12,7 @@ fn main() -> u8 {
   breaks = List.filled_by(pages_per_chapter, page => page * page_length)
   page_count = chapter_count * pages_per_chapter
 
-  var book = Turner(lengths, Layout { columns: :two }), seen = 0, is_in_order = true
+  var book = Turner(lengths, opening: 1, Layout { columns: :two }), seen = 0, is_in_order = true
   for _ in 0..page_count { book.turn(:forward) }
   while book.next_request() is some(request) {
     :accepted(spreads) = book.supply(request, breaks, wide: [7 * page_length]) else return 1

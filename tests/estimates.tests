@@ -74,7 +74,8 @@ test "the page numbers follow the rule for estimates, through any mix of calls" 
   guess: Guess,
   actions: List<Action>,
 ) {
-  var book = Turner(lengths.map(each => each.offsets()), Layout { page_length_guess: guess })
+  layout = Layout { page_length_guess: guess }
+  var book = Turner(lengths.map(each => each.offsets()), opening: 1, layout)
   var model = Model { chapters: lengths.map(each => Chapter { length: each.offsets() }), guess }
   for action in actions {
     match action {

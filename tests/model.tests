@@ -51,7 +51,7 @@ fn spreads_of(chapter: Int, glyphs: [Glyph], screen: Screen) -> List<Spread> {
 }
 
 fn open(contents: [Content], screen: Screen) -> Turner {
-  Turner(contents.map(glyphs => glyphs.size), screen.layout(), screen.direction)
+  Turner(contents.map(glyphs => glyphs.size), opening: 1, screen.layout(), screen.direction)
 }
 
 // A measurement that has been made, and may be supplied much later.
