@@ -64,6 +64,26 @@ test "a measurement that was begun before a size change is ignored" {
   expect book.supply(late, [50]) == :stale and book.screen() == "0:0-10"
 }
 
+test "a late answer from the last book is ignored, even one that this book would refuse" {
+  closed = Turner([1000, 1000, 1000], opening: 1)
+  var book = Turner([9000, 4000], opening: 2)
+  expect book.supply(closed.request(0), [500]) == :stale
+  expect book.screen() == "nothing" and book.next_request()?.chapter == 0
+  expect book.supply(closed.request(2), [500, 100]) == :stale
+  expect book.supply(closed.request(1), [500, 100]) == :stale
+  expect shown_by(book.measure(0, 1500)) == ["0:0-1500"] and book.screen() == "0:0-1500"
+}
+
+test "a late answer from before the book was reopened doesn't take a queued turn" {
+  var closed = Turner([1000, 1000], opening: 0), book = Turner([1000, 1000], opening: -1)
+  closed.resize(Layout {})
+  book.resize(Layout {})
+  book.supply(book.request(0), [])
+  expect book.turn(:forward) == :queued
+  expect book.supply(closed.request(1), [700]) == :stale and book.queue == [:forward]
+  expect shown_by(book.supply(book.request(1), [400])) == ["1:0-400"]
+}
+
 test "a second answer replaces the first, unless it's refused" {
   var book = Turner([100], opening: 1)
   request = book.request(0)
