@@ -472,7 +472,7 @@ pub fn Turner.supply(
     == if is_current {
       (old self).is_valid_answer(index, breaks, wide)
     } else {
-      0 <= index < @chapters.size
+      request.opening != @opening or 0 <= index < @chapters.size
     }
 
   claim @chapters.size == old @chapters.size
@@ -592,11 +592,15 @@ pub fn Turner.supply(
 }
 
 pub spec fn Turner.is_current(self, request: Request) -> Bool {
-  0 <= request.chapter < @chapters.size and request.revision == @chapters[request.chapter].revision
+  request.opening == @opening
+    and 0 <= request.chapter < @chapters.size
+    and request.revision == @chapters[request.chapter].revision
 }
 
 pub spec fn Turner.is_outdated(self, request: Request) -> Bool {
-  0 <= request.chapter < @chapters.size and request.revision < @chapters[request.chapter].revision
+  request.opening != @opening
+    or (0 <= request.chapter < @chapters.size
+      and request.revision < @chapters[request.chapter].revision)
 }
 
 pub spec fn Turner.is_valid_answer(self, index: Int, breaks: [Int], wide: [Int]) -> Bool {

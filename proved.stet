@@ -337,3 +337,43 @@ pub fn reflows(call: Call, chapter: Int) -> Bool {
     :turn(_) | :jump(_) | :set_direction(_) | :supply(_, _, _) => false
   }
 }
+
+// A book that's just been opened shows no page of a chapter until an answer for it is accepted.
+pub fn look_after_opening(
+  lengths: [Int],
+  opening: Int,
+  layout: Layout,
+  direction: Direction,
+  chapter: Int,
+  later: [Call],
+) -> List<Spread> {
+  claim if succeeds {
+    every shown in result {
+      every page in shown.pages() { page.chapter != chapter }
+    }
+  }
+
+  var book = Turner(lengths, opening, layout, direction)
+  watch(edit book, chapter, later)
+}
+
+// And that can't be an answer to a request from an opening with another number, whatever either has
+// been through. It's never refused, and changes nothing. With no chapter, it's the next request.
+pub fn answer_another_opening(
+  edit book: Turner,
+  other: Turner,
+  chapter: Int?,
+  answer: Answer,
+) -> Supplied? {
+  require other.opening != book.opening
+
+  claim succeeds and identical(book, old book)
+  claim if succeeds and result is some(supplied) { supplied is :stale }
+
+  request = match chapter {
+    some(index) => other.request(index) catch _ { return none }
+    none => try other.next_request()
+  }
+
+  book.supply(request, answer.breaks, answer.wide)
+}

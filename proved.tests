@@ -75,3 +75,18 @@ test "going back to the old size and length doesn't bring back the old pages or 
   expect look_after_change(edit book, 0, change, later).is_empty()
   expect answer_late(edit book, 0, change, later, Answer { breaks: [10] }) == :stale
 }
+
+test "a new book shows only the chapter that was measured for it" {
+  other = Turner([30, 10, 10], opening: 1)
+  var book = Turner([30, 10], opening: 2)
+  later: List<Call> = [
+    :supply(other.request(0), [10], []),
+    :supply(book.request(1), [], []),
+    :jump(Place { chapter: 1, offset: 0 }),
+  ]
+  screens = look_after_opening([30, 10], opening: 2, Layout {}, :left_to_right, chapter: 0, later)
+  expect starts(screens.flat_map(shown => shown.pages())) == [(1, 0)]
+
+  chapter: Int? = each(none, 0, 2)
+  expect answer_another_opening(edit book, other, chapter, Answer { breaks: [99] }) == :stale
+}

@@ -50,8 +50,8 @@ fn spreads_of(chapter: Int, glyphs: [Glyph], screen: Screen) -> List<Spread> {
   spreads
 }
 
-fn open(contents: [Content], screen: Screen) -> Turner {
-  Turner(contents.map(glyphs => glyphs.size), opening: 1, screen.layout(), screen.direction)
+fn open(contents: [Content], screen: Screen, opening: Int = 0) -> Turner {
+  Turner(contents.map(glyphs => glyphs.size), opening, screen.layout(), screen.direction)
 }
 
 // A measurement that has been made, and may be supplied much later.
@@ -210,6 +210,7 @@ type Action =
   | set_direction(Direction)
   | splice(u8, u8, u8, Content)
   | set_length(u8, Length)
+  | open(Contents)
   | serve
   | begin_measuring(u8)
   | finish_measuring(u8)
@@ -222,7 +223,7 @@ test "any mix of calls agrees with the model" (
   var book = open(contents, screen)
   var model = Model { chapters: contents.map(glyphs => copy glyphs[..]), screen }
   var answers = List<Answer>(), outdated = List<Request>()
-  for action in actions {
+  for step, action in actions {
     match action {
       :turn(turn) => {
         model.queue.push(turn)
@@ -231,7 +232,7 @@ test "any mix of calls agrees with the model" (
           == if has_moved { :moved } else if model.queue.is_empty() { :at_edge } else { :queued }
       }
       :jump(pick, offset) => {
-        chapter = Int(pick) % contents.size
+        chapter = Int(pick) % model.chapters.size
         model.anchor = Place { chapter, offset: Int(offset) % max(model.chapters[chapter].size, 1) }
         model.queue.clear()
         book.jump(model.anchor)
@@ -247,24 +248,29 @@ test "any mix of calls agrees with the model" (
         book.set_direction(direction)
       }
       :splice(pick, a, b, added) => {
-        chapter = Int(pick) % contents.size
+        chapter = Int(pick) % model.chapters.size
         ends = [a, b].map(end => Int(end) % (model.chapters[chapter].size + 1)).sorted()
         model.splice(chapter, ends[0], ends[1], added)
         outdated.append(answers.map(answer => answer.request).filter(r => r.chapter == chapter))
         book.edit_chapter(chapter, Edit { start: ends[0], end: ends[1], inserted: added.size })
       }
       :set_length(pick, length) => {
-        chapter = Int(pick) % contents.size
+        chapter = Int(pick) % model.chapters.size
         model.set_length(chapter, length)
         outdated.append(answers.map(answer => answer.request).filter(r => r.chapter == chapter))
         book.set_length(chapter, length)
+      }
+      :open(next) => {
+        model = Model { chapters: next.map(glyphs => copy glyphs[..]), screen: model.screen }
+        outdated.append(answers.map(answer => answer.request))
+        book = open(next, model.screen, opening: step + 1)
       }
       :serve => if book.next_request() is some(request) {
         answer = measure(request, model.chapters[request.chapter], model.screen)
         supply_both(edit book, edit model, answer)
       }
       :begin_measuring(pick) => {
-        chapter = Int(pick) % contents.size
+        chapter = Int(pick) % model.chapters.size
         answers.push(measure(book.request(chapter), model.chapters[chapter], model.screen))
       }
       :finish_measuring(pick) => if not answers.is_empty() {
