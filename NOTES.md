@@ -1,7 +1,6 @@
 # Notes
 
 ## Open questions about the spec
-- **Should a request say which book it's from?** Here it doesn't, so a new Turner accepts a late answer that was meant for an old one, and then draws the wrong pages without warning. That can happen on opening another book, reopening at another size, or adding a chapter, which takes a new Turner. Today the caller has to drop those answers. `Turner` could take an id from the caller, and treat any other id's answers as outdated.
 - **Should a double-width picture be given as a range?** Here it's one offset. If it takes up 10 to 20 and the caller puts a break at 15, the answer is accepted and the picture is split. With a range, that break could be refused.
 
 ## Rules that must always hold
@@ -9,7 +8,7 @@
 2. Turning forward through the book shows me every page exactly once, in order.
 3. A double-width picture is never split across two spreads, and never shares one.
 4. A turn that has to wait isn't lost. Unless the size or the text changes meanwhile, I end up where I would have if nothing had needed measuring.
-5. I never see pages that were measured for an earlier size or an earlier text.
+5. I never see pages that were measured for an opening with another number, for an earlier size or for an earlier text.
 6. When text is added or removed elsewhere, I keep my character.
 7. My page number is never beyond the page count, and both are exact once the whole book is measured.
 8. Measuring a short chapter never changes how many pages another chapter is estimated to have. README.md says what's short.
@@ -26,7 +25,7 @@
 - An empty chapter has one blank page, and counts as one offset in the progress. A book with no chapters is refused.
 - A chapter's start and end may be listed as breaks, and add no page. A repeated or unsorted break is refused.
 - A second answer to the same request replaces the first. The reader's spread is returned to be redrawn only if the answer changes it.
-- An answer to an outdated request is ignored and not refused, even if its breaks are invalid.
+- An answer to an outdated request is ignored and not refused, even if its breaks or pictures are invalid. A request with another opening's number is outdated even if this book has no such chapter, but one with this opening's number is then refused.
 - When an empty chapter gains text, a reader who's in it stays at its start.
 - If an edit removes the anchor's character, the anchor goes to the start of the edit, or to the chapter's last character if the chapter now ends there.
 - When nobody is waiting, the nearest unmeasured chapter is asked for, and the later of two that are equally near.

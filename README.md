@@ -40,7 +40,7 @@ demo/main.stet is a fuller reader, with word wrapping, facing pages and a double
 ## The calls
 | Call | What it does |
 |-|-|
-| `Turner(lengths, opening, layout, direction)` | Opens a book at its start. `opening` is any Int that you choose for this opening, and each request carries it. The layout has `columns`, which is `:one` or `:two`, and a `page_length_guess` for early estimates. |
+| `Turner(lengths, opening, layout, direction)` | Opens a book at its start. `opening` is any Int that you choose for this opening, which you can read back as `book.opening`. Each request carries it. The layout has `columns`, which is `:one` or `:two`, and a `page_length_guess` for early estimates. |
 | `spread()` | Returns what to draw: `:single(page)`, `:wide(page)` or `:pair(left, right)`, where a side may be blank. It's none until the reader's chapter is measured. |
 | `next_request()` | Returns the chapter to measure next. `is_waiting()` says whether the reader is held up by it, and `request(chapter)` lets you pick another. |
 | `supply(request, breaks, wide)` | Takes the offsets at which pages start, and those of double-width pictures. It returns `:stale`, or `:accepted` with the spreads that came on screen. |
@@ -54,7 +54,7 @@ demo/main.stet is a fuller reader, with word wrapping, facing pages and a double
 
 - Offsets may be bytes, characters or any other unit. Give each picture at least one offset, since two pages can't start at the same one.
 - Measuring may take as long as it likes, and answers may come in any order. `next_request` gives the same request until it's answered, and answering it twice does no harm.
-- A request doesn't say which book it's from, so hand it back only to the Turner that made it. When you open or reopen a book, drop the answers that are still on their way, or the new Turner may accept them.
+- Give a book a new number each time that you open or reopen it, as from a counter. An answer to a request with another number is `:stale`, and is never refused. **Two openings with the same number can't be told apart,** and nor can two copies of one Turner, so each may accept the other's answers.
 - Bad input fails with a `Problem`, and changes nothing. The exception is a `page_length_guess` below 1, which panics where you build the `Layout`. If you work it out from the window's size, pass `max(guess, 1)`.
 - A turn takes time in the logarithm of its chapter's page count. `progress`, `place_at`, `next_request`, `resize` and edits may look at every chapter.
 
@@ -85,6 +85,7 @@ The laws that span several calls are in proved.stet, under the names in brackets
 - Every valid answer to a current request is accepted. Whatever calls follow, the chapter's pages are cut at exactly the breaks of its latest accepted answer, and a page with a double-width picture is a whole spread (`look_at_pictures`).
 - In a pair, the earlier page is on the side where reading starts. A page faces a blank only at its chapter's end or before a double-width page.
 - After a size change or an edit, no page of a chapter that it affects is shown until an answer is accepted (`look_after_change`). An answer to a request from before that change is never accepted, and changes nothing (`answer_late`).
+- A book that's just been opened shows no page of a chapter until an answer for it is accepted (`look_after_opening`). An answer to a request from an opening with another number is never accepted or refused, and changes nothing (`answer_another_opening`).
 
 **Progress**
 - The position counts the offsets before the anchor, and `place_at` returns the place that has a given position.
@@ -97,12 +98,12 @@ No length or offset causes an overflow or an index out of range.
 - "Every page exactly once" is about a reading with no jump, turn back, size change or edit. It also leaves out a second answer that gives the chapter on screen different pages.
 - The comparison with a book that was already measured is about turns and answers alone. After a size change or an edit, the queued turns are proved to be kept, and they turn the new pages.
 - Your measurements are taken on trust. A picture is known by one offset, so if it takes up several, it's up to you to put no break among them.
-- A request is taken to come unaltered from the same Turner.
+- A request is taken to come back unaltered, and one with this opening's number is taken to be from this Turner.
 
 ## What's only tested
 - The rest of the rule for estimates: that every chapter that isn't short is learned from, and the numbers that come of it.
 - Which `Problem` a refused call fails with, and the fraction read.
 
-tests/model.tests compares generated mixes of calls and late answers with a plain model, and tests/estimates.tests compares the estimates with another. Both also compare the anchor, `is_waiting` and the next request after every call. proved.tests runs the laws on turns, pictures and outdated pages with small books, and test/large_book.stet reads a million pages in 10,000 chapters. test/import.sh adds the package to a new project, runs the example above, and proves a program that makes every call.
+tests/model.tests compares generated mixes of calls, new openings and late answers with a plain model, and tests/estimates.tests compares the estimates with another. Both also compare the anchor, `is_waiting` and the next request after every call. proved.tests runs the laws on turns, pictures and outdated pages with small books, and test/large_book.stet reads a million pages in 10,000 chapters. test/import.sh adds the package to a new project, runs the example above, and proves a program that makes every call.
 
 Two things are checked at run time: that a `page_length_guess` is at least 1, and that a chapter's count of revisions fits in an Int.

@@ -45,7 +45,8 @@ pub type Supplied =
   // Holds the spreads that came on screen, in order, so the last is the one to draw. Each queued
   // turn that moved adds one. If the list is empty, the screen is as it was.
   | accepted(List<Spread>)
-  // The size or the text changed after the request was made, so the answer was ignored.
+  // The answer was ignored, because the request is from another opening, or the size or the text
+  // has changed since it was made.
   | stale
 
 pub type Turned =
@@ -539,6 +540,9 @@ pub fn Turner.supply(
   claim if progress.is_short(old @chapters, index) {
     progress.differ_only_at((old self).page_counts(), @page_counts(), index)
   }
+
+  // This comes first, since another opening's request may be for a chapter that this book lacks.
+  if request.opening != @opening { return :stale }
 
   @check_chapter(request.chapter)
   if request.revision != @chapters[request.chapter].revision { return :stale }
