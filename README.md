@@ -43,7 +43,7 @@ demo/main.stet is a fuller reader, with word wrapping, facing pages and a double
 | `Turner(lengths, opening, layout, direction)` | Opens a book at its start. `opening` is any Int that you choose for this opening, which you can read back as `book.opening`. Each request carries it. The layout has `columns`, which is `:one` or `:two`, and a `page_length_guess` for early estimates. |
 | `spread()` | Returns what to draw: `:single(page)`, `:wide(page)` or `:pair(left, right)`, where a side may be blank. It's none until the reader's chapter is measured. |
 | `next_request()` | Returns the chapter to measure next. `is_waiting()` says whether the reader is held up by it, and `request(chapter)` lets you pick another. |
-| `supply(request, breaks, wide)` | Takes the offsets at which pages start, and those of double-width pictures. It returns `:stale`, or `:accepted` with the spreads that came on screen. |
+| `supply(request, breaks, wide)` | Takes the offsets at which pages start, and a `Picture { start, end }` for each double-width picture. It returns `:stale`, or `:accepted` with the spreads that came on screen. |
 | `turn(:forward)`, `turn(:back)` | Returns `:moved`, `:queued` or `:at_edge`. `queue` has the turns that are waiting. |
 | `jump(place)` | Goes to a chapter and offset. Save `anchor`, and jump to it to reopen the book. |
 | `resize(layout)` | Forgets every measurement. Call it when the font, the window or the orientation changes. |
@@ -53,6 +53,7 @@ demo/main.stet is a fuller reader, with word wrapping, facing pages and a double
 | `place_at(position)` | Turns a slider's position into a place to jump to. |
 
 - Offsets may be bytes, characters or any other unit. Give each picture at least one offset, since two pages can't start at the same one.
+- A picture's `end` is the first offset after it, as a page's is. It has to lie within its chapter, and an empty chapter counts as one offset. Pictures may come in any order, and may repeat or overlap.
 - Measuring may take as long as it likes, and answers may come in any order. `next_request` gives the same request until it's answered, and answering it twice does no harm.
 - Give a book a new number each time that you open or reopen it, as from a counter. An answer to a request with another number is `:stale`, and is never refused. **Two openings with the same number can't be told apart,** and nor can two copies of one Turner, so each may accept the other's answers.
 - Bad input fails with a `Problem`, and changes nothing. The exception is a `page_length_guess` below 1, which panics where you build the `Layout`. If you work it out from the window's size, pass `max(guess, 1)`.

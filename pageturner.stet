@@ -23,6 +23,7 @@ pub type Columns = pagination.Columns
 pub type Direction = spread.Direction
 pub type Edit = editing.Edit
 pub type Page = spread.Page
+pub type Picture = pagination.Picture
 pub type Place = chapter.Place
 pub type Problem = problem.Problem
 pub type Progress = progress.Progress
@@ -438,13 +439,13 @@ pub fn Turner.request(self, index: Int) -> Request fails Problem {
 }
 
 // Answers a request. Each break is the offset of a page's first character, in rising order. `wide`
-// has the offset of each double-width picture. A second answer to a request replaces the first.
-// Queued turns are then taken, as far as they can be.
+// has the double-width pictures, which may be in any order, and may repeat or overlap. A second
+// answer to a request replaces the first. Queued turns are then taken, as far as they can be.
 pub fn Turner.supply(
   edit self,
   request: Request,
   breaks: [Int],
-  wide: [Int] = [],
+  wide: [Picture] = [],
 ) -> ignorable Supplied fails Problem {
   spec index = request.chapter
   spec is_current = (old self).is_current(request)
@@ -607,12 +608,12 @@ pub spec fn Turner.is_outdated(self, request: Request) -> Bool {
       and request.revision < @chapters[request.chapter].revision)
 }
 
-pub spec fn Turner.is_valid_answer(self, index: Int, breaks: [Int], wide: [Int]) -> Bool {
+pub spec fn Turner.is_valid_answer(self, index: Int, breaks: [Int], wide: [Picture]) -> Bool {
   0 <= index < @chapters.size and is_valid_measurement(@chapters[index].length, breaks, wide)
 }
 
 // Whether a chapter's pages are those that an answer describes.
-spec fn Turner.has_answer(self, index: Int, breaks: [Int], wide: [Int]) -> Bool {
+spec fn Turner.has_answer(self, index: Int, breaks: [Int], wide: [Picture]) -> Bool {
   @chapters.get(index)?.pagination is some(pages)
     and pages.is_measured_as(@chapters[index].length, breaks, wide)
 }

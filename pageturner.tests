@@ -2,6 +2,8 @@ const two_up = Layout { columns: :two }
 
 fn at(chapter: Int, offset: Int) -> Place { Place { chapter, offset } }
 
+fn picture(start: Int, end: Int) -> Picture { Picture { start, end } }
+
 // Measures a chapter as if every page held the same number of characters.
 fn Turner.measure(edit self, index: Int, page_length: Int) -> ignorable Supplied {
   count = @chapters[index].length.ceil_div(page_length)
@@ -114,7 +116,23 @@ test "a second answer hands over the reader's spread only if it changes it" {
   expect shown_by(book.supply(request, [10, 20])) == ["0:0-20"]
   expect shown_by(book.supply(request, [0, 10, 20, 30])).is_empty()
   expect shown_by(book.supply(request, [15, 20])) == ["0:0-20"]
-  expect shown_by(book.supply(request, [15, 20], wide: [0])) == ["0:0-15"]
+  expect shown_by(book.supply(request, [15, 20], wide: [picture(0, 1)])) == ["0:0-15"]
+}
+
+test "a picture has to take up at least one offset, and lie within its chapter" {
+  var book = Turner([30, 0], opening: 1)
+  request = book.request(0)
+  expect book.supply(request, [20], [picture(10, 10)]) fails :empty_picture(10)
+  expect book.supply(request, [20], [picture(15, 10)]) fails :reversed_range
+  expect book.supply(request, [20], [picture(-1, 5)]) fails :outside_chapter(-1)
+  expect book.supply(request, [20], [picture(25, 31)]) fails :outside_chapter(31)
+  expect book.screen() == "nothing"
+  expect shown_by(book.supply(request, [20], [picture(20, 30)])) == ["0:0-20"]
+
+  book.jump(at(1, 0))
+  expect book.supply(book.request(1), [], [picture(0, 2)]) fails :outside_chapter(2)
+  expect book.supply(book.request(1), [], [picture(0, 1)])
+    == :accepted([:wide(Page { chapter: 1, index: 0, start: 0, end: 0 })])
 }
 
 test "changing direction swaps the sides, with nothing to measure" {

@@ -2,14 +2,17 @@
 // package's users can't import it.
 
 import ./pageturner {
-  Direction, Edit, Layout, Page, Place, Request, Spread, Supplied, Turn, Turned, Turner,
+  Direction, Edit, Layout, Page, Picture, Place, Request, Spread, Supplied, Turn, Turned, Turner,
   has_character,
 }
 
 const first_character = Place { chapter: 0, offset: 0 }
 
 // Anything that happens while the reader only changes settings. An answer may be late or invalid.
-pub type Reflow = resize(Layout) | set_direction(Direction) | supply(Request, List<Int>, List<Int>)
+pub type Reflow =
+  | resize(Layout)
+  | set_direction(Direction)
+  | supply(Request, List<Int>, List<Picture>)
 
 // Any number of size changes without a turn keeps the same character on screen.
 pub fn reflow(edit book: Turner, changes: [Reflow]) {
@@ -33,7 +36,7 @@ pub fn reflow(edit book: Turner, changes: [Reflow]) {
 }
 
 // Anything that happens while the reader only turns forward. An answer may be late or invalid.
-pub type Reading = turn | set_direction(Direction) | supply(Request, List<Int>, List<Int>)
+pub type Reading = turn | set_direction(Direction) | supply(Request, List<Int>, List<Picture>)
 
 // However turns and answers are interleaved, the pages that the caller is handed run from the
 // book's first to the one on screen, and each comes straight after the one before.
@@ -58,7 +61,7 @@ pub fn read_while_measuring(edit book: Turner, events: [Reading]) -> List<Page> 
   seen
 }
 
-pub data Answer { breaks: List<Int> = [], wide: List<Int> = [] }
+pub data Answer { breaks: List<Int> = [], wide: List<Picture> = [] }
 
 // Turning forward from the start shows every page exactly once, however little is measured. After
 // any such events, a reader who goes on turning reaches the last page, as long as the caller gives
@@ -133,7 +136,7 @@ fn supply_and_read(
   edit seen: List<Page>,
   request: Request,
   breaks: [Int],
-  wide: [Int],
+  wide: [Picture],
 ) {
   proved require has_read_to_screen(book, seen) and not is_redraw(book, request)
 
@@ -158,7 +161,7 @@ fn supply_and_read(
 
 fn pages_on_screen(book: Turner) -> List<Page> { book.spread()?.pages() else [] }
 
-pub type Browsing = turn(Turn) | supply(Request, List<Int>, List<Int>)
+pub type Browsing = turn(Turn) | supply(Request, List<Int>, List<Picture>)
 
 // Two readers make the same turns, in either direction. One has the whole book measured, and the
 // other's answers come at any time. It returns whether those always gave the same pages. If so,
@@ -202,7 +205,7 @@ pub type Call =
   | set_direction(Direction)
   | edit_chapter(Int, Edit)
   | set_length(Int, Int)
-  | supply(Request, List<Int>, List<Int>)
+  | supply(Request, List<Int>, List<Picture>)
 
 // Returns the spreads that the call handed over, or none unless it was an answer that was accepted.
 fn make(edit book: Turner, call: Call) -> List<Spread>? {
@@ -258,7 +261,7 @@ pub fn look_at_pictures(
   edit book: Turner,
   request: Request,
   breaks: [Int],
-  wide: [Int],
+  wide: [Picture],
   later: [Call],
 ) -> List<Spread> {
   claim if succeeds {
@@ -280,10 +283,10 @@ spec fn is_cut_at(page: Page, breaks: [Int]) -> Bool {
     and every offset in breaks { not (page.start < offset < page.end) }
 }
 
-spec fn keeps_pictures_whole(shown: Spread, chapter: Int, wide: [Int]) -> Bool {
+spec fn keeps_pictures_whole(shown: Spread, chapter: Int, wide: [Picture]) -> Bool {
   every page in shown.pages() {
-    every offset in wide {
-      if has_character(page, Place { chapter, offset }) { shown == :wide(page) }
+    every picture in wide {
+      if has_character(page, Place { chapter, offset: picture.start }) { shown == :wide(page) }
     }
   }
 }

@@ -25,7 +25,8 @@ test "answers that are outdated, invalid, early or repeated hand over no page tw
 
 test "a book with nothing measured is read to its last page" {
   var book = Turner([30, 0, 20], opening: 1, Layout { columns: each(:one, :two) })
-  answers = [Answer { breaks: [10, 20], wide: [15] }, Answer {}, Answer { breaks: [10] }]
+  picture = Picture { start: 15, end: 16 }
+  answers = [Answer { breaks: [10, 20], wide: [picture] }, Answer {}, Answer { breaks: [10] }]
   expect starts(read_through(edit book, [:turn, :turn], answers))
     == [(0, 0), (0, 10), (0, 20), (1, 0), (2, 0), (2, 10)]
 }
@@ -59,7 +60,7 @@ test "a picture is watched through turns, jumps and direction changes, until it'
     :supply(book.request(1), [], []),
     :supply(request, [], []),
   ]
-  screens = look_at_pictures(edit book, request, [10, 20], [15], later)
+  screens = look_at_pictures(edit book, request, [10, 20], [Picture { start: 15, end: 16 }], later)
 
   // A spread that an answer hands over is listed again as the one on screen.
   expect starts(screens.flat_map(shown => shown.pages()))

@@ -1,6 +1,6 @@
 // A reader for a terminal. It acts out a short session, and prints the screen after each event.
 
-import pageturner { Layout, Page, Spread, Turner }
+import pageturner { Layout, Page, Picture, Spread, Turner }
 
 // A double-width picture takes one offset in the text, like any other character.
 const picture = "#"
@@ -32,8 +32,8 @@ fn line_starts(text: Str, width: Int) -> List<Int> {
 }
 
 // This is the caller's half of the work: finding a chapter's page breaks and its wide pictures.
-fn measure(text: Str, size: PageSize) -> (List<Int>, List<Int>) {
-  var breaks = List<Int>(), wide = List<Int>(), room = 0
+fn measure(text: Str, size: PageSize) -> (List<Int>, List<Picture>) {
+  var breaks = List<Int>(), wide = List<Picture>(), room = 0
   for start in line_starts(text, size.width) {
     is_picture = text[start..].starts_with(picture)
     if room == 0 or is_picture {
@@ -41,7 +41,7 @@ fn measure(text: Str, size: PageSize) -> (List<Int>, List<Int>) {
       room = size.height
     }
 
-    if is_picture { wide.push(start) }
+    if is_picture { wide.push(Picture { start, end: start + picture.size }) }
     room = if is_picture { 0 } else { room - 1 }
   }
 

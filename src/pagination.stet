@@ -6,6 +6,9 @@ import ./problem { Problem }
 // stand on its one blank page.
 pub fn extent(length: Int) -> Int { max(length, 1) }
 
+// A double-width picture, which takes up the offsets from start up to, but not including, end.
+pub data Picture { start: Int, end: Int }
+
 // The halves of a two-page spread that a page takes, in reading order.
 pub type Half = first | second | both
 
@@ -24,32 +27,31 @@ pub type Pagination {
   claim @halves.size == @starts.size and is_paired(@halves)
 
 // Cuts a chapter at each of the breaks. The chapter's own start and end may be listed or left out.
-// A page is double-width if it holds one of the offsets in `wide`.
-pub fn Pagination.new(length: Int, breaks: [Int], wide: [Int] = []) -> Pagination fails Problem {
+// A page is double-width if it holds one of the pictures in `wide`.
+pub fn Pagination.new(length: Int, breaks: [Int], wide: [Picture] = []) -> Pagination
+    fails Problem {
   require length >= 0
 
   claim succeeds == is_valid_measurement(length, breaks, wide)
   claim if succeeds { result.is_measured_as(length, breaks, wide) }
 
   check_breaks(length, breaks)
-  if wide.first_where(offset => not (0 <= offset < extent(length))) is some(offset) {
-    fail :outside_chapter(offset)
-  }
+  for picture in wide { check_picture(length, picture) }
 
   starts: List<Int> = [0] + breaks.filter(offset => 0 < offset < length)
   Pagination { length, starts, halves: pair_up(wide_pages(starts, wide)) }
 }
 
-pub spec fn is_valid_measurement(length: Int, breaks: [Int], wide: [Int]) -> Bool {
-  are_valid_breaks(length, breaks) and every offset in wide { 0 <= offset < extent(length) }
+pub spec fn is_valid_measurement(length: Int, breaks: [Int], wide: [Picture]) -> Bool {
+  are_valid_breaks(length, breaks) and every picture in wide { picture.fits(length) }
 }
 
-pub spec fn Pagination.is_measured_as(self, length: Int, breaks: [Int], wide: [Int]) -> Bool {
+pub spec fn Pagination.is_measured_as(self, length: Int, breaks: [Int], wide: [Picture]) -> Bool {
   @length == length
     and @starts == [0] + breaks.filter(offset => 0 < offset < length)
     and (every start in @starts { start == 0 or breaks.has(start) })
     and every page, half in @halves {
-      (half == :both) == any offset in wide { holds(@starts, page, offset) }
+      (half == :both) == any picture in wide { holds(@starts, page, picture.start) }
     }
 }
 
@@ -59,7 +61,7 @@ pub proof fn one_answer_has_one_pagination(
   b: Pagination,
   length: Int,
   breaks: [Int],
-  wide: [Int],
+  wide: [Picture],
 ) {
   require a.is_measured_as(length, breaks, wide) and b.is_measured_as(length, breaks, wide)
 
@@ -82,20 +84,33 @@ fn check_breaks(length: Int, breaks: [Int]) fails Problem {
   }
 }
 
-// Says for each page whether it holds one of the offsets.
-fn wide_pages(starts: [Int], wide: [Int]) -> List<Bool> {
-  proved require starts.size >= 1 and starts[0] == 0 and every offset in wide { offset >= 0 }
+spec fn Picture.fits(self, length: Int) -> Bool { 0 <= @start < @end <= extent(length) }
+
+fn check_picture(length: Int, picture: Picture) fails Problem {
+  claim succeeds == picture.fits(length)
+
+  if not (0 <= picture.start < extent(length)) { fail :outside_chapter(picture.start) }
+  if picture.end > extent(length) { fail :outside_chapter(picture.end) }
+  if picture.end < picture.start { fail :reversed_range }
+  if picture.end == picture.start { fail :empty_picture(picture.start) }
+}
+
+// Says for each page whether one of the pictures starts on it.
+fn wide_pages(starts: [Int], wide: [Picture]) -> List<Bool> {
+  proved require starts.size >= 1
+    and starts[0] == 0
+    and every picture in wide { picture.start >= 0 }
   proved require every j in 0..starts.size {
     every i in 0..j { starts[i] < starts[j] }
   }
 
   claim result.size == starts.size
   claim every page, is_wide in result {
-    is_wide == any offset in wide { holds(starts, page, offset) }
+    is_wide == any picture in wide { holds(starts, page, picture.start) }
   }
 
   var marks = List.filled(starts.size, false)
-  for offset in wide { marks[find_page(starts, offset)] = true }
+  for picture in wide { marks[find_page(starts, picture.start)] = true }
 
   marks
 }

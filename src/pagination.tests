@@ -34,17 +34,19 @@ test "pages pair up from the start of the chapter" {
   expect spans(Pagination(3, [1, 2]), :one) == [(0, 0), (1, 1), (2, 2)]
 }
 
+fn picture_at(offset: Int) -> Picture { Picture { start: offset, end: offset + 1 } }
+
 test "a double-width page has a spread to itself, and pairing starts again after it" {
-  pages = Pagination(40, [10, 20, 30], wide: [each(10, 15, 19)])
+  pages = Pagination(40, [10, 20, 30], wide: [picture_at(each(10, 15, 19))])
   expect pages.halves == [:first, :both, :first, :second]
   expect spans(pages, :two) == [(0, 0), (1, 1), (2, 3), (2, 3)]
 }
 
 test "double-width pictures may be listed in any order, and more than once" {
-  expect Pagination(3, [1, 2], wide: [2, 0, 2]).halves == [:both, :first, :both]
+  expect Pagination(3, [1, 2], wide: [2, 0, 2].map(picture_at)).halves == [:both, :first, :both]
 }
 
 test "a double-width picture outside the chapter is refused" {
-  expect Pagination(25, [], wide: [25]) fails :outside_chapter(25)
-  expect Pagination(25, [], wide: [-1]) fails :outside_chapter(-1)
+  expect Pagination(25, [], wide: [picture_at(25)]) fails :outside_chapter(25)
+  expect Pagination(25, [], wide: [picture_at(-1)]) fails :outside_chapter(-1)
 }

@@ -7,6 +7,7 @@ pub type Problem =
   | outside_chapter(Int)
   | reversed_range
   | break_out_of_order(Int)
+  | empty_picture(Int)
 
 Problem is Shown {
   fn text(self) -> Text {
@@ -18,6 +19,7 @@ Problem is Shown {
       :outside_chapter(offset) => "offset {offset} is outside the chapter"
       :reversed_range => "the range ends before it starts"
       :break_out_of_order(offset) => "the page break at {offset} isn't after the one before it"
+      :empty_picture(offset) => "the picture at {offset} has to take up at least one offset"
     }
   }
 }

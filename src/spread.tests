@@ -1,10 +1,13 @@
+import ./pagination { Picture }
+
 fn page(index: Int) -> Page {
   Page { chapter: 7, index, start: index * 10, end: index * 10 + 10 }
 }
 
 // Pages 0 and 1 are a pair, page 2 has no partner, and page 3 is double-width.
 fn spread_of(index: Int, columns: Columns, direction: Direction) -> Spread {
-  arrange(7, Pagination(40, [10, 20, 30], wide: [30]), index, columns, direction)
+  pages = Pagination(40, [10, 20, 30], wide: [Picture { start: 30, end: 40 }])
+  arrange(7, pages, index, columns, direction)
 }
 
 test "the earlier page is on the side where reading starts" {

@@ -1,4 +1,4 @@
-import ./pagination { Pagination }
+import ./pagination { Pagination, Picture }
 
 fn at(chapter: Int, offset: Int) -> Place { Place { chapter, offset } }
 
@@ -6,7 +6,7 @@ fn at(chapter: Int, offset: Int) -> Place { Place { chapter, offset } }
 fn book() -> List<Chapter> {
   [
     Chapter(35).measured(Pagination(35, [10, 20, 30])),
-    Chapter(25).measured(Pagination(25, [10, 20], wide: [10])),
+    Chapter(25).measured(Pagination(25, [10, 20], wide: [Picture { start: 10, end: 20 }])),
     Chapter(50),
   ]
 }

@@ -22,7 +22,7 @@ stet prove
 cat > src/main.stet <<'END'
 must only panic explicitly
 
-import books/pageturner { Edit, Layout, Place, Turner, has_character }
+import books/pageturner { Edit, Layout, Picture, Place, Turner, has_character }
 
 fn rotate(edit book: Turner, breaks: [Int]) {
   proved require book.queue.size == 0
@@ -43,7 +43,7 @@ fn main() {
   book.set_length(1, 2000)
   book.jump(book.place_at(1000) else Place { chapter: 0, offset: 0 })
   book.turn(:forward)
-  book.supply(book.request(1), [500, 1000], wide: [500])
+  book.supply(book.request(1), [500, 1000], wide: [Picture { start: 500, end: 1000 }])
   Console.print("{book.chapter_count()} {book.is_waiting()} {book.progress().fraction()}")
 }
 END

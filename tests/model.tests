@@ -1,9 +1,10 @@
 // Compares the package with a plain model, which keeps every character, lists every spread of the
 // book, and finds the reader by searching that list.
 
-import pageturner { Direction, Edit, Layout, Page, Place, Request, Spread, Turn, Turner }
+import pageturner { Direction, Edit, Layout, Page, Picture, Place, Request, Spread, Turn, Turner }
 
-type Glyph = letter | picture | wide_picture
+// A glyph that takes up several offsets has `continued` at each but its first.
+type Glyph = letter | picture | wide_picture | continued
 type Content = List<Glyph> where it.size <= 12
 type Contents = List<Content> where 1 <= it.size <= 4
 type Length = Int where 0 <= it <= 12
@@ -19,8 +20,9 @@ fn Screen.layout(self) -> Layout {
 fn pages_of(chapter: Int, glyphs: [Glyph], screen: Screen) -> List<Page> {
   var pages: List<Page> = [Page { chapter, index: 0, start: 0, end: 0 }]
   for offset, glyph in glyphs {
-    is_full = offset - pages[pages.size - 1].start == screen.capacity
-    if offset > 0 and (is_full or glyph != :letter or glyphs[offset - 1] != :letter) {
+    start = pages[pages.size - 1].start
+    fits = offset - start < screen.capacity and glyph == :letter and glyphs[start] == :letter
+    if offset > 0 and glyph != :continued and not fits {
       pages.push(Page { chapter, index: pages.size, start: offset, end: offset })
     }
 
@@ -55,13 +57,15 @@ fn open(contents: [Content], screen: Screen, opening: Int = 0) -> Turner {
 }
 
 // A measurement that has been made, and may be supplied much later.
-data Answer { request: Request, breaks: List<Int>, wide: List<Int> }
+data Answer { request: Request, breaks: List<Int>, wide: List<Picture> }
 
 fn measure(request: Request, glyphs: [Glyph], screen: Screen) -> Answer {
+  pages = pages_of(request.chapter, glyphs, screen)
+  wide_pages = pages.filter(page => glyphs.get(page.start) == :wide_picture)
   Answer {
     request,
-    breaks: pages_of(request.chapter, glyphs, screen).map(page => page.start),
-    wide: List.filled_by(glyphs.size, at => at).filter(at => glyphs[at] == :wide_picture),
+    breaks: pages.map(page => page.start),
+    wide: wide_pages.map(page => Picture { start: page.start, end: page.end }),
   }
 }
 
