@@ -135,6 +135,58 @@ test "a picture has to take up at least one offset, and lie within its chapter" 
     == :accepted([:wide(Page { chapter: 1, index: 0, start: 0, end: 0 })])
 }
 
+// Returns every spread of a measured book, from its first to its last.
+fn all_spreads(take book: Turner) -> List<Spread> {
+  book.jump(at(0, 0))
+  var spreads = List<Spread>()
+  loop {
+    spreads.push(book.spread() else panic("the book is measured"))
+    if book.turn(:forward) == :at_edge { return spreads }
+  }
+}
+
+fn page(index: Int, start: Int, end: Int) -> Page { Page { chapter: 0, index, start, end } }
+
+test "a break inside a picture is refused, and the request can be answered again" {
+  var book = Turner([30], opening: 1, two_up)
+  request = book.request(0)
+  wide = [picture(10, 20)]
+  expect book.supply(request, [10, 15, 20], wide) fails :break_in_picture(15)
+  expect book.screen() == "nothing" and book.next_request() == request
+
+  book.supply(request, [10, 20], wide)
+  spreads: List<Spread> = [
+    :pair(page(0, 0, 10), none),
+    :wide(page(1, 10, 20)),
+    :pair(page(2, 20, 30), none),
+  ]
+  expect all_spreads(book) == spreads
+
+  expect book.supply(request, [11], wide) fails :break_in_picture(11)
+  expect book.supply(request, [19], wide) fails :break_in_picture(19)
+  expect all_spreads(book) == spreads
+
+  book.supply(request, [5, 25], wide)
+  expect all_spreads(book)[1] == :wide(page(1, 5, 25))
+}
+
+test "pictures that overlap share one page, and no break may be inside either" {
+  var book = Turner([30], opening: 1)
+  request = book.request(0)
+  wide = [picture(12, 20), picture(5, 14)]
+  expect book.supply(request, [5, 14, 20], wide) fails :break_in_picture(14)
+  expect book.supply(request, [8, 9, 16], wide) fails :break_in_picture(8)
+  book.supply(request, [5, 20], wide)
+  expect all_spreads(book)[1] == :wide(page(1, 5, 20))
+}
+
+test "an outdated answer with a break inside a picture is ignored, and not refused" {
+  var book = Turner([30], opening: 1)
+  late = book.request(0)
+  book.resize(Layout {})
+  expect book.supply(late, [15], [picture(10, 20)]) == :stale
+}
+
 test "changing direction swaps the sides, with nothing to measure" {
   var book = Turner([20], opening: 1, two_up)
   book.measure(0, 10)

@@ -7,6 +7,7 @@ pub type Problem =
   | outside_chapter(Int)
   | reversed_range
   | break_out_of_order(Int)
+  | break_in_picture(Int)
   | empty_picture(Int)
 
 Problem is Shown {
@@ -19,6 +20,7 @@ Problem is Shown {
       :outside_chapter(offset) => "offset {offset} is outside the chapter"
       :reversed_range => "the range ends before it starts"
       :break_out_of_order(offset) => "the page break at {offset} isn't after the one before it"
+      :break_in_picture(offset) => "the page break at {offset} is inside a double-width picture"
       :empty_picture(offset) => "the picture at {offset} has to take up at least one offset"
     }
   }
