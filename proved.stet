@@ -255,8 +255,8 @@ spec fn are_as_measured(book: Turner, chapter: Int, screens: [Spread]) -> Bool {
 }
 
 // Whatever calls follow an answer, its chapter's pages are cut at just its breaks, and a page with
-// one of its double-width pictures is the whole of its spread. That lasts until the chapter's next
-// answer is accepted, and then holds of that one.
+// any offset of a double-width picture has them all, and is the whole of its spread. That lasts
+// until the chapter's next answer is accepted, and then holds of that one.
 pub fn look_at_pictures(
   edit book: Turner,
   request: Request,
@@ -285,8 +285,11 @@ spec fn is_cut_at(page: Page, breaks: [Int]) -> Bool {
 
 spec fn keeps_pictures_whole(shown: Spread, chapter: Int, wide: [Picture]) -> Bool {
   every page in shown.pages() {
+    end = max(page.end, 1)  // An empty chapter's blank page has its offset 0.
     every picture in wide {
-      if has_character(page, Place { chapter, offset: picture.start }) { shown == :wide(page) }
+      if page.chapter == chapter and page.start < picture.end and picture.start < end {
+        page.start <= picture.start and picture.end <= end and shown == :wide(page)
+      }
     }
   }
 }

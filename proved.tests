@@ -60,7 +60,7 @@ test "a picture is watched through turns, jumps and direction changes, until it'
     :supply(book.request(1), [], []),
     :supply(request, [], []),
   ]
-  screens = look_at_pictures(edit book, request, [10, 20], [Picture { start: 15, end: 16 }], later)
+  screens = look_at_pictures(edit book, request, [10, 20], [Picture { start: 12, end: 20 }], later)
 
   // A spread that an answer hands over is listed again as the one on screen.
   expect starts(screens.flat_map(shown => shown.pages()))

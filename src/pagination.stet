@@ -43,7 +43,11 @@ pub fn Pagination.new(length: Int, breaks: [Int], wide: [Picture] = []) -> Pagin
 }
 
 pub spec fn is_valid_measurement(length: Int, breaks: [Int], wide: [Picture]) -> Bool {
-  are_valid_breaks(length, breaks) and every picture in wide { picture.fits(length) }
+  are_valid_breaks(length, breaks)
+    and (every picture in wide { picture.fits(length) })
+    and every picture in wide {
+      every offset in breaks { not (picture.start < offset < picture.end) }
+    }
 }
 
 pub spec fn Pagination.is_measured_as(self, length: Int, breaks: [Int], wide: [Picture]) -> Bool {
