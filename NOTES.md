@@ -1,12 +1,9 @@
 # Notes
 
-## Open questions about the spec
-- **Should a double-width picture be given as a range?** Here it's one offset. If it takes up 10 to 20 and the caller puts a break at 15, the answer is accepted and the picture is split. With a range, that break could be refused.
-
 ## Rules that must always hold
 1. However often I change the type size or rotate the screen, the same character stays on screen until I turn or jump.
 2. Turning forward through the book shows me every page exactly once, in order.
-3. A double-width picture is never split across two spreads, and never shares one.
+3. Every offset of a double-width picture is on one page, and that page fills its spread.
 4. A turn that has to wait isn't lost. Unless the size or the text changes meanwhile, I end up where I would have if nothing had needed measuring.
 5. I never see pages that were measured for an opening with another number, for an earlier size or for an earlier text.
 6. When text is added or removed elsewhere, I keep my character.
@@ -24,6 +21,7 @@
 - A page with no partner, at a chapter's end or before a double-width page, is on the side where reading starts and faces a blank.
 - An empty chapter has one blank page, and counts as one offset in the progress. A book with no chapters is refused.
 - A chapter's start and end may be listed as breaks, and add no page. A repeated or unsorted break is refused.
+- If several breaks are inside pictures, the problem gives the earliest, whatever order the pictures came in. Any other fault in the answer is reported first.
 - A second answer to the same request replaces the first. The reader's spread is returned to be redrawn only if the answer changes it.
 - An answer to an outdated request is ignored and not refused, even if its breaks or pictures are invalid. A request with another opening's number is outdated even if this book has no such chapter, but one with this opening's number is then refused.
 - When an empty chapter gains text, a reader who's in it stays at its start.

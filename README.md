@@ -54,6 +54,7 @@ demo/main.stet is a fuller reader, with word wrapping, facing pages and a double
 
 - Offsets may be bytes, characters or any other unit. Give each picture at least one offset, since two pages can't start at the same one.
 - A picture's `end` is the first offset after it, as a page's is. It has to lie within its chapter, and an empty chapter counts as one offset. Pictures may come in any order, and may repeat or overlap.
+- A break may be at a picture's start or end. An answer with one between them fails with `:break_in_picture(offset)`, and you can answer the request again.
 - Measuring may take as long as it likes, and answers may come in any order. `next_request` gives the same request until it's answered, and answering it twice does no harm.
 - Give a book a new number each time that you open or reopen it, as from a counter. An answer to a request with another number is `:stale`, and is never refused. **Two openings with the same number can't be told apart,** and nor can two copies of one Turner, so each may accept the other's answers.
 - Bad input fails with a `Problem`, and changes nothing. The exception is a `page_length_guess` below 1, which panics where you build the `Layout`. If you work it out from the window's size, pass `max(guess, 1)`.
@@ -83,7 +84,7 @@ The laws that span several calls are in proved.stet, under the names in brackets
 - The next request is for the chapter that the reader is waiting for, or else the nearest unmeasured one, and the later of two that are equally near.
 
 **What's drawn,** whether it comes from `spread` or from `supply`
-- Every valid answer to a current request is accepted. Whatever calls follow, the chapter's pages are cut at exactly the breaks of its latest accepted answer, and a page with a double-width picture is a whole spread (`look_at_pictures`).
+- An answer to a current request is accepted just if it's valid, which rules out a break inside a picture. One that's refused changes nothing. Whatever calls follow, the chapter's pages are cut at exactly the breaks of its latest accepted answer, and a page with any offset of a double-width picture has them all, and is a whole spread (`look_at_pictures`).
 - In a pair, the earlier page is on the side where reading starts. A page faces a blank only at its chapter's end or before a double-width page.
 - After a size change or an edit, no page of a chapter that it affects is shown until an answer is accepted (`look_after_change`). An answer to a request from before that change is never accepted, and changes nothing (`answer_late`).
 - A book that's just been opened shows no page of a chapter until an answer for it is accepted (`look_after_opening`). An answer to a request from an opening with another number is never accepted or refused, and changes nothing (`answer_another_opening`).
@@ -98,13 +99,13 @@ No length or offset causes an overflow or an index out of range.
 ## Where the proofs stop
 - "Every page exactly once" is about a reading with no jump, turn back, size change or edit. It also leaves out a second answer that gives the chapter on screen different pages.
 - The comparison with a book that was already measured is about turns and answers alone. After a size change or an edit, the queued turns are proved to be kept, and they turn the new pages.
-- Your measurements are taken on trust. A picture is known by one offset, so if it takes up several, it's up to you to put no break among them.
+- Your measurements are taken on trust. Only the pictures that you list are kept whole.
 - A request is taken to come back unaltered, and one with this opening's number is taken to be from this Turner.
 
 ## What's only tested
 - The rest of the rule for estimates: that every chapter that isn't short is learned from, and the numbers that come of it.
-- Which `Problem` a refused call fails with, and the fraction read.
+- Which `Problem` a refused call fails with, which offset it gives, and the fraction read.
 
-tests/model.tests compares generated mixes of calls, new openings and late answers with a plain model, and tests/estimates.tests compares the estimates with another. Both also compare the anchor, `is_waiting` and the next request after every call. proved.tests runs the laws on turns, pictures and outdated pages with small books, and test/large_book.stet reads a million pages in 10,000 chapters. test/import.sh adds the package to a new project, runs the example above, and proves a program that makes every call.
+tests/model.tests compares generated mixes of calls, new openings and late answers with a plain model, and tests/estimates.tests compares the estimates with another. Both also compare the anchor, `is_waiting` and the next request after every call. tests/pictures.tests draws breaks and pictures that may clash. proved.tests runs the laws on turns, pictures and outdated pages with small books, and test/large_book.stet reads a million pages in 10,000 chapters. test/import.sh adds the package to a new project, runs the example above, and proves a program that makes every call.
 
 Two things are checked at run time: that a `page_length_guess` is at least 1, and that a chapter's count of revisions fits in an Int.

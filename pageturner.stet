@@ -439,8 +439,9 @@ pub fn Turner.request(self, index: Int) -> Request fails Problem {
 }
 
 // Answers a request. Each break is the offset of a page's first character, in rising order. `wide`
-// has the double-width pictures, which may be in any order, and may repeat or overlap. A second
-// answer to a request replaces the first. Queued turns are then taken, as far as they can be.
+// has the double-width pictures, which may be in any order, and may repeat or overlap. A break
+// inside one is refused. A second answer to a request replaces the first. Queued turns are then
+// taken, as far as they can be.
 pub fn Turner.supply(
   edit self,
   request: Request,
@@ -613,7 +614,7 @@ pub spec fn Turner.is_valid_answer(self, index: Int, breaks: [Int], wide: [Pictu
 }
 
 // Whether a chapter's pages are those that an answer describes.
-spec fn Turner.has_answer(self, index: Int, breaks: [Int], wide: [Picture]) -> Bool {
+pub spec fn Turner.has_answer(self, index: Int, breaks: [Int], wide: [Picture]) -> Bool {
   @chapters.get(index)?.pagination is some(pages)
     and pages.is_measured_as(@chapters[index].length, breaks, wide)
 }

@@ -275,7 +275,29 @@ pub fn look_at_pictures(
   }
 
   :accepted(handed) = book.supply(request, breaks, wide) else return []
-  handed + watch(edit book, request.chapter, later)
+  spec answered = book
+  screens = handed + watch(edit book, request.chapter, later)
+  prove every shown in screens { keeps_pictures_whole(shown, request.chapter, wide) } by {
+    answer_keeps_pictures_whole(answered, request.chapter, breaks, wide, shown)
+  }
+
+  screens
+}
+
+// No page starts inside a picture, so the page that it starts on is the only one that it touches.
+proof fn answer_keeps_pictures_whole(
+  book: Turner,
+  chapter: Int,
+  breaks: [Int],
+  wide: [Picture],
+  shown: Spread,
+) {
+  require book.has_answer(chapter, breaks, wide) and book.is_valid_answer(chapter, breaks, wide)
+  require every page in shown.pages() {
+    page.chapter != chapter or book.is_as_measured(shown, page)
+  }
+
+  claim keeps_pictures_whole(shown, chapter, wide)
 }
 
 spec fn is_cut_at(page: Page, breaks: [Int]) -> Bool {

@@ -39,21 +39,25 @@ pub fn Pagination.new(length: Int, breaks: [Int], wide: [Picture] = []) -> Pagin
   for picture in wide { check_picture(length, picture) }
 
   starts: List<Int> = [0] + breaks.filter(offset => 0 < offset < length)
+  check_whole(starts, wide)
+  prove every offset in breaks {
+    if 0 < offset < length { starts.has(offset) }
+  }
+
   Pagination { length, starts, halves: pair_up(wide_pages(starts, wide)) }
 }
 
 pub spec fn is_valid_measurement(length: Int, breaks: [Int], wide: [Picture]) -> Bool {
   are_valid_breaks(length, breaks)
     and (every picture in wide { picture.fits(length) })
-    and every picture in wide {
-      every offset in breaks { not (picture.start < offset < picture.end) }
-    }
+    and every picture in wide { picture.is_whole(breaks) }
 }
 
 pub spec fn Pagination.is_measured_as(self, length: Int, breaks: [Int], wide: [Picture]) -> Bool {
   @length == length
     and @starts == [0] + breaks.filter(offset => 0 < offset < length)
     and (every start in @starts { start == 0 or breaks.has(start) })
+    and (every picture in wide { picture.is_whole(@starts) })
     and every page, half in @halves {
       (half == :both) == any picture in wide { holds(@starts, page, picture.start) }
     }
@@ -90,6 +94,10 @@ fn check_breaks(length: Int, breaks: [Int]) fails Problem {
 
 spec fn Picture.fits(self, length: Int) -> Bool { 0 <= @start < @end <= extent(length) }
 
+spec fn Picture.is_whole(self, breaks: [Int]) -> Bool {
+  every offset in breaks { not (@start < offset < @end) }
+}
+
 fn check_picture(length: Int, picture: Picture) fails Problem {
   claim succeeds == picture.fits(length)
 
@@ -99,14 +107,32 @@ fn check_picture(length: Int, picture: Picture) fails Problem {
   if picture.end == picture.start { fail :empty_picture(picture.start) }
 }
 
+// Fails with the earliest page start that's inside a picture.
+fn check_whole(starts: [Int], wide: [Picture]) fails Problem {
+  proved require can_find_pages(starts, wide)
+
+  claim succeeds == every picture in wide { picture.is_whole(starts) }
+
+  inside = wide.filter_map(picture => {
+    next = try starts.get(find_page(starts, picture.start) + 1)
+    if next < picture.end { next } else { none }
+  })
+
+  if inside.min() is some(offset) { fail :break_in_picture(offset) }
+}
+
+spec fn can_find_pages(starts: [Int], wide: [Picture]) -> Bool {
+  starts.size >= 1
+    and starts[0] == 0
+    and (every picture in wide { picture.start >= 0 })
+    and every j in 0..starts.size {
+      every i in 0..j { starts[i] < starts[j] }
+    }
+}
+
 // Says for each page whether one of the pictures starts on it.
 fn wide_pages(starts: [Int], wide: [Picture]) -> List<Bool> {
-  proved require starts.size >= 1
-    and starts[0] == 0
-    and every picture in wide { picture.start >= 0 }
-  proved require every j in 0..starts.size {
-    every i in 0..j { starts[i] < starts[j] }
-  }
+  proved require can_find_pages(starts, wide)
 
   claim result.size == starts.size
   claim every page, is_wide in result {
