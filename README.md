@@ -106,6 +106,6 @@ No length or offset causes an overflow or an index out of range.
 - The rest of the rule for estimates: that every chapter that isn't short is learned from, and the numbers that come of it.
 - Which `Problem` a refused call fails with, which offset it gives, and the fraction read.
 
-tests/model.tests compares generated mixes of calls, new openings and late answers with a plain model, and tests/estimates.tests compares the estimates with another. Both also compare the anchor, `is_waiting` and the next request after every call. tests/pictures.tests draws breaks and pictures that may clash. proved.tests runs the laws on turns, pictures and outdated pages with small books, and test/large_book.stet reads a million pages in 10,000 chapters. test/import.sh adds the package to a new project, runs the example above, and proves a program that makes every call.
+tests/model.tests compares generated mixes of calls, new openings and late answers with a plain model, and tests/estimates.tests compares the estimates with another. Both also compare the anchor, `is_waiting` and the next request after every call. tests/pictures.tests draws breaks and pictures that may clash. proved.tests runs the laws on turns, pictures and outdated pages with small books. test/large_book.stet reads a million pages in 10,000 chapters, and test/many_pictures.stet a million pictures in one. test/import.sh adds the package to a new project, runs the example above, and proves a program that makes every call.
 
 Two things are checked at run time: that a `page_length_guess` is at least 1, and that a chapter's count of revisions fits in an Int.
