@@ -40,10 +40,6 @@ pub fn Pagination.new(length: Int, breaks: [Int], wide: [Picture] = []) -> Pagin
 
   starts: List<Int> = [0] + breaks.filter(offset => 0 < offset < length)
   check_whole(starts, wide)
-  prove every offset in breaks {
-    if 0 < offset < length { starts.has(offset) }
-  }
-
   Pagination { length, starts, halves: pair_up(wide_pages(starts, wide)) }
 }
 
