@@ -9,21 +9,27 @@
 6. When text is added or removed elsewhere, I keep my character.
 7. My page number is never beyond the page count, and both are exact once the whole book is measured.
 8. Measuring a short chapter never changes how many pages another chapter is estimated to have. README.md says what's short.
+9. With two columns, every page that isn't double-width is where its earliest mark says, and a facing range's two pages are seen together unless it gives way. README.md says when it does.
+10. I see a blank only where the rules for marks, facing ranges and other pages call for one.
+
+Rules 1 to 3 hold whatever is marked.
 
 ## Other rules
-- A spread never holds pages of two chapters, so pages don't swap sides as earlier chapters are measured. Pictures that should face each other go in one chapter, with an offset for each.
+- A spread never holds pages of two chapters, so pages don't swap sides as earlier chapters are measured. Pictures that should face each other go in one chapter, with an offset for each and a facing range over both.
 - The spreads that queued turns go past count as shown. They're handed to the caller in order, and it decides whether to flick through them.
 - A double-width picture is one page that fills a spread. With one page on screen it's still shown whole, and the caller scales it.
 - A chapter's length may change in pages or in content, and the place is kept through both.
 - A turn in either direction puts the anchor on the first character of the new spread. One that's refused at a cover leaves it alone.
 - While a turn is queued, the screen stays as it is, and later turns queue behind it, even ones that go the other way.
 - A queued turn that outlasts a size change or an edit turns the new pages, so that no text is skipped. It may then land somewhere other than a turn that hadn't waited.
-- A page with no partner, at a chapter's end or before a double-width page, is on the side where reading starts and faces a blank.
-- An empty chapter has one blank page, and counts as one offset in the progress. A book with no chapters is refused.
+- A page that no mark or facing range places goes on the trailing side if the page before it in its chapter is on the leading side, and otherwise on the leading side. A side that gets no page is blank.
+- A blank isn't a page, and no spread is all blank. Marks and facing ranges change neither the page count nor the estimates, and with one column they're only checked.
+- An empty chapter has one page with nothing on it, which is counted and can be marked. The chapter counts as one offset in the progress. A book with no chapters is refused.
 - A chapter's start and end may be listed as breaks, and add no page. A repeated or unsorted break is refused.
 - If several breaks are inside pictures, the problem gives the earliest, whatever order the pictures came in. Any other fault in the answer is reported first.
-- A second answer to the same request replaces the first. The reader's spread is returned to be redrawn only if the answer changes it.
-- An answer to an outdated request is ignored and not refused, even if its breaks or pictures are invalid. A request with another opening's number is outdated even if this book has no such chapter, but one with this opening's number is then refused.
+- An offset that's given two different placements is refused, even if neither mark would have counted. If there are several, the problem gives the earliest.
+- A second answer to the same request replaces the first, marks and facing ranges included. The reader's spread is returned to be redrawn only if the answer changes it. If it pairs the pages differently, I may see one of them again.
+- An answer to an outdated request is ignored and not refused, even if its breaks, pictures, marks or facing ranges are invalid. A request with another opening's number is outdated even if this book has no such chapter, but one with this opening's number is then refused.
 - When an empty chapter gains text, a reader who's in it stays at its start.
 - If an edit removes the anchor's character, the anchor goes to the start of the edit, or to the chapter's last character if the chapter now ends there.
 - When nobody is waiting, the nearest unmeasured chapter is asked for, and the later of two that are equally near.
