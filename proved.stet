@@ -8,11 +8,22 @@ import ./pageturner {
 
 const first_character = Place { chapter: 0, offset: 0 }
 
+pub data Answer { breaks: List<Int> = [], wide: List<Picture> = [] }
+
+fn Answer.give(self, edit book: Turner, request: Request) -> Supplied {
+  book.supply(request, @breaks, @wide)
+}
+
+spec fn Answer.is_valid(self, book: Turner, chapter: Int) -> Bool {
+  book.is_valid_answer(chapter, @breaks, @wide)
+}
+
+spec fn Answer.is_held(self, book: Turner, chapter: Int) -> Bool {
+  book.has_answer(chapter, @breaks, @wide)
+}
+
 // Anything that happens while the reader only changes settings. An answer may be late or invalid.
-pub type Reflow =
-  | resize(Layout)
-  | set_direction(Direction)
-  | supply(Request, List<Int>, List<Picture>)
+pub type Reflow = resize(Layout) | set_direction(Direction) | supply(Request, Answer)
 
 // Any number of size changes without a turn keeps the same character on screen.
 pub fn reflow(edit book: Turner, changes: [Reflow]) {
@@ -30,13 +41,13 @@ pub fn reflow(edit book: Turner, changes: [Reflow]) {
     match change {
       :resize(layout) => book.resize(layout)
       :set_direction(direction) => book.set_direction(direction)
-      :supply(request, breaks, wide) => _ = book.supply(request, breaks, wide) catch _ { continue }
+      :supply(request, answer) => _ = answer.give(edit book, request) catch _ { continue }
     }
   }
 }
 
 // Anything that happens while the reader only turns forward. An answer may be late or invalid.
-pub type Reading = turn | set_direction(Direction) | supply(Request, List<Int>, List<Picture>)
+pub type Reading = turn | set_direction(Direction) | supply(Request, Answer)
 
 // However turns and answers are interleaved, the pages that the caller is handed run from the
 // book's first to the one on screen, and each comes straight after the one before.
@@ -52,16 +63,14 @@ pub fn read_while_measuring(edit book: Turner, events: [Reading]) -> List<Page> 
     match event {
       :turn => _ = turn_and_read(edit book, edit seen)
       :set_direction(direction) => book.set_direction(direction)
-      :supply(request, breaks, wide) => if not is_redraw(book, request) {
-        supply_and_read(edit book, edit seen, request, breaks, wide)
+      :supply(request, answer) => if not is_redraw(book, request) {
+        supply_and_read(edit book, edit seen, request, answer)
       }
     }
   }
 
   seen
 }
-
-pub data Answer { breaks: List<Int> = [], wide: List<Picture> = [] }
 
 // Turning forward from the start shows every page exactly once, however little is measured. After
 // any such events, a reader who goes on turning reaches the last page, as long as the caller gives
@@ -85,8 +94,7 @@ pub fn read_through(edit book: Turner, events: [Reading], answers: [Answer]) -> 
     )
 
     if book.is_waiting() and book.next_request() is some(request) {
-      Answer { breaks, wide } = answers[request.chapter]
-      supply_and_read(edit book, edit seen, request, breaks, wide)
+      supply_and_read(edit book, edit seen, request, answers[request.chapter])
     } else if turn_and_read(edit book, edit seen) == :at_edge {
       return seen
     }
@@ -95,7 +103,7 @@ pub fn read_through(edit book: Turner, events: [Reading], answers: [Answer]) -> 
 
 pub spec fn has_valid_answers(book: Turner, answers: [Answer]) -> Bool {
   answers.size == book.chapter_count()
-    and every index, answer in answers { book.is_valid_answer(index, answer.breaks, answer.wide) }
+    and every index, answer in answers { answer.is_valid(book, index) }
 }
 
 spec fn has_read_to_screen(book: Turner, seen: [Page]) -> Bool {
@@ -131,22 +139,15 @@ fn turn_and_read(edit book: Turner, edit seen: List<Page>) -> Turned {
   turned
 }
 
-fn supply_and_read(
-  edit book: Turner,
-  edit seen: List<Page>,
-  request: Request,
-  breaks: [Int],
-  wide: [Picture],
-) {
+fn supply_and_read(edit book: Turner, edit seen: List<Page>, request: Request, answer: Answer) {
   proved require has_read_to_screen(book, seen) and not is_redraw(book, request)
 
   claim has_read_to_screen(book, seen)
-  claim if (old book).next_request() == request
-      and (old book).is_valid_answer(request.chapter, breaks, wide) {
+  claim if (old book).next_request() == request and answer.is_valid(old book, request.chapter) {
     book.unmeasured_count() < (old book).unmeasured_count()
   }
 
-  supplied = book.supply(request, breaks, wide) catch _ { return }
+  supplied = answer.give(edit book, request) catch _ { return }
   :accepted(spreads) = supplied else return
   for at, shown in spreads {
     invariant if at == 0 {
@@ -161,7 +162,7 @@ fn supply_and_read(
 
 fn pages_on_screen(book: Turner) -> List<Page> { book.spread()?.pages() else [] }
 
-pub type Browsing = turn(Turn) | supply(Request, List<Int>, List<Picture>)
+pub type Browsing = turn(Turn) | supply(Request, Answer)
 
 // Two readers make the same turns, in either direction. One has the whole book measured, and the
 // other's answers come at any time. It returns whether those always gave the same pages. If so,
@@ -188,7 +189,7 @@ pub fn turn_in_both(
         book.turn(turn)
         measured.turn(turn)
       }
-      :supply(request, breaks, wide) => _ = book.supply(request, breaks, wide) catch _ { continue }
+      :supply(request, answer) => _ = answer.give(edit book, request) catch _ { continue }
     }
 
     spec has_agreed = has_agreed and book.agrees_with(measured)
@@ -205,7 +206,7 @@ pub type Call =
   | set_direction(Direction)
   | edit_chapter(Int, Edit)
   | set_length(Int, Int)
-  | supply(Request, List<Int>, List<Picture>)
+  | supply(Request, Answer)
 
 // Returns the spreads that the call handed over, or none unless it was an answer that was accepted.
 fn make(edit book: Turner, call: Call) -> List<Spread>? {
@@ -216,7 +217,7 @@ fn make(edit book: Turner, call: Call) -> List<Spread>? {
     :set_direction(direction) => book.set_direction(direction)
     :edit_chapter(index, change) => book.edit_chapter(index, change)
     :set_length(index, length) => book.set_length(index, length)
-    :supply(request, breaks, wide) => if book.supply(request, breaks, wide) is :accepted(shown) {
+    :supply(request, answer) => if answer.give(edit book, request) is :accepted(shown) {
       return shown
     }
   }
@@ -236,7 +237,7 @@ fn watch(edit book: Turner, chapter: Int, calls: [Call]) -> List<Spread> {
 
     handed = make(edit book, call) catch _ { none }
     if handed is some(spreads) {
-      if call is :supply(request, _, _) and request.chapter == chapter { break }
+      if call is :supply(request, _) and request.chapter == chapter { break }
       screens.append(spreads)
     }
 
@@ -260,44 +261,39 @@ spec fn are_as_measured(book: Turner, chapter: Int, screens: [Spread]) -> Bool {
 pub fn look_at_pictures(
   edit book: Turner,
   request: Request,
-  breaks: [Int],
-  wide: [Picture],
+  answer: Answer,
   later: [Call],
 ) -> List<Spread> {
   claim if succeeds {
-    every shown in result { keeps_pictures_whole(shown, request.chapter, wide) }
+    every shown in result { keeps_pictures_whole(shown, request.chapter, answer.wide) }
   }
 
   claim if succeeds {
     every shown in result {
-      every page in shown.pages() { page.chapter != request.chapter or is_cut_at(page, breaks) }
+      every page in shown.pages() {
+        page.chapter != request.chapter or is_cut_at(page, answer.breaks)
+      }
     }
   }
 
-  :accepted(handed) = book.supply(request, breaks, wide) else return []
+  :accepted(handed) = answer.give(edit book, request) else return []
   spec answered = book
   screens = handed + watch(edit book, request.chapter, later)
-  prove every shown in screens { keeps_pictures_whole(shown, request.chapter, wide) } by {
-    answer_keeps_pictures_whole(answered, request.chapter, breaks, wide, shown)
+  prove every shown in screens { keeps_pictures_whole(shown, request.chapter, answer.wide) } by {
+    answer_keeps_pictures_whole(answered, request.chapter, answer, shown)
   }
 
   screens
 }
 
 // No page starts inside a picture, so the page that it starts on is the only one that it touches.
-proof fn answer_keeps_pictures_whole(
-  book: Turner,
-  chapter: Int,
-  breaks: [Int],
-  wide: [Picture],
-  shown: Spread,
-) {
-  require book.has_answer(chapter, breaks, wide) and book.is_valid_answer(chapter, breaks, wide)
+proof fn answer_keeps_pictures_whole(book: Turner, chapter: Int, answer: Answer, shown: Spread) {
+  require answer.is_held(book, chapter) and answer.is_valid(book, chapter)
   require every page in shown.pages() {
     page.chapter != chapter or book.is_as_measured(shown, page)
   }
 
-  claim keeps_pictures_whole(shown, chapter, wide)
+  claim keeps_pictures_whole(shown, chapter, answer.wide)
 }
 
 spec fn is_cut_at(page: Page, breaks: [Int]) -> Bool {
@@ -355,14 +351,14 @@ pub fn answer_late(
     _ = make(edit book, call) catch _ { continue }
   }
 
-  book.supply(request, answer.breaks, answer.wide)
+  answer.give(edit book, request)
 }
 
 pub fn reflows(call: Call, chapter: Int) -> Bool {
   match call {
     :resize(_) => true
     :edit_chapter(index, _) | :set_length(index, _) => index == chapter
-    :turn(_) | :jump(_) | :set_direction(_) | :supply(_, _, _) => false
+    :turn(_) | :jump(_) | :set_direction(_) | :supply(_, _) => false
   }
 }
 
@@ -403,5 +399,5 @@ pub fn answer_another_opening(
     none => try other.next_request()
   }
 
-  book.supply(request, answer.breaks, answer.wide)
+  answer.give(edit book, request)
 }

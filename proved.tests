@@ -9,13 +9,13 @@ test "answers that are outdated, invalid, early or repeated hand over no page tw
   book.resize(Layout { columns: each(:one, :two) })
   events: List<Reading> = [
     :turn,
-    :supply(late, [5], []),
-    :supply(book.request(0), [10, 10], []),
-    :supply(book.request(1), [], []),
-    :supply(book.request(1), [], []),
+    :supply(late, Answer { breaks: [5] }),
+    :supply(book.request(0), Answer { breaks: [10, 10] }),
+    :supply(book.request(1), Answer {}),
+    :supply(book.request(1), Answer {}),
     :turn,
     :set_direction(:right_to_left),
-    :supply(book.request(0), [10, 20], []),
+    :supply(book.request(0), Answer { breaks: [10, 20] }),
     :turn,
     :turn,
   ]
@@ -38,9 +38,9 @@ test "a reader who waited ends up beside one who didn't" {
     :turn(:back),
     :turn(:forward),
     :turn(:forward),
-    :supply(book.request(0), [10], []),
+    :supply(book.request(0), Answer { breaks: [10] }),
     :turn(:back),
-    :supply(book.request(1), [10], []),
+    :supply(book.request(1), Answer { breaks: [10] }),
   ]
   _ = turn_in_both(edit book, edit measured, events)
   expect book.anchor == Place { chapter: 0, offset: 10 } and measured.anchor == book.anchor
@@ -52,15 +52,16 @@ test "a picture is watched through turns, jumps and direction changes, until it'
   later: List<Call> = [
     :turn(:forward),
     :set_direction(:right_to_left),
-    :supply(request, [99], []),
+    :supply(request, Answer { breaks: [99] }),
     :jump(Place { chapter: 1, offset: 0 }),
     :turn(:back),
     :turn(:back),
     :turn(:back),
-    :supply(book.request(1), [], []),
-    :supply(request, [], []),
+    :supply(book.request(1), Answer {}),
+    :supply(request, Answer {}),
   ]
-  screens = look_at_pictures(edit book, request, [10, 20], [Picture { start: 12, end: 20 }], later)
+  answer = Answer { breaks: [10, 20], wide: [Picture { start: 12, end: 20 }] }
+  screens = look_at_pictures(edit book, request, answer, later)
 
   // A spread that an answer hands over is listed again as the one on screen.
   expect starts(screens.flat_map(shown => shown.pages()))
@@ -81,8 +82,8 @@ test "a new book shows only the chapter that was measured for it" {
   other = Turner([30, 10, 10], opening: 1)
   var book = Turner([30, 10], opening: 2)
   later: List<Call> = [
-    :supply(other.request(0), [10], []),
-    :supply(book.request(1), [], []),
+    :supply(other.request(0), Answer { breaks: [10] }),
+    :supply(book.request(1), Answer {}),
     :jump(Place { chapter: 1, offset: 0 }),
   ]
   screens = look_after_opening([30, 10], opening: 2, Layout {}, :left_to_right, chapter: 0, later)
