@@ -12,6 +12,7 @@ must only panic explicitly
 import ./src/chapter { Chapter, extent_before, is_in_book, nearest_unmeasured, total_extent }
 import ./src/editing
 import ./src/pagination { Pagination, extent, is_valid_measurement }
+import ./src/pairing
 import ./src/problem
 import ./src/progress
 import ./src/spread
@@ -22,9 +23,11 @@ import ./src/turning {
 pub type Columns = pagination.Columns
 pub type Direction = spread.Direction
 pub type Edit = editing.Edit
+pub type Mark = pagination.Mark
 pub type Page = spread.Page
 pub type Picture = pagination.Picture
 pub type Place = chapter.Place
+pub type Placement = pairing.Placement
 pub type Problem = problem.Problem
 pub type Progress = progress.Progress
 pub type Spread = spread.Spread
@@ -138,10 +141,17 @@ pub fn Turner.spread(self) -> Spread? {
 }
 
 // What's true of every spread that the caller is handed.
-spec fn Turner.is_fit_to_draw(self, shown: Spread) -> Bool {
+pub spec fn Turner.is_fit_to_draw(self, shown: Spread) -> Bool {
   spread.suits(shown, @layout.columns, @direction)
     and turning.is_unbroken(@chapters, shown)
-    and every page in shown.pages() { @is_as_measured(shown, page) }
+    and every page in shown.pages() {
+      @is_as_measured(shown, page) and @is_on_its_side(shown, page)
+    }
+}
+
+spec fn Turner.is_on_its_side(self, shown: Spread, page: Page) -> Bool {
+  @chapters.get(page.chapter)?.pagination is some(pages)
+    and spread.is_on_its_side(shown, page, pages, @direction)
 }
 
 pub spec fn Turner.is_as_measured(self, shown: Spread, page: Page) -> Bool {
@@ -157,7 +167,7 @@ pub spec fn Turner.has_no_new_pages(self, earlier: Turner, index: Int) -> Bool {
   }
 }
 
-// Whether a character is on a page. An empty chapter's blank page counts as having its offset 0.
+// Whether a character is on a page. An empty chapter's one page counts as having its offset 0.
 pub spec fn has_character(page: Page, place: Place) -> Bool {
   page.chapter == place.chapter and page.start <= place.offset < max(page.end, 1)
 }
@@ -440,13 +450,15 @@ pub fn Turner.request(self, index: Int) -> Request fails Problem {
 
 // Answers a request. Each break is the offset of a page's first character, in rising order. `wide`
 // has the double-width pictures, which may be in any order, and may repeat or overlap. A break
-// inside one is refused. A second answer to a request replaces the first. Queued turns are then
-// taken, as far as they can be.
+// inside one is refused. `marks` say which side pages go on, and may be in any order and repeat. A
+// second answer to a request replaces the first. Queued turns are then taken, as far as they can
+// be.
 pub fn Turner.supply(
   edit self,
   request: Request,
   breaks: [Int],
   wide: [Picture] = [],
+  marks: [Mark] = [],
 ) -> ignorable Supplied fails Problem {
   spec index = request.chapter
   spec is_current = (old self).is_current(request)
@@ -473,7 +485,7 @@ pub fn Turner.supply(
   claim if fails or not is_current { identical(self, old self) }
   claim succeeds
     == if is_current {
-      (old self).is_valid_answer(index, breaks, wide)
+      (old self).is_valid_answer(index, breaks, wide, marks)
     } else {
       request.opening != @opening or 0 <= index < @chapters.size
     }
@@ -488,7 +500,7 @@ pub fn Turner.supply(
   claim if succeeds { (result is :stale) == not is_current }
   claim if succeeds and is_current {
     @chapters[index].pagination is some(pages)
-      and pages.is_measured_as((old @chapters)[index].length, breaks, wide)
+      and pages.is_measured_as((old @chapters)[index].length, breaks, wide, marks)
   }
 
   claim if succeeds and is_current and not (old self).is_measured(index) {
@@ -514,7 +526,7 @@ pub fn Turner.supply(
   }
 
   // Repeating a chapter's answer does nothing at all.
-  claim if succeeds and is_current and (old self).has_answer(index, breaks, wide) {
+  claim if succeeds and is_current and (old self).has_answer(index, breaks, wide, marks) {
     identical(self, old self) and result is :accepted(shown) and shown.size == 0
   }
 
@@ -550,7 +562,7 @@ pub fn Turner.supply(
   if request.revision != @chapters[request.chapter].revision { return :stale }
 
   on_screen = @spread()
-  pages = Pagination(@chapters[request.chapter].length, breaks, wide)
+  pages = Pagination(@chapters[request.chapter].length, breaks, wide, marks)
   @chapters[request.chapter] = @chapters[request.chapter].measured(pages)
   proof progress.short_chapter_has_no_say(
     old @chapters,
@@ -563,10 +575,12 @@ pub fn Turner.supply(
     spread_at(@chapters, @anchor, @layout.columns, @direction) == on_screen
   }
 
-  prove if (old self).has_answer(index, breaks, wide) { identical(@chapters, old @chapters) } by {
+  prove if (old self).has_answer(index, breaks, wide, marks) {
+    identical(@chapters, old @chapters)
+  } by {
     if (old @chapters)[index].pagination is some(earlier)
         and @chapters[index].pagination is some(later) {
-      pagination.one_answer_has_one_pagination(earlier, later, earlier.length, breaks, wide)
+      pagination.one_answer_has_one_pagination(earlier, later, earlier.length, breaks, wide, marks)
     }
   }
 
@@ -609,14 +623,26 @@ pub spec fn Turner.is_outdated(self, request: Request) -> Bool {
       and request.revision < @chapters[request.chapter].revision)
 }
 
-pub spec fn Turner.is_valid_answer(self, index: Int, breaks: [Int], wide: [Picture]) -> Bool {
-  0 <= index < @chapters.size and is_valid_measurement(@chapters[index].length, breaks, wide)
+pub spec fn Turner.is_valid_answer(
+  self,
+  index: Int,
+  breaks: [Int],
+  wide: [Picture],
+  marks: [Mark],
+) -> Bool {
+  0 <= index < @chapters.size and is_valid_measurement(@chapters[index].length, breaks, wide, marks)
 }
 
 // Whether a chapter's pages are those that an answer describes.
-pub spec fn Turner.has_answer(self, index: Int, breaks: [Int], wide: [Picture]) -> Bool {
+pub spec fn Turner.has_answer(
+  self,
+  index: Int,
+  breaks: [Int],
+  wide: [Picture],
+  marks: [Mark],
+) -> Bool {
   @chapters.get(index)?.pagination is some(pages)
-    and pages.is_measured_as(@chapters[index].length, breaks, wide)
+    and pages.is_measured_as(@chapters[index].length, breaks, wide, marks)
 }
 
 spec fn Turner.are_spreads_at(self, spreads: [Spread], places: [Place]) -> Bool {

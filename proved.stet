@@ -2,24 +2,24 @@
 // package's users can't import it.
 
 import ./pageturner {
-  Direction, Edit, Layout, Page, Picture, Place, Request, Spread, Supplied, Turn, Turned, Turner,
-  has_character,
+  Direction, Edit, Layout, Mark, Page, Picture, Place, Request, Spread, Supplied, Turn, Turned,
+  Turner, has_character,
 }
 
 const first_character = Place { chapter: 0, offset: 0 }
 
-pub data Answer { breaks: List<Int> = [], wide: List<Picture> = [] }
+pub data Answer { breaks: List<Int> = [], wide: List<Picture> = [], marks: List<Mark> = [] }
 
 fn Answer.give(self, edit book: Turner, request: Request) -> Supplied {
-  book.supply(request, @breaks, @wide)
+  book.supply(request, @breaks, @wide, @marks)
 }
 
 spec fn Answer.is_valid(self, book: Turner, chapter: Int) -> Bool {
-  book.is_valid_answer(chapter, @breaks, @wide)
+  book.is_valid_answer(chapter, @breaks, @wide, @marks)
 }
 
 spec fn Answer.is_held(self, book: Turner, chapter: Int) -> Bool {
-  book.has_answer(chapter, @breaks, @wide)
+  book.has_answer(chapter, @breaks, @wide, @marks)
 }
 
 // Anything that happens while the reader only changes settings. An answer may be late or invalid.
@@ -303,7 +303,7 @@ spec fn is_cut_at(page: Page, breaks: [Int]) -> Bool {
 
 spec fn keeps_pictures_whole(shown: Spread, chapter: Int, wide: [Picture]) -> Bool {
   every page in shown.pages() {
-    end = max(page.end, 1)  // An empty chapter's blank page has its offset 0.
+    end = max(page.end, 1)  // An empty chapter's one page has its offset 0.
     every picture in wide {
       if page.chapter == chapter and page.start < picture.end and picture.start < end {
         page.start <= picture.start and picture.end <= end and shown == :wide(page)

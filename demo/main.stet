@@ -70,6 +70,7 @@ fn draw(spread: Spread, size: PageSize) {
     Console.print(match spread {
       :single(page) => "|{row_of(page, row, size)}|"
       :pair(left, right) => "|{row_of(left, row, size)}|{row_of(right, row, size)}|"
+      :centered(page) => "{" ".repeat(size.width / 2 + 1)}|{row_of(page, row, size)}|"
       :wide(_) => "|{"~".repeat(2 * size.width + 5)}|"
     })
   }

@@ -1,16 +1,17 @@
 // One chapter's pages at one size.
 
+import ./pairing { Half, Placement, Wish, is_paired, pair_up }
 import ./problem { Problem }
 
 // How many offsets a chapter has. An empty chapter still has the offset 0, so that a reader can
-// stand on its one blank page.
+// stand on its one page.
 pub fn extent(length: Int) -> Int { max(length, 1) }
 
 // A double-width picture, which takes up the offsets from start up to, but not including, end.
 pub data Picture { start: Int, end: Int }
 
-// The halves of a two-page spread that a page takes, in reading order.
-pub type Half = first | second | both
+// Says where the page that holds an offset goes, when there are two columns.
+pub data Mark { offset: Int, placement: Placement }
 
 // A page is known by the offset of its first character, so no two pages may start at the same one.
 pub type Pagination {
@@ -24,50 +25,67 @@ pub type Pagination {
     every i in 0..j { @starts[i] < @starts[j] }
   }
 
-  claim @halves.size == @starts.size and is_paired(@halves)
+  claim @halves.size == @starts.size
 
 // Cuts a chapter at each of the breaks. The chapter's own start and end may be listed or left out.
 // A page is double-width if it holds one of the pictures in `wide`.
-pub fn Pagination.new(length: Int, breaks: [Int], wide: [Picture] = []) -> Pagination
-    fails Problem {
+pub fn Pagination.new(
+  length: Int,
+  breaks: [Int],
+  wide: [Picture] = [],
+  marks: [Mark] = [],
+) -> Pagination fails Problem {
   require length >= 0
 
-  claim succeeds == is_valid_measurement(length, breaks, wide)
-  claim if succeeds { result.is_measured_as(length, breaks, wide) }
+  claim succeeds == is_valid_measurement(length, breaks, wide, marks)
+  claim if succeeds { result.is_measured_as(length, breaks, wide, marks) }
 
   check_breaks(length, breaks)
   for picture in wide { check_picture(length, picture) }
+  check_marks(length, marks)
 
   starts: List<Int> = [0] + breaks.filter(offset => 0 < offset < length)
   check_whole(starts, wide)
-  Pagination { length, starts, halves: pair_up(wide_pages(starts, wide)) }
+  Pagination { length, starts, halves: pair_up(wishes(starts, wide, marks)) }
 }
 
-pub spec fn is_valid_measurement(length: Int, breaks: [Int], wide: [Picture]) -> Bool {
+pub spec fn is_valid_measurement(
+  length: Int,
+  breaks: [Int],
+  wide: [Picture],
+  marks: [Mark],
+) -> Bool {
   are_valid_breaks(length, breaks)
     and (every picture in wide { picture.fits(length) })
+    and are_valid_marks(length, marks)
     and every picture in wide { picture.is_whole(breaks) }
 }
 
-pub spec fn Pagination.is_measured_as(self, length: Int, breaks: [Int], wide: [Picture]) -> Bool {
+pub spec fn Pagination.is_measured_as(
+  self,
+  length: Int,
+  breaks: [Int],
+  wide: [Picture],
+  marks: [Mark],
+) -> Bool {
   @length == length
     and @starts == [0] + breaks.filter(offset => 0 < offset < length)
     and (every start in @starts { start == 0 or breaks.has(start) })
     and (every picture in wide { picture.is_whole(@starts) })
-    and every page, half in @halves {
-      (half == :both) == any picture in wide { holds(@starts, page, picture.start) }
-    }
+    and is_paired(wishes_of(@starts, wide, marks), @halves)
 }
 
-// An answer says which pages are double-width, and that decides the half that every other takes.
+// An answer decides the half that every page takes.
 pub proof fn one_answer_has_one_pagination(
   a: Pagination,
   b: Pagination,
   length: Int,
   breaks: [Int],
   wide: [Picture],
+  marks: [Mark],
 ) {
-  require a.is_measured_as(length, breaks, wide) and b.is_measured_as(length, breaks, wide)
+  require a.is_measured_as(length, breaks, wide, marks)
+    and b.is_measured_as(length, breaks, wide, marks)
 
   claim identical(a, b)
 
@@ -103,9 +121,29 @@ fn check_picture(length: Int, picture: Picture) fails Problem {
   if picture.end == picture.start { fail :empty_picture(picture.start) }
 }
 
+spec fn are_valid_marks(length: Int, marks: [Mark]) -> Bool {
+  (every mark in marks { 0 <= mark.offset < extent(length) }) and every a in marks {
+    every b in marks { a.offset != b.offset or a.placement == b.placement }
+  }
+}
+
+// If several offsets have two placements, this fails with the earliest.
+fn check_marks(length: Int, marks: [Mark]) fails Problem {
+  claim succeeds == are_valid_marks(length, marks)
+
+  var latest = Map<Int, Placement>()
+  for mark in marks {
+    if not (0 <= mark.offset < extent(length)) { fail :outside_chapter(mark.offset) }
+    latest[mark.offset] = mark.placement
+  }
+
+  overruled = marks.filter(mark => latest.get(mark.offset) != mark.placement)
+  if overruled.min_by(mark => mark.offset) is some(mark) { fail :conflicting_marks(mark.offset) }
+}
+
 // Fails with the earliest page start that's inside a picture.
 fn check_whole(starts: [Int], wide: [Picture]) fails Problem {
-  proved require can_find_pages(starts, wide)
+  proved require are_page_starts(starts) and every picture in wide { picture.start >= 0 }
 
   claim succeeds == every picture in wide { picture.is_whole(starts) }
 
@@ -117,48 +155,66 @@ fn check_whole(starts: [Int], wide: [Picture]) fails Problem {
   if inside.min() is some(offset) { fail :break_in_picture(offset) }
 }
 
-spec fn can_find_pages(starts: [Int], wide: [Picture]) -> Bool {
-  starts.size >= 1
-    and starts[0] == 0
-    and (every picture in wide { picture.start >= 0 })
-    and every j in 0..starts.size {
-      every i in 0..j { starts[i] < starts[j] }
-    }
+spec fn are_page_starts(starts: [Int]) -> Bool {
+  starts.size >= 1 and starts[0] == 0 and every j in 0..starts.size {
+    every i in 0..j { starts[i] < starts[j] }
+  }
+}
+
+// What an answer says about each of its pages.
+pub spec fn wishes_of(starts: [Int], wide: [Picture], marks: [Mark]) -> [Wish] {
+  range_list(0, starts.size).map(page => Wish {
+    is_wide: any picture in wide { holds(starts, page, picture.start) },
+    placement: marks.first_where(mark => is_earliest(starts, marks, page, mark))?.placement,
+  })
+}
+
+spec fn is_earliest(starts: [Int], marks: [Mark], page: Int, mark: Mark) -> Bool {
+  holds(starts, page, mark.offset) and every other in marks {
+    mark.offset <= other.offset or not holds(starts, page, other.offset)
+  }
+}
+
+fn wishes(starts: [Int], wide: [Picture], marks: [Mark]) -> List<Wish> {
+  proved require are_page_starts(starts) and every picture in wide { picture.start >= 0 }
+  proved require every mark in marks { mark.offset >= 0 }
+
+  claim result == wishes_of(starts, wide, marks)
+
+  is_wide = wide_pages(starts, wide)
+  earliest = earliest_marks(starts, marks)
+  List.filled_by(starts.size, page => Wish {
+    is_wide: is_wide[page],
+    placement: earliest.get(page)?.placement,
+  })
 }
 
 // Says for each page whether one of the pictures starts on it.
 fn wide_pages(starts: [Int], wide: [Picture]) -> List<Bool> {
-  proved require can_find_pages(starts, wide)
+  proved require are_page_starts(starts) and every picture in wide { picture.start >= 0 }
 
   claim result.size == starts.size
   claim every page, is_wide in result {
     is_wide == any picture in wide { holds(starts, page, picture.start) }
   }
 
-  var marks = List.filled(starts.size, false)
-  for picture in wide { marks[find_page(starts, picture.start)] = true }
+  var is_wide = List.filled(starts.size, false)
+  for picture in wide { is_wide[find_page(starts, picture.start)] = true }
 
-  marks
+  is_wide
 }
 
-// A chapter begins a new spread, and so does the page after a double-width one.
-fn pair_up(is_wide: [Bool]) -> List<Half> {
-  claim result.size == is_wide.size and is_paired(result)
-  claim every page, half in result { (half == :both) == is_wide[page] }
+// Returns the earliest mark of each page that has any.
+fn earliest_marks(starts: [Int], marks: [Mark]) -> Map<Int, Mark> {
+  proved require are_page_starts(starts) and every mark in marks { mark.offset >= 0 }
 
-  var halves = List<Half>()
-  for wide in is_wide {
-    halves.push(if wide { :both } else if halves.last() == :first { :second } else { :first })
+  var earliest = Map<Int, Mark>()
+  for mark in marks {
+    edit kept = earliest.get_or_insert(find_page(starts, mark.offset), mark)
+    if mark.offset < kept.offset { kept = mark }
   }
 
-  halves
-}
-
-// A second half always follows a first, and no ordinary page leaves such a place empty.
-pub spec fn is_paired(halves: [Half]) -> Bool {
-  every page, half in halves {
-    half == :both or (half == :second) == (page > 0 and halves[page - 1] == :first)
-  }
+  earliest
 }
 
 pub spec fn holds(starts: [Int], page: Int, offset: Int) -> Bool {
@@ -220,9 +276,15 @@ pub fn Pagination.span(self, page: Int, columns: Columns) -> Span {
   claim 0 <= result.first <= page <= result.last < @starts.size
 
   if columns == :one { return Span { first: page, last: page } }
-  if @halves[page] == :second { return Span { first: page - 1, last: page } }
-  if @halves.get(page + 1) == :second { return Span { first: page, last: page + 1 } }
+  if @shares_with_next(page - 1) { return Span { first: page - 1, last: page } }
+  if @shares_with_next(page) { return Span { first: page, last: page + 1 } }
   Span { first: page, last: page }
+}
+
+fn Pagination.shares_with_next(self, page: Int) -> Bool {
+  require page < @starts.size
+
+  @halves.get(page) == :first and @halves.get(page + 1) == :second
 }
 
 // Returns the offset of the first character of the spread that a page belongs to.

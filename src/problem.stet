@@ -9,6 +9,7 @@ pub type Problem =
   | break_out_of_order(Int)
   | break_in_picture(Int)
   | empty_picture(Int)
+  | conflicting_marks(Int)
 
 Problem is Shown {
   fn text(self) -> Text {
@@ -22,6 +23,7 @@ Problem is Shown {
       :break_out_of_order(offset) => "the page break at {offset} isn't after the one before it"
       :break_in_picture(offset) => "the page break at {offset} is inside a double-width picture"
       :empty_picture(offset) => "the picture at {offset} has to take up at least one offset"
+      :conflicting_marks(offset) => "offset {offset} is marked with two different placements"
     }
   }
 }

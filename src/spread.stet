@@ -13,6 +13,8 @@ pub type Spread =
   | single(Page)
   // A double-width page. It gets the whole screen, however many pages there's room for.
   | wide(Page)
+  // A page that has a two-page spread to itself, at its ordinary width.
+  | centered(Page)
   // The left page and the right page. A side that's none is left blank.
   | pair(Page?, Page?)
 
@@ -20,12 +22,16 @@ pub type Spread =
 pub fn Spread.pages(self) -> List<Page> {
   // The other claims see a spread through this list, so it has to hold just what's drawn.
   claim match self {
-    :single(page) | :wide(page) => result == [page]
+    :single(page) | :wide(page) | :centered(page) => result == [page]
     :pair(left, right) => every page: Page { result.has(page) == (left == page or right == page) }
   }
 
   match self {
-    :single(page) | :wide(page) | :pair(some(page), none) | :pair(none, some(page)) => [page]
+    :single(page)
+      | :wide(page)
+      | :centered(page)
+      | :pair(some(page), none)
+      | :pair(none, some(page)) => [page]
     :pair(some(left), some(right)) => {
       if left.index < right.index { [left, right] } else { [right, left] }
     }
@@ -51,37 +57,76 @@ pub fn arrange(
   // A double-width page is always drawn whole and alone, and no other page is drawn that way.
   claim every page in result.pages() { is_as_measured(result, page, pagination) }
   claim suits(result, columns, direction) and has_no_needless_blank(result, pagination)
+  claim every page in result.pages() { is_on_its_side(result, page, pagination, direction) }
 
   Span { first, last } = pagination.span(index, columns)
   earlier = page_of(chapter, pagination, first)
   if pagination.halves[first] == :both { return :wide(earlier) }
   if columns == :one { return :single(earlier) }
+  if pagination.halves[first] == :middle { return :centered(earlier) }
 
-  later: Page? = if last > first { page_of(chapter, pagination, last) } else { none }
+  leading: Page? = if pagination.halves[first] == :first { earlier } else { none }
+  trailing: Page? = if pagination.halves[last] == :second {
+    page_of(chapter, pagination, last)
+  } else {
+    none
+  }
+
   match direction {
-    :left_to_right => :pair(earlier, later)
-    :right_to_left => :pair(later, earlier)
+    :left_to_right => :pair(leading, trailing)
+    :right_to_left => :pair(trailing, leading)
   }
 }
 
-// A spread fits the screen, and its earlier page is on the side where reading starts.
+// The page on the side where reading starts.
+pub spec fn leading_page(shown: Spread, direction: Direction) -> Page? {
+  :pair(left, right) = shown else return none
+  if direction == :left_to_right { left } else { right }
+}
+
+pub spec fn trailing_page(shown: Spread, direction: Direction) -> Page? {
+  :pair(left, right) = shown else return none
+  if direction == :left_to_right { right } else { left }
+}
+
+// A spread fits the screen and isn't all blank. Of two pages, the earlier is on the leading side.
 pub spec fn suits(shown: Spread, columns: Columns, direction: Direction) -> Bool {
   match shown {
     :single(_) => columns == :one
     :wide(_) => true
-    :pair(left, right) => {
-      leading = if direction == :left_to_right { left } else { right }
-      columns == :two
-        and leading is some(first)
-        and shown.pages().all(page => first.index <= page.index)
-    }
+    :centered(_) => columns == :two
+    :pair(none, none) => false
+    :pair(_, _) => columns == :two
+      and if leading_page(shown, direction) is some(first) {
+        shown.pages().all(page => first.index <= page.index)
+      }
   }
 }
 
-// A page faces a blank only at its chapter's end, or before a double-width page.
+// With two columns, a page is drawn in the half that it was given.
+pub spec fn is_on_its_side(
+  shown: Spread,
+  page: Page,
+  pagination: Pagination,
+  direction: Direction,
+) -> Bool {
+  half = pagination.halves.get(page.index) else return false
+  shown is :single(_) or match half {
+    :first => leading_page(shown, direction) == page
+    :second => trailing_page(shown, direction) == page
+    :both => shown == :wide(page)
+    :middle => shown == :centered(page)
+  }
+}
+
+// A page faces a blank only if its neighbor on that side wasn't given the other half.
 pub spec fn has_no_needless_blank(shown: Spread, pagination: Pagination) -> Bool {
   if shown is :pair(some(page), none) | :pair(none, some(page)) {
-    pagination.halves.get(page.index + 1) is none | some(:both)
+    if pagination.halves.get(page.index) == :first {
+      pagination.halves.get(page.index + 1) != :second
+    } else {
+      pagination.halves.get(page.index - 1) != :first
+    }
   }
 }
 

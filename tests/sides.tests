@@ -1,0 +1,150 @@
+// Examples of marks, and of where they put the pages around them.
+
+import pageturner { Columns, Layout, Mark, Page, Picture, Place, Spread, Supplied, Turner }
+
+const two_up = Layout { columns: :two }
+
+fn leading(offset: Int) -> Mark { Mark { offset, placement: :leading } }
+
+fn trailing(offset: Int) -> Mark { Mark { offset, placement: :trailing } }
+
+fn centered(offset: Int) -> Mark { Mark { offset, placement: :centered } }
+
+fn tens(length: Int) -> List<Int> { List.filled_by(length / 10, page => page * 10) }
+
+// Opens a book of one chapter, and measures it with a break every 10.
+fn measured(length: Int, marks: [Mark] = [], wide: [Picture] = []) -> Turner {
+  var book = Turner([length], opening: 1, two_up)
+  book.supply(book.request(0), tens(length), wide, marks)
+  book
+}
+
+// Pages are numbered through the book from 1. Any chapter before the last has three.
+fn number(side: Page?) -> Text {
+  page = side else return "blank"
+  "{page.chapter * 3 + page.index + 1}"
+}
+
+fn describe(shown: Spread) -> Text {
+  match shown {
+    :single(page) => number(page)
+    :wide(page) => "{number(page)} wide"
+    :centered(page) => "{number(page)} centered"
+    :pair(left, right) => "{number(left)}|{number(right)}"
+  }
+}
+
+fn screen(book: Turner) -> Text { describe(book.spread() else return "nothing") }
+
+fn handed(supplied: Supplied) -> Text {
+  :accepted(spreads) = supplied else panic("the answer was stale")
+  spreads.map(describe).join(", ")
+}
+
+// Lists a measured book's spreads, and checks that turning back meets the same ones.
+fn spreads(take book: Turner) -> Text {
+  book.jump(Place { chapter: 0, offset: 0 })
+  var forward: List<Text> = [screen(book)]
+  while book.turn(:forward) == :moved { forward.push(screen(book)) }
+
+  var back: List<Text> = [screen(book)]
+  while book.turn(:back) == :moved { back.push(screen(book)) }
+  expect back.reversed() == forward
+  forward.join(", ")
+}
+
+test "a centered cover has a spread to itself, and is an ordinary page with one column" {
+  wide = [Picture { start: 30, end: 40 }]
+  var book = measured(80, [centered(0)], wide)
+  expect spreads(book) == "1 centered, 2|3, 4 wide, 5|6, 7|8"
+
+  book.turn(:forward)
+  progress = book.progress()
+  expect (progress.first_page, progress.last_page, progress.page_count) == (2, 3, 8)
+
+  book.resize(Layout { columns: :one })
+  book.supply(book.request(0), tens(80), wide, [centered(0)])
+  expect spreads(book) == "1, 2, 3, 4 wide, 5, 6, 7, 8"
+}
+
+test "marks leave blanks that aren't counted, and a change of direction mirrors them" {
+  var book = measured(60, [trailing(0), leading(25), trailing(40)])
+  expect spreads(book) == "blank|1, 2|blank, 3|4, blank|5, 6|blank"
+  expect book.progress().page_count == 6
+
+  book.set_direction(:right_to_left)
+  expect spreads(book) == "1|blank, blank|2, 4|3, 5|blank, blank|6"
+}
+
+test "a page's earliest mark counts, and a double-width page ignores its marks" {
+  book = measured(40, [centered(8), trailing(3), trailing(15)], [Picture { start: 10, end: 20 }])
+  expect spreads(book) == "blank|1, 2 wide, 3|4"
+}
+
+test "a mark that asks for the side that its page would have had adds no blank" {
+  expect spreads(measured(40, [leading(0), trailing(19), leading(20)])) == "1|2, 3|4"
+}
+
+test "a mark outside its chapter is refused, and so is an offset with two placements" {
+  var book = Turner([30], opening: 1, Layout { columns: each(Columns.all) })
+  request = book.request(0)
+  clash = [leading(5), trailing(5)]
+  expect book.supply(request, tens(30), marks: [leading(30)]) fails :outside_chapter(30)
+  expect book.supply(request, tens(30), marks: [leading(-1)]) fails :outside_chapter(-1)
+  expect book.supply(request, tens(30), marks: clash) fails :conflicting_marks(5)
+  expect screen(book) == "nothing"
+  expect book.supply(request, tens(30), marks: [trailing(5), trailing(5)]) is :accepted(_)
+
+  book.resize(book.layout)
+  expect book.supply(request, tens(30), marks: [leading(30)]) == :stale
+  expect book.supply(request, tens(30), marks: [leading(-1)]) == :stale
+  expect book.supply(request, tens(30), marks: clash) == :stale
+}
+
+test "the earliest clash is reported, even among marks that wouldn't count" {
+  var book = measured(30, [trailing(0)])
+  request = book.request(0)
+  marks = [leading(25), trailing(25), leading(1), centered(5), leading(5), centered(5)]
+  wide = [Picture { start: 0, end: each(10, 20) }]  // The longer one has a break inside it too.
+  expect book.supply(request, tens(30), wide, marks) fails :conflicting_marks(5)
+  expect spreads(book) == "blank|1, 2|3"
+}
+
+test "an empty chapter's page can be marked" {
+  expect spreads(measured(0, [trailing(0)])) == "blank|1"
+  expect measured(0, [trailing(1)]) fails :outside_chapter(1)
+}
+
+test "queued turns meet the spreads that the marks give" {
+  var book = Turner([30, 30], opening: 1, two_up)
+  book.supply(book.request(0), tens(30))
+  book.turn(:forward)
+  expect screen(book) == "3|blank"
+
+  for _ in 0..3 { expect book.turn(:forward) == :queued }
+  expect handed(book.supply(book.request(1), tens(30), marks: [trailing(0)])) == "blank|4, 5|6"
+  expect book.queue.is_empty() and book.anchor == Place { chapter: 1, offset: 10 }
+  expect book.turn(:back) == :moved and screen(book) == "blank|4"
+  expect book.turn(:back) == :moved and screen(book) == "3|blank"
+}
+
+test "a second answer replaces the marks, and a size change or an edit forgets them" {
+  var book = measured(40)
+  request = book.request(0)
+  book.jump(Place { chapter: 0, offset: 25 })
+  expect screen(book) == "3|4"
+  expect handed(book.supply(request, tens(40), marks: [centered(0)])) == "2|3"
+  expect book.anchor.offset == 25
+  expect handed(book.supply(request, tens(40), marks: [trailing(0)])) == ""
+  expect book.turn(:back) == :moved and screen(book) == "blank|1"
+
+  if each(true, false) { book.resize(two_up) } else { book.set_length(0, 40) }
+  expect handed(book.supply(book.request(0), tens(40))) == "1|2"
+}
+
+test "a page that only changes sides is handed over again, unless there's one column" {
+  (columns, expected) = each((Columns.two, "blank|1"), (Columns.one, ""))
+  var book = Turner([10], opening: 1, Layout { columns })
+  book.supply(book.request(0), [])
+  expect handed(book.supply(book.request(0), [], marks: [trailing(0)])) == expected
+}
