@@ -23,6 +23,7 @@ import ./src/turning {
 pub type Columns = pagination.Columns
 pub type Direction = spread.Direction
 pub type Edit = editing.Edit
+pub type FacingRange = pagination.FacingRange
 pub type Mark = pagination.Mark
 pub type Page = spread.Page
 pub type Picture = pagination.Picture
@@ -450,15 +451,16 @@ pub fn Turner.request(self, index: Int) -> Request fails Problem {
 
 // Answers a request. Each break is the offset of a page's first character, in rising order. `wide`
 // has the double-width pictures, which may be in any order, and may repeat or overlap. A break
-// inside one is refused. `marks` say which side pages go on, and may be in any order and repeat. A
-// second answer to a request replaces the first. Queued turns are then taken, as far as they can
-// be.
+// inside one is refused. `marks` say which side pages go on, and `facing` which pages share a
+// spread. Those may be in any order too. A second answer to a request replaces the first. Queued
+// turns are then taken, as far as they can be.
 pub fn Turner.supply(
   edit self,
   request: Request,
   breaks: [Int],
   wide: [Picture] = [],
   marks: [Mark] = [],
+  facing: [FacingRange] = [],
 ) -> ignorable Supplied fails Problem {
   spec index = request.chapter
   spec is_current = (old self).is_current(request)
@@ -485,7 +487,7 @@ pub fn Turner.supply(
   claim if fails or not is_current { identical(self, old self) }
   claim succeeds
     == if is_current {
-      (old self).is_valid_answer(index, breaks, wide, marks)
+      (old self).is_valid_answer(index, breaks, wide, marks, facing)
     } else {
       request.opening != @opening or 0 <= index < @chapters.size
     }
@@ -500,7 +502,7 @@ pub fn Turner.supply(
   claim if succeeds { (result is :stale) == not is_current }
   claim if succeeds and is_current {
     @chapters[index].pagination is some(pages)
-      and pages.is_measured_as((old @chapters)[index].length, breaks, wide, marks)
+      and pages.is_measured_as((old @chapters)[index].length, breaks, wide, marks, facing)
   }
 
   claim if succeeds and is_current and not (old self).is_measured(index) {
@@ -526,7 +528,7 @@ pub fn Turner.supply(
   }
 
   // Repeating a chapter's answer does nothing at all.
-  claim if succeeds and is_current and (old self).has_answer(index, breaks, wide, marks) {
+  claim if succeeds and is_current and (old self).has_answer(index, breaks, wide, marks, facing) {
     identical(self, old self) and result is :accepted(shown) and shown.size == 0
   }
 
@@ -562,7 +564,7 @@ pub fn Turner.supply(
   if request.revision != @chapters[request.chapter].revision { return :stale }
 
   on_screen = @spread()
-  pages = Pagination(@chapters[request.chapter].length, breaks, wide, marks)
+  pages = Pagination(@chapters[request.chapter].length, breaks, wide, marks, facing)
   @chapters[request.chapter] = @chapters[request.chapter].measured(pages)
   proof progress.short_chapter_has_no_say(
     old @chapters,
@@ -575,12 +577,14 @@ pub fn Turner.supply(
     spread_at(@chapters, @anchor, @layout.columns, @direction) == on_screen
   }
 
-  prove if (old self).has_answer(index, breaks, wide, marks) {
+  prove if (old self).has_answer(index, breaks, wide, marks, facing) {
     identical(@chapters, old @chapters)
   } by {
     if (old @chapters)[index].pagination is some(earlier)
         and @chapters[index].pagination is some(later) {
-      pagination.one_answer_has_one_pagination(earlier, later, earlier.length, breaks, wide, marks)
+      pagination.one_answer_has_one_pagination(
+        earlier, later, earlier.length, breaks, wide, marks, facing,
+      )
     }
   }
 
@@ -629,8 +633,10 @@ pub spec fn Turner.is_valid_answer(
   breaks: [Int],
   wide: [Picture],
   marks: [Mark],
+  facing: [FacingRange],
 ) -> Bool {
-  0 <= index < @chapters.size and is_valid_measurement(@chapters[index].length, breaks, wide, marks)
+  0 <= index < @chapters.size
+    and is_valid_measurement(@chapters[index].length, breaks, wide, marks, facing)
 }
 
 // Whether a chapter's pages are those that an answer describes.
@@ -640,9 +646,10 @@ pub spec fn Turner.has_answer(
   breaks: [Int],
   wide: [Picture],
   marks: [Mark],
+  facing: [FacingRange],
 ) -> Bool {
   @chapters.get(index)?.pagination is some(pages)
-    and pages.is_measured_as(@chapters[index].length, breaks, wide, marks)
+    and pages.is_measured_as(@chapters[index].length, breaks, wide, marks, facing)
 }
 
 spec fn Turner.are_spreads_at(self, spreads: [Spread], places: [Place]) -> Bool {

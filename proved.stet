@@ -2,24 +2,29 @@
 // package's users can't import it.
 
 import ./pageturner {
-  Direction, Edit, Layout, Mark, Page, Picture, Place, Request, Spread, Supplied, Turn, Turned,
-  Turner, has_character,
+  Direction, Edit, FacingRange, Layout, Mark, Page, Picture, Place, Request, Spread, Supplied, Turn,
+  Turned, Turner, has_character,
 }
 
 const first_character = Place { chapter: 0, offset: 0 }
 
-pub data Answer { breaks: List<Int> = [], wide: List<Picture> = [], marks: List<Mark> = [] }
+pub data Answer {
+  breaks: List<Int> = [],
+  wide: List<Picture> = [],
+  marks: List<Mark> = [],
+  facing: List<FacingRange> = [],
+}
 
 fn Answer.give(self, edit book: Turner, request: Request) -> Supplied {
-  book.supply(request, @breaks, @wide, @marks)
+  book.supply(request, @breaks, @wide, @marks, @facing)
 }
 
 spec fn Answer.is_valid(self, book: Turner, chapter: Int) -> Bool {
-  book.is_valid_answer(chapter, @breaks, @wide, @marks)
+  book.is_valid_answer(chapter, @breaks, @wide, @marks, @facing)
 }
 
 spec fn Answer.is_held(self, book: Turner, chapter: Int) -> Bool {
-  book.has_answer(chapter, @breaks, @wide, @marks)
+  book.has_answer(chapter, @breaks, @wide, @marks, @facing)
 }
 
 // Anything that happens while the reader only changes settings. An answer may be late or invalid.

@@ -13,6 +13,10 @@ pub data Picture { start: Int, end: Int }
 // Says where the page that holds an offset goes, when there are two columns.
 pub data Mark { offset: Int, placement: Placement }
 
+// Offsets that should be seen together, from start up to, but not including, end. If they lie on
+// exactly two pages, those share a spread, unless that clashes with another wish.
+pub data FacingRange { start: Int, end: Int }
+
 // A page is known by the offset of its first character, so no two pages may start at the same one.
 pub type Pagination {
   pub readonly length: Int,
@@ -34,19 +38,21 @@ pub fn Pagination.new(
   breaks: [Int],
   wide: [Picture] = [],
   marks: [Mark] = [],
+  facing: [FacingRange] = [],
 ) -> Pagination fails Problem {
   require length >= 0
 
-  claim succeeds == is_valid_measurement(length, breaks, wide, marks)
-  claim if succeeds { result.is_measured_as(length, breaks, wide, marks) }
+  claim succeeds == is_valid_measurement(length, breaks, wide, marks, facing)
+  claim if succeeds { result.is_measured_as(length, breaks, wide, marks, facing) }
 
   check_breaks(length, breaks)
   for picture in wide { check_picture(length, picture) }
   check_marks(length, marks)
+  for range in facing { check_facing_range(length, range) }
 
   starts: List<Int> = [0] + breaks.filter(offset => 0 < offset < length)
   check_whole(starts, wide)
-  Pagination { length, starts, halves: pair_up(wishes(starts, wide, marks)) }
+  Pagination { length, starts, halves: pair_up(wishes(starts, wide, marks, facing)) }
 }
 
 pub spec fn is_valid_measurement(
@@ -54,10 +60,12 @@ pub spec fn is_valid_measurement(
   breaks: [Int],
   wide: [Picture],
   marks: [Mark],
+  facing: [FacingRange],
 ) -> Bool {
   are_valid_breaks(length, breaks)
     and (every picture in wide { picture.fits(length) })
     and are_valid_marks(length, marks)
+    and (every range in facing { range.fits(length) })
     and every picture in wide { picture.is_whole(breaks) }
 }
 
@@ -67,12 +75,13 @@ pub spec fn Pagination.is_measured_as(
   breaks: [Int],
   wide: [Picture],
   marks: [Mark],
+  facing: [FacingRange],
 ) -> Bool {
   @length == length
     and @starts == [0] + breaks.filter(offset => 0 < offset < length)
     and (every start in @starts { start == 0 or breaks.has(start) })
     and (every picture in wide { picture.is_whole(@starts) })
-    and is_paired(wishes_of(@starts, wide, marks), @halves)
+    and is_paired(wishes_of(@starts, wide, marks, facing), @halves)
 }
 
 // An answer decides the half that every page takes.
@@ -83,9 +92,10 @@ pub proof fn one_answer_has_one_pagination(
   breaks: [Int],
   wide: [Picture],
   marks: [Mark],
+  facing: [FacingRange],
 ) {
-  require a.is_measured_as(length, breaks, wide, marks)
-    and b.is_measured_as(length, breaks, wide, marks)
+  require a.is_measured_as(length, breaks, wide, marks, facing)
+    and b.is_measured_as(length, breaks, wide, marks, facing)
 
   claim identical(a, b)
 
@@ -115,10 +125,23 @@ spec fn Picture.is_whole(self, breaks: [Int]) -> Bool {
 fn check_picture(length: Int, picture: Picture) fails Problem {
   claim succeeds == picture.fits(length)
 
-  if not (0 <= picture.start < extent(length)) { fail :outside_chapter(picture.start) }
-  if picture.end > extent(length) { fail :outside_chapter(picture.end) }
-  if picture.end < picture.start { fail :reversed_range }
+  check_ends(length, picture.start, picture.end)
   if picture.end == picture.start { fail :empty_picture(picture.start) }
+}
+
+spec fn FacingRange.fits(self, length: Int) -> Bool { 0 <= @start < @end <= extent(length) }
+
+fn check_facing_range(length: Int, range: FacingRange) fails Problem {
+  claim succeeds == range.fits(length)
+
+  check_ends(length, range.start, range.end)
+  if range.end == range.start { fail :empty_facing_range(range.start) }
+}
+
+fn check_ends(length: Int, start: Int, end: Int) fails Problem {
+  if not (0 <= start < extent(length)) { fail :outside_chapter(start) }
+  if end > extent(length) { fail :outside_chapter(end) }
+  if end < start { fail :reversed_range }
 }
 
 spec fn are_valid_marks(length: Int, marks: [Mark]) -> Bool {
@@ -162,10 +185,16 @@ spec fn are_page_starts(starts: [Int]) -> Bool {
 }
 
 // What an answer says about each of its pages.
-pub spec fn wishes_of(starts: [Int], wide: [Picture], marks: [Mark]) -> [Wish] {
+pub spec fn wishes_of(
+  starts: [Int],
+  wide: [Picture],
+  marks: [Mark],
+  facing: [FacingRange],
+) -> [Wish] {
   range_list(0, starts.size).map(page => Wish {
     is_wide: any picture in wide { holds(starts, page, picture.start) },
     placement: marks.first_where(mark => is_earliest(starts, marks, page, mark))?.placement,
+    faces_next: any range in facing { range.lies_on_two(starts, page) },
   })
 }
 
@@ -175,17 +204,25 @@ spec fn is_earliest(starts: [Int], marks: [Mark], page: Int, mark: Mark) -> Bool
   }
 }
 
-fn wishes(starts: [Int], wide: [Picture], marks: [Mark]) -> List<Wish> {
+// Whether a range lies on just a page and the next.
+pub spec fn FacingRange.lies_on_two(self, starts: [Int], page: Int) -> Bool {
+  holds(starts, page, @start) and holds(starts, page + 1, @end - 1)
+}
+
+fn wishes(starts: [Int], wide: [Picture], marks: [Mark], facing: [FacingRange]) -> List<Wish> {
   proved require are_page_starts(starts) and every picture in wide { picture.start >= 0 }
   proved require every mark in marks { mark.offset >= 0 }
+  proved require every range in facing { 0 <= range.start < range.end }
 
-  claim result == wishes_of(starts, wide, marks)
+  claim result == wishes_of(starts, wide, marks, facing)
 
   is_wide = wide_pages(starts, wide)
   earliest = earliest_marks(starts, marks)
+  faces_next = facing_pages(starts, facing)
   List.filled_by(starts.size, page => Wish {
     is_wide: is_wide[page],
     placement: earliest.get(page)?.placement,
+    faces_next: faces_next[page],
   })
 }
 
@@ -215,6 +252,24 @@ fn earliest_marks(starts: [Int], marks: [Mark]) -> Map<Int, Mark> {
   }
 
   earliest
+}
+
+// Says for each page whether one of the ranges lies on just that page and the next.
+fn facing_pages(starts: [Int], facing: [FacingRange]) -> List<Bool> {
+  proved require are_page_starts(starts) and every range in facing { 0 <= range.start < range.end }
+
+  claim result.size == starts.size
+  claim every page, faces_next in result {
+    faces_next == any range in facing { range.lies_on_two(starts, page) }
+  }
+
+  var faces_next = List.filled(starts.size, false)
+  for range in facing {
+    page = find_page(starts, range.start)
+    if find_page(starts, range.end - 1) == page + 1 { faces_next[page] = true }
+  }
+
+  faces_next
 }
 
 pub spec fn holds(starts: [Int], page: Int, offset: Int) -> Bool {

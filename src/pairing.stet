@@ -4,8 +4,14 @@
 // ordinary width.
 pub type Placement = leading | trailing | centered
 
-// What an answer says about one page. The placement is that of its earliest mark.
-pub data Wish { is_wide: Bool, placement: Placement? }
+// What an answer says about one page.
+pub data Wish {
+  is_wide: Bool,
+  // This comes from the page's earliest mark.
+  placement: Placement?,
+  // Whether a facing range lies on just this page and the next.
+  faces_next: Bool,
+}
 
 // The halves of a spread that a page takes, in reading order. A centered page takes the middle.
 pub type Half = first | second | both | middle
@@ -14,11 +20,23 @@ pub fn pair_up(wishes: [Wish]) -> List<Half> {
   claim is_paired(wishes, result)
 
   var halves = List<Half>()
-  for wish in wishes {
-    halves.push(fixed_half(wish) else (if halves.last() == :first { :second } else { :first }))
+  for page, wish in wishes {
+    can_trail =
+      halves.last() == :first and (wishes[page - 1].faces_next or not wants_to_lead(wishes, page))
+
+    halves.push(fixed_half(wish) else (if can_trail { :second } else { :first }))
   }
 
   halves
+}
+
+// Whether a page is asked to face the next one, and that one is free to take the trailing side.
+fn wants_to_lead(wishes: [Wish], page: Int) -> Bool {
+  require 0 <= page < wishes.size
+
+  wishes[page].faces_next
+    and wishes.get(page + 1) is some(next)
+    and fixed_half(next) is none | some(:second)
 }
 
 // Returns the half that a page takes whatever its neighbors do, if there is one.
@@ -42,5 +60,18 @@ pub spec fn half_of(wishes: [Wish], page: Int) -> Half? {
   if wish.placement == :leading { return :first }
   if wish.placement == :trailing { return :second }
   if wish.placement == :centered { return :middle }
+  if is_kept(wishes, page) { return :first }
+  if is_kept(wishes, page - 1) { return :second }
   if half_of(wishes, page - 1) == :first { :second } else { :first }
+}
+
+// Whether a facing range lies on a page and the next, and doesn't give way.
+pub spec fn is_kept(wishes: [Wish], page: Int) -> Bool {
+  first = wishes.get(page) else return false
+  second = wishes.get(page + 1) else return false
+  first.faces_next
+    and not (first.is_wide or second.is_wide)
+    and not (first.placement == :centered or second.placement == :centered)
+    and not (first.placement == :trailing or second.placement == :leading)
+    and not is_kept(wishes, page - 1)
 }

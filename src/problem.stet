@@ -10,6 +10,7 @@ pub type Problem =
   | break_in_picture(Int)
   | empty_picture(Int)
   | conflicting_marks(Int)
+  | empty_facing_range(Int)
 
 Problem is Shown {
   fn text(self) -> Text {
@@ -24,6 +25,7 @@ Problem is Shown {
       :break_in_picture(offset) => "the page break at {offset} is inside a double-width picture"
       :empty_picture(offset) => "the picture at {offset} has to take up at least one offset"
       :conflicting_marks(offset) => "offset {offset} is marked with two different placements"
+      :empty_facing_range(offset) => "the facing range at {offset} has to have at least one offset"
     }
   }
 }

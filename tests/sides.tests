@@ -1,6 +1,8 @@
-// Examples of marks, and of where they put the pages around them.
+// Examples of marks and facing ranges, and of where they put the pages around them.
 
-import pageturner { Columns, Layout, Mark, Page, Picture, Place, Spread, Supplied, Turner }
+import pageturner {
+  Columns, FacingRange, Layout, Mark, Page, Picture, Place, Spread, Supplied, Turner,
+}
 
 const two_up = Layout { columns: :two }
 
@@ -10,12 +12,19 @@ fn trailing(offset: Int) -> Mark { Mark { offset, placement: :trailing } }
 
 fn centered(offset: Int) -> Mark { Mark { offset, placement: :centered } }
 
+fn range(start: Int, end: Int) -> FacingRange { FacingRange { start, end } }
+
 fn tens(length: Int) -> List<Int> { List.filled_by(length / 10, page => page * 10) }
 
 // Opens a book of one chapter, and measures it with a break every 10.
-fn measured(length: Int, marks: [Mark] = [], wide: [Picture] = []) -> Turner {
+fn measured(
+  length: Int,
+  marks: [Mark] = [],
+  wide: [Picture] = [],
+  facing: [FacingRange] = [],
+) -> Turner {
   var book = Turner([length], opening: 1, two_up)
-  book.supply(book.request(0), tens(length), wide, marks)
+  book.supply(book.request(0), tens(length), wide, marks, facing)
   book
 }
 
@@ -77,7 +86,8 @@ test "marks leave blanks that aren't counted, and a change of direction mirrors 
 }
 
 test "a page's earliest mark counts, and a double-width page ignores its marks" {
-  book = measured(40, [centered(8), trailing(3), trailing(15)], [Picture { start: 10, end: 20 }])
+  marks = [centered(8), trailing(3), trailing(15)]
+  book = measured(40, marks, [Picture { start: 10, end: 20 }], [range(15, 25)])
   expect spreads(book) == "blank|1, 2 wide, 3|4"
 }
 
@@ -147,4 +157,70 @@ test "a page that only changes sides is handed over again, unless there's one co
   var book = Turner([10], opening: 1, Layout { columns })
   book.supply(book.request(0), [])
   expect handed(book.supply(book.request(0), [], marks: [trailing(0)])) == expected
+}
+
+fn spreads_with_range(start: Int, end: Int) -> Text {
+  spreads(measured(60, facing: [range(start, end)]))
+}
+
+test spreads_with_range {
+  15, 25 => "1|blank, 2|3, 4|5, 6|blank"
+  15, 30 => "1|blank, 2|3, 4|5, 6|blank"
+  19, 21 => "1|blank, 2|3, 4|5, 6|blank"
+  15, 20 => "1|2, 3|4, 5|6"
+  15, 31 => "1|2, 3|4, 5|6"
+  45, 60 => "1|2, 3|4, 5|6"
+}
+
+test "of facing ranges that share a page, the earlier is kept unless it gives way itself" {
+  facing = [range(35, 45), range(25, 35), range(15, 25)]
+  expect spreads(measured(60, [], [], facing)) == "1|blank, 2|3, 4|5, 6|blank"
+  expect spreads(measured(60, [], [], facing[..] + facing)) == "1|blank, 2|3, 4|5, 6|blank"
+  expect spreads(measured(60, [centered(10)], [], facing)) == "1|blank, 2 centered, 3|4, 5|6"
+}
+
+// Pages 2 and 3 are asked to face each other.
+fn spreads_with_mark(mark: Mark) -> Text { spreads(measured(40, [mark], [], [range(15, 25)])) }
+
+test spreads_with_mark {
+  leading(10)  => "1|blank, 2|3, 4|blank"
+  trailing(20) => "1|blank, 2|3, 4|blank"
+  trailing(10) => "1|2, 3|4"
+  leading(20)  => "1|2, 3|4"
+  centered(10) => "1|blank, 2 centered, 3|4"
+  centered(20) => "1|2, 3 centered, 4|blank"
+}
+
+test "a facing range that gives way to a double-width page leaves no blank" {
+  book = measured(40, [], [Picture { start: 20, end: 30 }], [range(15, 25)])
+  expect spreads(book) == "1|2, 3 wide, 4|blank"
+}
+
+test "a facing range belongs to its answer, and does nothing with one column" {
+  var book = measured(30, facing: [range(15, 25)])
+  expect handed(book.supply(book.request(0), tens(30))) == "1|2"
+
+  book.resize(Layout { columns: :one })
+  book.supply(book.request(0), tens(30), facing: [range(15, 25)])
+  expect spreads(book) == "1, 2, 3"
+}
+
+test "a facing range has to have at least one offset, and lie within its chapter" {
+  var book = Turner([30], opening: 1, Layout { columns: each(Columns.all) })
+  request = book.request(0)
+  expect book.supply(request, tens(30), facing: [range(10, 10)]) fails :empty_facing_range(10)
+  expect book.supply(request, tens(30), facing: [range(15, 10)]) fails :reversed_range
+  expect book.supply(request, tens(30), facing: [range(25, 31)]) fails :outside_chapter(31)
+  expect book.supply(request, tens(30), facing: [range(-1, 5)]) fails :outside_chapter(-1)
+
+  split = [Picture { start: 5, end: 15 }]
+  expect book.supply(request, tens(30), split, [], [range(15, 10)]) fails :reversed_range
+  expect screen(book) == "nothing"
+
+  book.resize(book.layout)
+  for bad in [range(10, 10), range(15, 10), range(25, 31)] {
+    expect book.supply(request, tens(30), facing: [bad]) == :stale
+  }
+
+  expect spreads(measured(0, facing: [range(0, 1)])) == "1|blank"
 }
