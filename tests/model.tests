@@ -1,7 +1,10 @@
 // Compares the package with a plain model, which keeps every character, lists every spread of the
 // book, and finds the reader by searching that list.
 
-import pageturner { Direction, Edit, Layout, Page, Picture, Place, Request, Spread, Turn, Turner }
+import pageturner {
+  Direction, Edit, FacingRange, Layout, Mark, Page, Picture, Place, Placement, Request, Spread,
+  Supplied, Turn, Turner,
+}
 
 // A glyph that takes up several offsets has `continued` at each but its first.
 type Glyph = letter | picture | wide_picture | continued
@@ -32,24 +35,82 @@ fn pages_of(chapter: Int, glyphs: [Glyph], screen: Screen) -> List<Page> {
   pages
 }
 
-fn spreads_of(chapter: Int, glyphs: [Glyph], screen: Screen) -> List<Spread> {
-  var left = Deque.of(pages_of(chapter, glyphs, screen)), spreads = List<Spread>()
-  while left.pop_front() is some(page) {
-    if glyphs.get(page.start) == :wide_picture {
-      spreads.push(:wide(page))
-    } else if not screen.is_two_up {
-      spreads.push(:single(page))
-    } else {
-      has_partner = left.first() is some(next) and glyphs[next.start] != :wide_picture
-      partner = if has_partner { left.pop_front() } else { none }
-      spreads.push(match screen.direction {
-        :left_to_right => :pair(page, partner)
-        :right_to_left => :pair(partner, page)
-      })
+// Marks and facing ranges for any chapter. A u8 picks one of its offsets, and a range is then up to
+// so many long.
+data Wishes { marks: Marks = [], facing: Ranges = [] }
+type Marks = List<(u8, Placement)> where it.size <= 4
+type Ranges = List<(u8, Capacity)> where it.size <= 6
+
+// An offset that's picked again repeats its first placement, since sides.tests covers the clashes.
+fn Wishes.marks_in(self, glyphs: [Glyph]) -> List<Mark> {
+  var marks = List<Mark>()
+  for (pick, placement) in @marks {
+    offset = Int(pick) % max(glyphs.size, 1)
+    marks.push(marks.first_where(mark => mark.offset == offset) else Mark { offset, placement })
+  }
+
+  marks
+}
+
+fn Wishes.facing_in(self, glyphs: [Glyph]) -> List<FacingRange> {
+  extent = max(glyphs.size, 1)
+  @facing.map(((pick, size)) => {
+    start = Int(pick) % extent
+    FacingRange { start, end: min(start + size, extent) }
+  })
+}
+
+fn overlaps(page: Page, start: Int, end: Int) -> Bool {
+  page.start < end and start < max(page.end, 1)
+}
+
+type Side = leading | trailing | centered | wide
+
+// Places the double-width and marked pages, and then those of the facing ranges that are kept.
+fn sides_of(pages: [Page], glyphs: [Glyph], wishes: Wishes) -> List<Side?> {
+  marks = wishes.marks_in(glyphs).sorted_by(mark => mark.offset)
+  var sides = List<Side?>()
+  for page in pages {
+    mark = marks.first_where(each => overlaps(page, each.offset, each.offset + 1))
+    side = if mark is some(earliest) { Side.from_name(earliest.placement.name) } else { none }
+    sides.push(if glyphs.get(page.start) == :wide_picture { Side.wide } else { side })
+  }
+
+  for range in wishes.facing_in(glyphs).sorted_by(each => each.start) {
+    [first, second] = pages.filter(page => overlaps(page, range.start, range.end)) else continue
+
+    // A kept range's second page is trailing by now, so this covers every way of giving way.
+    if sides[first.index] is none | some(:leading)
+        and sides[second.index] is none | some(:trailing) {
+      sides[first.index] = :leading
+      sides[second.index] = :trailing
     }
   }
 
-  spreads
+  sides
+}
+
+fn spreads_of(chapter: Int, glyphs: [Glyph], screen: Screen, wishes: Wishes) -> List<Spread> {
+  pages = pages_of(chapter, glyphs, screen)
+  sides = sides_of(pages, glyphs, wishes)
+  var spreads = List<Spread>()
+  for page in pages {
+    side = sides[page.index]
+    if side == :wide {
+      spreads.push(:wide(page))
+    } else if not screen.is_two_up {
+      spreads.push(:single(page))
+    } else if side == :centered {
+      spreads.push(:centered(page))
+    } else if side != :leading and spreads.last() is some(:pair(some(before), none)) {
+      spreads[spreads.size - 1] = :pair(before, page)
+    } else {
+      spreads.push(if side == :trailing { :pair(none, page) } else { :pair(page, none) })
+    }
+  }
+
+  if screen.direction == :left_to_right { return spreads }
+  spreads.map(spread => if spread is :pair(left, right) { :pair(right, left) } else { spread })
 }
 
 fn open(contents: [Content], screen: Screen, opening: Int = 0) -> Turner {
@@ -57,26 +118,40 @@ fn open(contents: [Content], screen: Screen, opening: Int = 0) -> Turner {
 }
 
 // A measurement that has been made, and may be supplied much later.
-data Answer { request: Request, breaks: List<Int>, wide: List<Picture> }
+data Answer {
+  request: Request,
+  breaks: List<Int>,
+  wide: List<Picture>,
+  wishes: Wishes,
+  marks: List<Mark>,
+  facing: List<FacingRange>,
+}
 
-fn measure(request: Request, glyphs: [Glyph], screen: Screen) -> Answer {
+fn measure(request: Request, glyphs: [Glyph], screen: Screen, wishes: Wishes) -> Answer {
   pages = pages_of(request.chapter, glyphs, screen)
   wide_pages = pages.filter(page => glyphs.get(page.start) == :wide_picture)
   Answer {
     request,
     breaks: pages.map(page => page.start),
     wide: wide_pages.map(page => Picture { start: page.start, end: page.end }),
+    wishes,
+    marks: wishes.marks_in(glyphs),
+    facing: wishes.facing_in(glyphs),
   }
 }
 
+fn Answer.give(self, edit book: Turner) -> Supplied {
+  book.supply(@request, @breaks, @wide, @marks, @facing)
+}
+
 // Answers the next request, if there is one, and returns the spreads that came on screen.
-fn serve(edit book: Turner, contents: [Content], screen: Screen) -> List<Spread> {
+fn serve(edit book: Turner, contents: [Content], screen: Screen, wishes: Wishes) -> List<Spread> {
   request = book.next_request() else return []
-  supply(edit book, measure(request, contents[request.chapter], screen))
+  supply(edit book, measure(request, contents[request.chapter], screen, wishes))
 }
 
 fn supply(edit book: Turner, answer: Answer) -> List<Spread> {
-  supplied = book.supply(answer.request, answer.breaks, answer.wide)
+  supplied = answer.give(edit book)
   :accepted(shown) = supplied else panic("it's current")
   shown
 }
@@ -85,6 +160,7 @@ fn supply(edit book: Turner, answer: Answer) -> List<Spread> {
 test "however slow the measuring, reading on shows every page once" (
   contents: Contents,
   screen: Screen,
+  wishes: Wishes,
   is_served: List<Bool>,
 ) {
   var pages = List<Page>()
@@ -92,11 +168,11 @@ test "however slow the measuring, reading on shows every page once" (
 
   var book = open(contents, screen), shown = List<Spread>()
   for turn in 0..pages.size {
-    if is_served.get(turn) == true { shown.append(serve(edit book, contents, screen)) }
+    if is_served.get(turn) == true { shown.append(serve(edit book, contents, screen, wishes)) }
     if book.turn(:forward) == :moved { shown.push(book.spread() else panic("it moved there")) }
   }
 
-  while book.is_waiting() { shown.append(serve(edit book, contents, screen)) }
+  while book.is_waiting() { shown.append(serve(edit book, contents, screen, wishes)) }
   expect shown.flat_map(spread => spread.pages()) == pages
 }
 
@@ -106,6 +182,7 @@ type Overlap = turn | begin_measuring | finish_measuring(u8)
 test "however answers overlap or repeat, reading on shows every page once" (
   contents: Contents,
   screen: Screen,
+  wishes: Wishes,
   events: List<Overlap>,
 ) {
   var pages = List<Page>()
@@ -118,7 +195,7 @@ test "however answers overlap or repeat, reading on shows every page once" (
         shown.push(book.spread() else panic("it moved there"))
       }
       :begin_measuring => if book.next_request() is some(request) {
-        answers.push(measure(request, contents[request.chapter], screen))
+        answers.push(measure(request, contents[request.chapter], screen, wishes))
       }
       :finish_measuring(pick) => if not answers.is_empty() {
         shown.append(supply(edit book, answers[Int(pick) % answers.size]))
@@ -126,21 +203,25 @@ test "however answers overlap or repeat, reading on shows every page once" (
     }
   }
 
-  while book.is_waiting() { shown.append(serve(edit book, contents, screen)) }
+  while book.is_waiting() { shown.append(serve(edit book, contents, screen, wishes)) }
   expect shown.flat_map(spread => spread.pages()) == pages
 }
 
 type Model {
   chapters: List<List<Glyph>>,
   screen: Screen,
-  measured: Set<Int> = Set(),
+  // The wishes in each measured chapter's latest answer.
+  measured: Map<Int, Wishes> = Map(),
   anchor: Place = Place { chapter: 0, offset: 0 },
   queue: List<Turn> = [],
 }
 
 fn Model.spreads(self) -> List<Spread> {
   var spreads = List<Spread>()
-  for chapter, glyphs in @chapters { spreads.append(spreads_of(chapter, glyphs, @screen)) }
+  for chapter, glyphs in @chapters {
+    spreads.append(spreads_of(chapter, glyphs, @screen, @measured.get(chapter) else Wishes {}))
+  }
+
   spreads
 }
 
@@ -215,8 +296,8 @@ type Action =
   | splice(u8, u8, u8, Content)
   | set_length(u8, Length)
   | open(Contents)
-  | serve
-  | begin_measuring(u8)
+  | serve(Wishes)
+  | begin_measuring(u8, Wishes)
   | finish_measuring(u8)
 
 test "any mix of calls agrees with the model" (
@@ -243,7 +324,7 @@ test "any mix of calls agrees with the model" (
       }
       :resize(capacity, is_two_up) => {
         model.screen = Screen { ..model.screen, capacity, is_two_up }
-        model.measured = Set()
+        model.measured = Map()
         outdated.append(answers.map(answer => answer.request))
         book.resize(model.screen.layout())
       }
@@ -269,18 +350,18 @@ test "any mix of calls agrees with the model" (
         outdated.append(answers.map(answer => answer.request))
         book = open(next, model.screen, opening: step + 1)
       }
-      :serve => if book.next_request() is some(request) {
-        answer = measure(request, model.chapters[request.chapter], model.screen)
+      :serve(wishes) => if book.next_request() is some(request) {
+        answer = measure(request, model.chapters[request.chapter], model.screen, wishes)
         supply_both(edit book, edit model, answer)
       }
-      :begin_measuring(pick) => {
+      :begin_measuring(pick, wishes) => {
         chapter = Int(pick) % model.chapters.size
-        answers.push(measure(book.request(chapter), model.chapters[chapter], model.screen))
+        answers.push(measure(book.request(chapter), model.chapters[chapter], model.screen, wishes))
       }
       :finish_measuring(pick) => if not answers.is_empty() {
         answer = answers.remove(Int(pick) % answers.size)
         if outdated.has(answer.request) {
-          expect book.supply(answer.request, answer.breaks, answer.wide) == :stale
+          expect answer.give(edit book) == :stale
         } else {
           supply_both(edit book, edit model, answer)
         }
@@ -291,13 +372,25 @@ test "any mix of calls agrees with the model" (
   }
 }
 
+// That test seldom reads a chapter through, and this one always does.
+test "a chapter's spreads are those of the model" (
+  glyphs: Content,
+  screen: Screen,
+  wishes: Wishes,
+) {
+  var book = open([glyphs], screen)
+  var shown = serve(edit book, [glyphs], screen, wishes)
+  while book.turn(:forward) == :moved { shown.push(book.spread() else panic("it moved there")) }
+  expect shown == spreads_of(0, glyphs, screen, wishes)
+}
+
 fn supply_both(edit book: Turner, edit model: Model, answer: Answer) {
-  was_blank = model.spread() is none
-  model.measured.add(answer.request.chapter)
+  before = model.spread()
+  model.measured[answer.request.chapter] = answer.wishes
   var shown = List<Spread>()
-  if was_blank and model.spread() is some(spread) { shown.push(spread) }
+  if model.spread() is some(spread) and before != spread { shown.push(spread) }
   shown.append(model.catch_up())
-  expect book.supply(answer.request, answer.breaks, answer.wide) == :accepted(shown)
+  expect answer.give(edit book) == :accepted(shown)
 }
 
 fn expect_same(book: Turner, model: Model) {

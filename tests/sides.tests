@@ -1,7 +1,7 @@
 // Examples of marks and facing ranges, and of where they put the pages around them.
 
 import pageturner {
-  Columns, FacingRange, Layout, Mark, Page, Picture, Place, Spread, Supplied, Turner,
+  Columns, FacingRange, Layout, Mark, Page, Picture, Place, Placement, Spread, Supplied, Turner,
 }
 
 const two_up = Layout { columns: :two }
@@ -120,6 +120,18 @@ test "the earliest clash is reported, even among marks that wouldn't count" {
   expect spreads(book) == "blank|1, 2|3"
 }
 
+type Offset = Int where 0 <= it <= 9
+
+test "marks in a chapter are refused just if two clash" (drawn: List<(Offset, Placement)>) {
+  marks = drawn.map(((offset, placement)) => Mark { offset, placement })
+  clashing = marks.filter(a => marks.any(b => a.offset == b.offset and a != b))
+  if clashing.map(mark => mark.offset).min() is some(earliest) {
+    expect measured(10, marks) fails :conflicting_marks(named) and named == earliest
+  } else {
+    expect measured(10, marks) succeeds
+  }
+}
+
 test "an empty chapter's page can be marked" {
   expect spreads(measured(0, [trailing(0)])) == "blank|1"
   expect measured(0, [trailing(1)]) fails :outside_chapter(1)
@@ -223,4 +235,13 @@ test "a facing range has to have at least one offset, and lie within its chapter
   }
 
   expect spreads(measured(0, facing: [range(0, 1)])) == "1|blank"
+}
+
+test "marks and facing ranges change neither the page count nor the estimates" {
+  var plain = Turner([60, 300], opening: 1, two_up), marked = Turner([60, 300], opening: 1, two_up)
+  plain.supply(plain.request(0), tens(60))
+  marked.supply(marked.request(0), tens(60), [], [trailing(0), centered(50)], [range(25, 35)])
+  plain.jump(Place { chapter: 1, offset: 150 })
+  marked.jump(plain.anchor)
+  expect marked.progress() == plain.progress() and marked.progress().page_count == 36
 }
