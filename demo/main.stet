@@ -1,11 +1,14 @@
 // A reader for a terminal. It acts out a short session, and prints the screen after each event.
 
-import pageturner { Layout, Page, Picture, Spread, Turner }
+import pageturner { Layout, Mark, Page, Picture, Place, Spread, Turner }
 
 // A double-width picture takes one offset in the text, like any other character.
 const picture = "#"
 
+const cover = Place { chapter: 0, offset: 0 }
+
 const chapters: List<Text> = [
+  "THE LEMON FERRY",
   "The ferry left at dawn with one passenger, a goat and eleven crates of lemons. By noon the "
     + "fog had swallowed both shores, and the pilot was steering by the smell of the bakery.",
   "The passenger unfolded a map. # It showed an island that nobody had ever mentioned, and the "
@@ -52,7 +55,12 @@ fn measure(text: Str, size: PageSize) -> (List<Int>, List<Picture>) {
 fn catch_up(edit book: Turner, size: PageSize) {
   while book.is_waiting() and book.next_request() is some(request) {
     (breaks, wide) = measure(chapters[request.chapter], size)
-    book.supply(request, breaks, wide)
+    var marks = List<Mark>()
+    if request.chapter == cover.chapter {
+      marks.push(Mark { offset: cover.offset, placement: :centered })
+    }
+
+    book.supply(request, breaks, wide, marks)
   }
 }
 
@@ -90,8 +98,10 @@ fn main() {
   portrait = PageSize { width: 26, height: 3 }
   var book = Turner(chapters.map(text => text.size), opening: 1)
   show("Open", edit book, portrait)
-  book.turn(:forward)
-  show("Turn", edit book, portrait)
+  for _ in 0..2 {
+    book.turn(:forward)
+    show("Turn", edit book, portrait)
+  }
 
   landscape = PageSize { width: 18, height: 3 }
   book.resize(Layout { columns: :two })
@@ -100,5 +110,7 @@ fn main() {
   show("Read right to left", edit book, landscape)
   book.set_direction(:left_to_right)
 
+  book.jump(cover)
+  show("Go to the cover", edit book, landscape)
   while book.turn(:forward) != :at_edge { show("Turn", edit book, landscape) }
 }

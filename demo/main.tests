@@ -7,7 +7,11 @@ test "the lemons stay on screen through the rotation, and the book is read to it
 
   output = stdout.out.utf8_lossy()
   screens = output.trim().split_text("\n\n").list()
-  expect screens.size == 8
-  expect screens[1..4].all(screen => screen.contains("lemons") and screen.contains("24%"))
-  expect screens[7].starts_with("Turn: page 7 of 8") and screens[7].contains("first.")
+  expect screens.size == 11
+  expect screens[2..5].all(screen => screen.contains("lemons") and screen.contains("28%"))
+  expect screens[10].starts_with("Turn: page 8 of 9") and screens[10].contains("first.")
+
+  // The cover is an ordinary page in portrait, and is centered in landscape.
+  expect screens[0].lines()[1] == "| THE LEMON FERRY            |"
+  expect screens[5].lines()[1] == "          | THE LEMON FERRY    |"
 }
