@@ -284,7 +284,11 @@ pub fn look_at_pictures(
   :accepted(handed) = answer.give(edit book, request) else return []
   spec answered = book
   screens = handed + watch(edit book, request.chapter, later)
-  prove every shown in screens { keeps_pictures_whole(shown, request.chapter, answer.wide) } by {
+  prove every shown in screens {
+    keeps_pictures_whole(shown, request.chapter, answer.wide) and every page in shown.pages() {
+      page.chapter != request.chapter or is_cut_at(page, answer.breaks)
+    }
+  } by {
     answer_keeps_pictures_whole(answered, request.chapter, answer, shown)
   }
 
@@ -299,6 +303,7 @@ proof fn answer_keeps_pictures_whole(book: Turner, chapter: Int, answer: Answer,
   }
 
   claim keeps_pictures_whole(shown, chapter, answer.wide)
+  claim every page in shown.pages() { page.chapter != chapter or is_cut_at(page, answer.breaks) }
 }
 
 spec fn is_cut_at(page: Page, breaks: [Int]) -> Bool {

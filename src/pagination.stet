@@ -145,7 +145,11 @@ fn check_ends(length: Int, start: Int, end: Int) fails Problem {
 }
 
 spec fn are_valid_marks(length: Int, marks: [Mark]) -> Bool {
-  (every mark in marks { 0 <= mark.offset < extent(length) }) and every a in marks {
+  (every mark in marks { 0 <= mark.offset < extent(length) }) and are_consistent(marks)
+}
+
+spec fn are_consistent(marks: [Mark]) -> Bool {
+  every a in marks {
     every b in marks { a.offset != b.offset or a.placement == b.placement }
   }
 }
@@ -211,7 +215,7 @@ pub spec fn FacingRange.lies_on_two(self, starts: [Int], page: Int) -> Bool {
 
 fn wishes(starts: [Int], wide: [Picture], marks: [Mark], facing: [FacingRange]) -> List<Wish> {
   proved require are_page_starts(starts) and every picture in wide { picture.start >= 0 }
-  proved require every mark in marks { mark.offset >= 0 }
+  proved require (every mark in marks { mark.offset >= 0 }) and are_consistent(marks)
   proved require every range in facing { 0 <= range.start < range.end }
 
   claim result == wishes_of(starts, wide, marks, facing)
@@ -244,6 +248,11 @@ fn wide_pages(starts: [Int], wide: [Picture]) -> List<Bool> {
 // Returns the earliest mark of each page that has any.
 fn earliest_marks(starts: [Int], marks: [Mark]) -> Map<Int, Mark> {
   proved require are_page_starts(starts) and every mark in marks { mark.offset >= 0 }
+
+  claim every page, mark in result { marks.has(mark) and is_earliest(starts, marks, page, mark) }
+  claim every mark in marks {
+    every page in 0..starts.size { result.has(page) or not holds(starts, page, mark.offset) }
+  }
 
   var earliest = Map<Int, Mark>()
   for mark in marks {
