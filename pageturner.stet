@@ -185,6 +185,12 @@ pub spec fn Turner.is_measured(self, index: Int) -> Bool {
   0 <= index < @chapters.size and @chapters[index].pagination is not none
 }
 
+// The first offset of each of a chapter's pages. It's empty if the chapter isn't measured.
+pub spec fn Turner.page_starts(self, index: Int) -> [Int] {
+  pages = @chapters.get(index)?.pagination else return []
+  pages.starts
+}
+
 pub spec fn Turner.unmeasured_count(self) -> Int {
   @chapters.count(each => each.pagination is none)
 }

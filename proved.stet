@@ -5,6 +5,9 @@ import ./pageturner {
   Direction, Edit, FacingRange, Layout, Mark, Page, Picture, Place, Request, Spread, Supplied, Turn,
   Turned, Turner, has_character,
 }
+import ./src/pagination { are_consistent, holds, wishes_of }
+import ./src/pairing { Wish, half_of, is_kept }
+import ./src/spread { leading_page, trailing_page }
 
 const first_character = Place { chapter: 0, offset: 0 }
 
@@ -319,6 +322,188 @@ spec fn keeps_pictures_whole(shown: Spread, chapter: Int, wide: [Picture]) -> Bo
         page.start <= picture.start and picture.end <= end and shown == :wide(page)
       }
     }
+  }
+}
+
+// Whatever calls follow an answer, its chapter's pages are where its marks and facing ranges say,
+// with no other blanks than they call for. This returns what the last call handed over and left on
+// screen, or nothing once the chapter's next answer is accepted, since it then holds of that one.
+pub fn look_at_sides(
+  edit book: Turner,
+  request: Request,
+  answer: Answer,
+  later: [Call],
+) -> List<Spread> {
+  claim if succeeds {
+    every shown in result { is_as_wished(book, request.chapter, answer, shown) }
+  }
+
+  :accepted(first) = answer.give(edit book, request) else return []
+  var handed = first
+  for call in later {
+    invariant has_no_other_answer(book, request.chapter, answer)
+    invariant every shown in handed { book.is_fit_to_draw(shown) }
+
+    accepted = make(edit book, call) catch _ { none }
+    if accepted is not none and call is :supply(next, _) and next.chapter == request.chapter {
+      return []
+    }
+
+    handed = accepted else []
+  }
+
+  screens = handed + on_screen(book)
+  prove every shown in screens { is_as_wished(book, request.chapter, answer, shown) } by {
+    answer_places_pages(book, request.chapter, answer, shown)
+  }
+
+  screens
+}
+
+spec fn has_no_other_answer(book: Turner, chapter: Int, answer: Answer) -> Bool {
+  if book.is_measured(chapter) {
+    answer.is_held(book, chapter) and answer.is_valid(book, chapter)
+  }
+}
+
+proof fn answer_places_pages(book: Turner, chapter: Int, answer: Answer, shown: Spread) {
+  require book.is_fit_to_draw(shown) and has_no_other_answer(book, chapter, answer)
+
+  claim is_as_wished(book, chapter, answer, shown)
+
+  if book.layout.columns == :one { return }
+  wishes = wishes_of(book.page_starts(chapter), answer.wide, answer.marks, answer.facing)
+  prove every page in shown.pages() {
+    if page.chapter == chapter {
+      is_as_marked(shown, page, answer, book.direction)
+        and is_with_its_partner(shown, page, wishes)
+        and has_only_needed_blank(shown, page, wishes, book.direction)
+    }
+  } by {
+    if page.chapter == chapter {
+      prove follows_rules(shown, page, wishes, book.direction)
+      rules_keep_partners(shown, page, wishes, book.direction)
+      rules_follow_marks(shown, page, book.page_starts(chapter), answer, book.direction)
+    }
+  }
+}
+
+// A page is in the half that the rules give it, and faces its neighbor if that has the other half.
+spec fn follows_rules(shown: Spread, page: Page, wishes: [Wish], direction: Direction) -> Bool {
+  half = half_of(wishes, page.index) else return false
+  match half {
+    :first => leading_page(shown, direction) == page
+      and if trailing_page(shown, direction) is some(next) {
+        next.chapter == page.chapter and next.index == page.index + 1
+      } else {
+        half_of(wishes, page.index + 1) != :second
+      }
+    :second => trailing_page(shown, direction) == page
+      and if leading_page(shown, direction) is some(before) {
+        before.chapter == page.chapter and before.index == page.index - 1
+      } else {
+        half_of(wishes, page.index - 1) != :first
+      }
+    :both => shown == :wide(page)
+    :middle => shown == :centered(page)
+  }
+}
+
+proof fn rules_keep_partners(shown: Spread, page: Page, wishes: [Wish], direction: Direction) {
+  require follows_rules(shown, page, wishes, direction)
+
+  claim is_with_its_partner(shown, page, wishes)
+  claim has_only_needed_blank(shown, page, wishes, direction)
+}
+
+proof fn rules_follow_marks(
+  shown: Spread,
+  page: Page,
+  starts: [Int],
+  answer: Answer,
+  direction: Direction,
+) {
+  require follows_rules(
+    shown,
+    page,
+    wishes_of(starts, answer.wide, answer.marks, answer.facing),
+    direction,
+  )
+  require every picture in answer.wide {
+    has_offset(page, picture.start) == holds(starts, page.index, picture.start)
+  }
+
+  require every mark in answer.marks {
+    has_offset(page, mark.offset) == holds(starts, page.index, mark.offset)
+  }
+
+  require are_consistent(answer.marks)
+
+  claim is_as_marked(shown, page, answer, direction)
+}
+
+spec fn is_as_wished(book: Turner, chapter: Int, answer: Answer, shown: Spread) -> Bool {
+  if book.layout.columns == :one { return shown is :single(_) | :wide(_) }
+  wishes = wishes_of(book.page_starts(chapter), answer.wide, answer.marks, answer.facing)
+  every page in shown.pages() {
+    if page.chapter == chapter {
+      is_as_marked(shown, page, answer, book.direction)
+        and is_with_its_partner(shown, page, wishes)
+        and has_only_needed_blank(shown, page, wishes, book.direction)
+    }
+  }
+}
+
+spec fn has_offset(page: Page, offset: Int) -> Bool { page.start <= offset < max(page.end, 1) }
+
+// A page with no picture is where its earliest mark says, and isn't centered unless it's marked.
+spec fn is_as_marked(shown: Spread, page: Page, answer: Answer, direction: Direction) -> Bool {
+  if any picture in answer.wide { has_offset(page, picture.start) } { return shown == :wide(page) }
+  if every mark in answer.marks { not has_offset(page, mark.offset) } {
+    return shown is :pair(_, _)
+  }
+
+  every mark in answer.marks {
+    is_earliest = every other in answer.marks {
+      mark.offset <= other.offset or not has_offset(page, other.offset)
+    }
+
+    if has_offset(page, mark.offset) and is_earliest {
+      match mark.placement {
+        :leading => leading_page(shown, direction) == page
+        :trailing => trailing_page(shown, direction) == page
+        :centered => shown == :centered(page)
+      }
+    }
+  }
+}
+
+// Neither page of a facing range that's kept is ever seen without the other.
+spec fn is_with_its_partner(shown: Spread, page: Page, wishes: [Wish]) -> Bool {
+  (if is_kept(wishes, page.index) { has_page(shown, page.chapter, page.index + 1) })
+    and if is_kept(wishes, page.index - 1) { has_page(shown, page.chapter, page.index - 1) }
+}
+
+spec fn has_page(shown: Spread, chapter: Int, index: Int) -> Bool {
+  any page in shown.pages() { page.chapter == chapter and page.index == index }
+}
+
+// A blank after a page means that the next one, if the chapter has one, can't be put there. A blank
+// before a page means that it's marked trailing, and has no leading page to go beside.
+spec fn has_only_needed_blank(
+  shown: Spread,
+  page: Page,
+  wishes: [Wish],
+  direction: Direction,
+) -> Bool {
+  if shown is not :pair(_, _) { return true }
+  if leading_page(shown, direction) is none {
+    return wishes.get(page.index)?.placement == :trailing
+      and half_of(wishes, page.index - 1) != :first
+  }
+
+  if trailing_page(shown, direction) is none and wishes.get(page.index + 1) is some(next) {
+    next.is_wide or next.placement is some(:leading | :centered) or is_kept(wishes, page.index + 1)
   }
 }
 

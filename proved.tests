@@ -69,6 +69,26 @@ test "a picture is watched through turns, jumps and direction changes, until it'
   expect screens.count(shown => shown is :wide(_)) == 4
 }
 
+test "marks and facing ranges are followed through other calls, until the chapter is measured again" {
+  (last, expected): (Call, List<(Int, Int)>) = each(
+    (Call.turn(:back), [(0, 0)]),
+    (Call.turn(:forward), [(0, 30)]),
+    (Call.supply(Request { opening: 1, chapter: 1, revision: 0 }, Answer {}), [(0, 10), (0, 20)]),
+    (Call.supply(Request { opening: 1, chapter: 0, revision: 0 }, Answer {}), []),
+  )
+
+  var book = Turner([40, 10], opening: 1, Layout { columns: :two })
+  answer = Answer {
+    breaks: [10, 20, 30],
+    marks: [Mark { offset: 35, placement: :trailing }],
+    facing: [FacingRange { start: 15, end: 25 }],
+  }
+
+  later: List<Call> = [:turn(:forward), :set_direction(:right_to_left), last]
+  screens = look_at_sides(edit book, book.request(0), answer, later)
+  expect starts(screens.flat_map(shown => shown.pages())) == expected
+}
+
 test "going back to the old size and length doesn't bring back the old pages or requests" {
   var book = Turner([30, 10], opening: 1)
   for index in 0..2 { book.supply(book.request(index), [10]) }

@@ -148,7 +148,7 @@ spec fn are_valid_marks(length: Int, marks: [Mark]) -> Bool {
   (every mark in marks { 0 <= mark.offset < extent(length) }) and are_consistent(marks)
 }
 
-spec fn are_consistent(marks: [Mark]) -> Bool {
+pub spec fn are_consistent(marks: [Mark]) -> Bool {
   every a in marks {
     every b in marks { a.offset != b.offset or a.placement == b.placement }
   }

@@ -89,7 +89,8 @@ pub spec fn trailing_page(shown: Spread, direction: Direction) -> Page? {
   if direction == :left_to_right { right } else { left }
 }
 
-// A spread fits the screen and isn't all blank. Of two pages, the earlier is on the leading side.
+// A spread fits the screen, and isn't all blank. If it has two pages, they're from one chapter, and
+// the earlier is on the leading side.
 pub spec fn suits(shown: Spread, columns: Columns, direction: Direction) -> Bool {
   match shown {
     :single(_) => columns == :one
@@ -98,7 +99,7 @@ pub spec fn suits(shown: Spread, columns: Columns, direction: Direction) -> Bool
     :pair(none, none) => false
     :pair(_, _) => columns == :two
       and if leading_page(shown, direction) is some(first) {
-        shown.pages().all(page => first.index <= page.index)
+        shown.pages().all(page => first.chapter == page.chapter and first.index <= page.index)
       }
   }
 }
