@@ -22,7 +22,7 @@ stet prove
 cat > src/main.stet <<'END'
 must only panic explicitly
 
-import books/pageturner { Edit, Layout, Picture, Place, Turner, has_character }
+import books/pageturner { Edit, FacingRange, Layout, Mark, Picture, Place, Turner, has_character }
 
 fn rotate(edit book: Turner, breaks: [Int]) {
   proved require book.queue.size == 0
@@ -44,6 +44,9 @@ fn main() {
   book.jump(book.place_at(1000) else Place { chapter: 0, offset: 0 })
   book.turn(:forward)
   book.supply(book.request(1), [500, 1000], wide: [Picture { start: 500, end: 1000 }])
+  cover = Mark { offset: 0, placement: :centered }
+  figure = FacingRange { start: 550, end: 650 }
+  book.supply(book.request(0), [300, 600], marks: [cover], facing: [figure])
   Console.print("{book.chapter_count()} {book.is_waiting()} {book.progress().fraction()}")
 }
 END
