@@ -35,19 +35,19 @@ fn draw(book: Turner) {
 }
 ```
 
-demo/main.stet is a fuller reader, with word wrapping, facing pages and a double-width picture. Run it with `stet run demo/main.stet`.
+demo/main.stet is a fuller reader, with word wrapping, a cover, facing pages and a double-width picture. Run it with `stet run demo/main.stet`.
 
 ## The calls
 | Call | What it does |
 |-|-|
 | `Turner(lengths, opening, layout, direction)` | Opens a book at its start. `opening` is any Int that you choose for this opening, which you can read back as `book.opening`. Each request carries it. The layout has `columns`, which is `:one` or `:two`, and a `page_length_guess` for early estimates. |
-| `spread()` | Returns what to draw: `:single(page)`, `:wide(page)` or `:pair(left, right)`, where a side may be blank. It's none until the reader's chapter is measured. |
+| `spread()` | Returns what to draw: `:single(page)`, `:wide(page)`, `:centered(page)` or `:pair(left, right)`, where a side may be blank. It's none until the reader's chapter is measured. |
 | `next_request()` | Returns the chapter to measure next. `is_waiting()` says whether the reader is held up by it, and `request(chapter)` lets you pick another. |
-| `supply(request, breaks, wide)` | Takes the offsets at which pages start, and a `Picture { start, end }` for each double-width picture. It returns `:stale`, or `:accepted` with the spreads that came on screen. |
+| `supply(request, breaks, wide, marks, facing)` | Takes the offsets at which pages start, a `Picture { start, end }` for each double-width picture, and any marks and facing ranges. The last three may be left out. It returns `:stale`, or `:accepted` with the spreads that came on screen. |
 | `turn(:forward)`, `turn(:back)` | Returns `:moved`, `:queued` or `:at_edge`. `queue` has the turns that are waiting. |
 | `jump(place)` | Goes to a chapter and offset. Save `anchor`, and jump to it to reopen the book. |
 | `resize(layout)` | Forgets every measurement. Call it when the font, the window or the orientation changes. |
-| `set_direction(direction)` | Swaps the sides of each spread, for `:left_to_right` or `:right_to_left`. |
+| `set_direction(direction)` | Swaps the sides of each spread, blanks included, for `:left_to_right` or `:right_to_left`. |
 | `edit_chapter(chapter, edit)`, `set_length(chapter, length)` | Says that a chapter's text has changed. |
 | `progress()` | Returns the position by content, and page numbers that are estimates until `is_exact`. |
 | `place_at(position)` | Turns a slider's position into a place to jump to. |
@@ -60,6 +60,44 @@ demo/main.stet is a fuller reader, with word wrapping, facing pages and a double
 - Bad input fails with a `Problem`, and changes nothing. The exception is a `page_length_guess` below 1, which panics where you build the `Layout`. If you work it out from the window's size, pass `max(guess, 1)`.
 - A turn takes time in the logarithm of its chapter's page count. `progress`, `place_at`, `next_request`, `resize` and edits may look at every chapter.
 
+## Which side a page goes on
+With two columns, a chapter's pages pair up from its start. An answer can change that, as for a cover, a chapter that opens on the right, or a figure and its caption:
+
+```
+cover = Mark { offset: 0, placement: :centered }
+figure = FacingRange { start: 2800, end: 3100 }
+book.supply(request, breaks, marks: [cover], facing: [figure])
+```
+
+A **mark** places the page that holds its offset. If a page has several, the one with the earliest offset counts. A double-width page ignores its marks.
+
+| Placement | Where the page goes |
+|-|-|
+| `:leading` | On the side where reading starts, which is the left when reading left to right. |
+| `:trailing` | On the other side. |
+| `:centered` | On a spread of its own, at its ordinary width. It's returned as `:centered(page)`. |
+
+A **facing range** has a start and an end, as a picture does, but may have breaks inside it. If it lies on exactly two pages, they share a spread. On one page, or on three or more, it has no effect. Wishes can clash at some type sizes, so it gives way, and the answer is still accepted, if:
+- either of its pages is double-width or centered;
+- its first page is trailing by its mark, or its second is leading by its mark; or
+- its first page is the second page of another facing range that's kept. Earlier pages are settled first.
+
+**Every other page** goes on the trailing side if the page before it in its chapter is on the leading side, and otherwise on the leading side. A spread never holds pages of two chapters.
+
+A side that gets no page is **blank**, and is none in the `:pair`. That can be either side, but never both. A blank isn't a page, and isn't numbered or counted, so marks and facing ranges don't change the page count or the estimates.
+
+| Six pages, with a break every 10 | The spreads, left to right |
+|-|-|
+| Nothing else | 1\|2, 3\|4, 5\|6 |
+| Offset 0 centered | 1 centered, 2\|3, 4\|5, 6\|blank |
+| Offsets 0 and 40 trailing, and 25 leading | blank\|1, 2\|blank, 3\|4, blank\|5, 6\|blank |
+| A facing range from 15 to 25 | 1\|blank, 2\|3, 4\|5, 6\|blank |
+
+- With one column, marks and facing ranges are checked but have no effect, and a centered page is `:single`.
+- They belong to their answer, so give them each time. A size change or an edit forgets them along with the breaks, and a second answer replaces them. Changing direction mirrors each spread, and needs no measuring.
+- Both may come in any order, and may repeat. Ranges may overlap.
+- An answer fails with `:outside_chapter(offset)` if a mark or a range isn't within its chapter, with `:empty_facing_range(offset)` or `:reversed_range` if a range doesn't end after it starts, and with `:conflicting_marks(offset)` if one offset has two different placements. An outdated answer is still `:stale`.
+
 ## How pages are estimated
 A measured chapter counts its true pages. The rest are estimated from the mean length of the pages measured so far, leaving out each chapter's last page, and all the pages of a short chapter. Until a chapter that isn't short has been measured at more than one page, `page_length_guess` is used, which is 1,500 by default.
 
@@ -68,7 +106,7 @@ A chapter is **short** if its length is less than a quarter of the book's mean c
 So a few pictures or title pages at the front don't set the estimate for a novel. But a long chapter that's unlike the rest can still mislead it. So can chapters whose text is nearly all on their last page, such as a picture followed by a poem.
 
 ## What's proved
-The laws that span several calls are in proved.stet, under the names in brackets. The rest are beside the code.
+The laws that span several calls are in proved.stet, under the names in brackets. The rest are beside the code. They all hold whatever marks and facing ranges the answers give.
 
 **The reader's place**
 - With no turn waiting, any number of size changes, direction changes and measurements leaves the anchor where it was. Whenever its chapter is measured, its character is on screen (`reflow`).
@@ -84,8 +122,10 @@ The laws that span several calls are in proved.stet, under the names in brackets
 - The next request is for the chapter that the reader is waiting for, or else the nearest unmeasured one, and the later of two that are equally near.
 
 **What's drawn,** whether it comes from `spread` or from `supply`
-- An answer to a current request is accepted just if it's valid, which rules out a break inside a picture. One that's refused changes nothing. Whatever calls follow, the chapter's pages are cut at exactly the breaks of its latest accepted answer, and a page with any offset of a double-width picture has them all, and is a whole spread (`look_at_pictures`).
-- In a pair, the earlier page is on the side where reading starts. A page faces a blank only at its chapter's end or before a double-width page.
+- An answer to a current request is accepted just if it's valid, which rules out a break inside a picture, an offset with two placements, and a mark or a facing range that doesn't fit. Wishes that clash in any other way are accepted. One that's refused changes nothing. Whatever calls follow, the chapter's pages are cut at exactly the breaks of its latest accepted answer, and a page with any offset of a double-width picture has them all, and is a whole spread (`look_at_pictures`).
+- No spread is all blank. If one has two pages, they're from one chapter, and the earlier is on the leading side.
+- With two columns, every page is on the side that the rules above give it, by its chapter's latest accepted answer. Whatever calls follow, a page that isn't double-width is where its earliest mark says, and neither page of a facing range is seen without the other unless the range gives way. With one column, every spread is `:single` or `:wide` (`look_at_sides`).
+- A blank comes after a page only at its chapter's end, or if the next page is double-width, is marked leading or centered, or is the first of a facing range that's kept. A blank comes before a page only if that's marked trailing, and doesn't follow a leading page of its chapter (`look_at_sides`).
 - After a size change or an edit, no page of a chapter that it affects is shown until an answer is accepted (`look_after_change`). An answer to a request from before that change is never accepted, and changes nothing (`answer_late`).
 - A book that's just been opened shows no page of a chapter until an answer for it is accepted (`look_after_opening`). An answer to a request from an opening with another number is never accepted or refused, and changes nothing (`answer_another_opening`).
 
@@ -97,15 +137,16 @@ The laws that span several calls are in proved.stet, under the names in brackets
 No length or offset causes an overflow or an index out of range.
 
 ## Where the proofs stop
-- "Every page exactly once" is about a reading with no jump, turn back, size change or edit. It also leaves out a second answer that gives the chapter on screen different pages.
+- "Every page exactly once" is about a reading with no jump, turn back, size change or edit. It also leaves out a second answer that gives the chapter on screen different pages, or puts them on different sides.
 - The comparison with a book that was already measured is about turns and answers alone. After a size change or an edit, the queued turns are proved to be kept, and they turn the new pages.
 - Your measurements are taken on trust. Only the pictures that you list are kept whole.
 - A request is taken to come back unaltered, and one with this opening's number is taken to be from this Turner.
 
 ## What's only tested
 - The rest of the rule for estimates: that every chapter that isn't short is learned from, and the numbers that come of it.
+- That marks and facing ranges leave the estimates alone.
 - Which `Problem` a refused call fails with, which offset it gives, and the fraction read.
 
-tests/model.tests compares generated mixes of calls, new openings and late answers with a plain model, and tests/estimates.tests compares the estimates with another. Both also compare the anchor, `is_waiting` and the next request after every call. tests/pictures.tests draws breaks and pictures that may clash. proved.tests runs the laws on turns, pictures and outdated pages with small books. test/large_book.stet reads a million pages in 10,000 chapters, and test/many_pictures.stet a million pictures in one. test/import.sh adds the package to a new project, runs the example above, and proves a program that makes every call.
+tests/model.tests compares generated mixes of calls, new openings, late answers, marks and facing ranges with a plain model, and tests/estimates.tests compares the estimates with another. Both also compare the anchor, `is_waiting` and the next request after every call. tests/pictures.tests draws breaks and pictures that may clash, and tests/sides.tests has examples of marks and facing ranges, and draws marks that may clash. proved.tests runs the laws on turns, pictures, sides and outdated pages with small books. test/large_book.stet reads a million pages in 10,000 chapters, test/many_pictures.stet a million pictures in one, and test/many_marks.stet a million marks and a million facing ranges. test/import.sh adds the package to a new project, runs the first example above, and proves a program that makes every call.
 
 Two things are checked at run time: that a `page_length_guess` is at least 1, and that a chapter's count of revisions fits in an Int.
