@@ -341,6 +341,7 @@ pub fn look_at_sides(
   :accepted(first) = answer.give(edit book, request) else return []
   var handed = first
   for call in later {
+    // A size change or an edit may drop the answer, but then none of its pages are shown.
     invariant has_no_other_answer(book, request.chapter, answer)
     invariant every shown in handed { book.is_fit_to_draw(shown) }
 

@@ -98,8 +98,6 @@ pub proof fn one_answer_has_one_pagination(
     and b.is_measured_as(length, breaks, wide, marks, facing)
 
   claim identical(a, b)
-
-  prove every page in 0..a.halves.size { a.halves[page] == b.halves[page] }
 }
 
 spec fn are_valid_breaks(length: Int, breaks: [Int]) -> Bool {
