@@ -1,5 +1,8 @@
 # Notes
 
+## Open questions
+- Should `chapters_open_trailing` overrule what a book says about a chapter's first page? The ticket puts every first page on the trailing side, but doesn't mention marks, facing ranges or a double-width first page, and rules 3 and 9 already place those. So for now the setting gives way to them, as rule 11 says.
+
 ## Rules that must always hold
 1. However often I change the type size or rotate the screen, the same character stays on screen until I turn or jump.
 2. Turning forward through the book shows me every page exactly once, in order.
@@ -10,9 +13,10 @@
 7. My page number is never beyond the page count, and both are exact once the whole book is measured.
 8. Measuring a short chapter never changes how many pages another chapter is estimated to have. README.md says what's short.
 9. With two columns, every page that isn't double-width is where its earliest mark says, and a facing range's two pages are seen together unless it gives way. README.md says when it does.
-10. I see a blank only where the rules for marks, facing ranges and other pages call for one.
+10. I see a blank only where the rules for marks, facing ranges, a chapter's first page and other pages call for one.
+11. With two columns and `chapters_open_trailing`, a chapter's first page is on the trailing side and faces a blank, unless it's double-width, is marked, or is in a facing range that's kept.
 
-Rules 1 to 3 hold whatever is marked.
+Rules 1 to 3 hold whatever is marked, and however chapters open.
 
 ## Other rules
 - A spread never holds pages of two chapters, so pages don't swap sides as earlier chapters are measured. Pictures that should face each other go in one chapter, with an offset for each and a facing range over both.
@@ -22,8 +26,9 @@ Rules 1 to 3 hold whatever is marked.
 - A turn in either direction puts the anchor on the first character of the new spread. One that's refused at a cover leaves it alone.
 - While a turn is queued, the screen stays as it is, and later turns queue behind it, even ones that go the other way.
 - A queued turn that outlasts a size change or an edit turns the new pages, so that no text is skipped. It may then land somewhere other than a turn that hadn't waited.
-- A page that no mark or facing range places goes on the trailing side if the page before it in its chapter is on the leading side, and otherwise on the leading side. A side that gets no page is blank.
-- A blank isn't a page, and no spread is all blank. Marks and facing ranges change neither the page count nor the estimates, and with one column they're only checked.
+- A page that no mark, facing range or setting places goes on the trailing side if the page before it in its chapter is on the leading side, and otherwise on the leading side. A side that gets no page is blank.
+- A blank isn't a page, and no spread is all blank. Marks, facing ranges and `chapters_open_trailing` change neither the page count nor the estimates. With one column they have no effect, though marks and ranges are still checked.
+- `chapters_open_trailing` is off unless it's given, and is part of the layout, so switching it is a size change. Where it gives way on a chapter's first page, it doesn't move a later one instead.
 - An empty chapter has one page with nothing on it, which is counted and can be marked. The chapter counts as one offset in the progress. A book with no chapters is refused.
 - A chapter's start and end may be listed as breaks, and add no page. A repeated or unsorted break is refused.
 - If several breaks are inside pictures, the problem gives the earliest, whatever order the pictures came in. Any other fault in the answer is reported first.
