@@ -38,6 +38,9 @@ pub type PageLength = Int where it >= 1
 
 pub data Layout {
   columns: Columns = :one,
+  // With two columns, this puts each chapter's first page on the trailing side, facing a blank. It
+  // gives way if that page is double-width, is marked, or is in a facing range that's kept.
+  chapters_open_trailing: Bool = false,
   // Roughly how many offsets fill a page. It's only used to estimate page numbers, and only until a
   // chapter that isn't short (see `progress`) has been measured at more than one page.
   page_length_guess: PageLength = 1500,
@@ -248,7 +251,8 @@ pub fn Turner.place_at(self, position: Int) -> Place? {
 }
 
 // Call this when anything changes that could move page breaks, such as the type size or the window.
-// Every chapter then has to be measured again. Queued turns are kept, and turn the new pages.
+// It also switches the layout's settings. Every chapter then has to be measured again. Queued turns
+// are kept, and turn the new pages.
 pub fn Turner.resize(edit self, layout: Layout) {
   claim @anchor == old @anchor and @queue == old @queue and @layout == layout
   claim @chapters.size == old @chapters.size
@@ -507,8 +511,9 @@ pub fn Turner.supply(
 
   claim if succeeds { (result is :stale) == not is_current }
   claim if succeeds and is_current {
+    length = (old @chapters)[index].length
     @chapters[index].pagination is some(pages)
-      and pages.is_measured_as((old @chapters)[index].length, breaks, wide, marks, facing)
+      and pages.is_measured_as(length, breaks, wide, marks, facing, @layout.chapters_open_trailing)
   }
 
   claim if succeeds and is_current and not (old self).is_measured(index) {
@@ -570,7 +575,8 @@ pub fn Turner.supply(
   if request.revision != @chapters[request.chapter].revision { return :stale }
 
   on_screen = @spread()
-  pages = Pagination(@chapters[request.chapter].length, breaks, wide, marks, facing)
+  opens_trailing = @layout.chapters_open_trailing
+  pages = Pagination(@chapters[request.chapter].length, breaks, wide, marks, facing, opens_trailing)
   @chapters[request.chapter] = @chapters[request.chapter].measured(pages)
   proof progress.short_chapter_has_no_say(
     old @chapters,
@@ -589,7 +595,7 @@ pub fn Turner.supply(
     if (old @chapters)[index].pagination is some(earlier)
         and @chapters[index].pagination is some(later) {
       pagination.one_answer_has_one_pagination(
-        earlier, later, earlier.length, breaks, wide, marks, facing,
+        earlier, later, earlier.length, breaks, wide, marks, facing, opens_trailing,
       )
     }
   }
@@ -645,7 +651,7 @@ pub spec fn Turner.is_valid_answer(
     and is_valid_measurement(@chapters[index].length, breaks, wide, marks, facing)
 }
 
-// Whether a chapter's pages are those that an answer describes.
+// Whether a chapter's pages are those that an answer describes, in the present layout.
 pub spec fn Turner.has_answer(
   self,
   index: Int,
@@ -654,8 +660,9 @@ pub spec fn Turner.has_answer(
   marks: [Mark],
   facing: [FacingRange],
 ) -> Bool {
+  opens_trailing = @layout.chapters_open_trailing
   @chapters.get(index)?.pagination is some(pages)
-    and pages.is_measured_as(@chapters[index].length, breaks, wide, marks, facing)
+    and pages.is_measured_as(@chapters[index].length, breaks, wide, marks, facing, opens_trailing)
 }
 
 spec fn Turner.are_spreads_at(self, spreads: [Spread], places: [Place]) -> Bool {

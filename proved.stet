@@ -326,8 +326,9 @@ spec fn keeps_pictures_whole(shown: Spread, chapter: Int, wide: [Picture]) -> Bo
 }
 
 // Whatever calls follow an answer, its chapter's pages are where its marks and facing ranges say,
-// with no other blanks than they call for. This returns what the last call handed over and left on
-// screen, or nothing once the chapter's next answer is accepted, since it then holds of that one.
+// with no other blanks than they and the layout call for. This returns what the last call handed
+// over and left on screen, or nothing once the chapter's next answer is accepted, since it then
+// holds of that one.
 pub fn look_at_sides(
   edit book: Turner,
   request: Request,
@@ -374,47 +375,67 @@ proof fn answer_places_pages(book: Turner, chapter: Int, answer: Answer, shown: 
 
   if book.layout.columns == :one { return }
   wishes = wishes_of(book.page_starts(chapter), answer.wide, answer.marks, answer.facing)
+  opens_trailing = book.layout.chapters_open_trailing
   prove every page in shown.pages() {
     if page.chapter == chapter {
       is_as_marked(shown, page, answer, book.direction)
         and is_with_its_partner(shown, page, wishes)
-        and has_only_needed_blank(shown, page, wishes, book.direction)
+        and has_only_needed_blank(shown, page, wishes, opens_trailing, book.direction)
     }
   } by {
     if page.chapter == chapter {
-      prove follows_rules(shown, page, wishes, book.direction)
-      rules_keep_partners(shown, page, wishes, book.direction)
-      rules_follow_marks(shown, page, book.page_starts(chapter), answer, book.direction)
+      prove follows_rules(shown, page, wishes, opens_trailing, book.direction)
+      rules_keep_partners(shown, page, wishes, opens_trailing, book.direction)
+      rules_follow_marks(
+        shown,
+        page,
+        book.page_starts(chapter),
+        answer,
+        opens_trailing,
+        book.direction,
+      )
     }
   }
 }
 
 // A page is in the half that the rules give it, and faces its neighbor if that has the other half.
-spec fn follows_rules(shown: Spread, page: Page, wishes: [Wish], direction: Direction) -> Bool {
-  half = half_of(wishes, page.index) else return false
+spec fn follows_rules(
+  shown: Spread,
+  page: Page,
+  wishes: [Wish],
+  opens_trailing: Bool,
+  direction: Direction,
+) -> Bool {
+  half = half_of(wishes, opens_trailing, page.index) else return false
   match half {
     :first => leading_page(shown, direction) == page
       and if trailing_page(shown, direction) is some(next) {
         next.chapter == page.chapter and next.index == page.index + 1
       } else {
-        half_of(wishes, page.index + 1) != :second
+        half_of(wishes, opens_trailing, page.index + 1) != :second
       }
     :second => trailing_page(shown, direction) == page
       and if leading_page(shown, direction) is some(before) {
         before.chapter == page.chapter and before.index == page.index - 1
       } else {
-        half_of(wishes, page.index - 1) != :first
+        half_of(wishes, opens_trailing, page.index - 1) != :first
       }
     :both => shown == :wide(page)
     :middle => shown == :centered(page)
   }
 }
 
-proof fn rules_keep_partners(shown: Spread, page: Page, wishes: [Wish], direction: Direction) {
-  require follows_rules(shown, page, wishes, direction)
+proof fn rules_keep_partners(
+  shown: Spread,
+  page: Page,
+  wishes: [Wish],
+  opens_trailing: Bool,
+  direction: Direction,
+) {
+  require follows_rules(shown, page, wishes, opens_trailing, direction)
 
   claim is_with_its_partner(shown, page, wishes)
-  claim has_only_needed_blank(shown, page, wishes, direction)
+  claim has_only_needed_blank(shown, page, wishes, opens_trailing, direction)
 }
 
 proof fn rules_follow_marks(
@@ -422,12 +443,14 @@ proof fn rules_follow_marks(
   page: Page,
   starts: [Int],
   answer: Answer,
+  opens_trailing: Bool,
   direction: Direction,
 ) {
   require follows_rules(
     shown,
     page,
     wishes_of(starts, answer.wide, answer.marks, answer.facing),
+    opens_trailing,
     direction,
   )
   require every picture in answer.wide {
@@ -446,11 +469,12 @@ proof fn rules_follow_marks(
 spec fn is_as_wished(book: Turner, chapter: Int, answer: Answer, shown: Spread) -> Bool {
   if book.layout.columns == :one { return shown is :single(_) | :wide(_) }
   wishes = wishes_of(book.page_starts(chapter), answer.wide, answer.marks, answer.facing)
+  opens_trailing = book.layout.chapters_open_trailing
   every page in shown.pages() {
     if page.chapter == chapter {
       is_as_marked(shown, page, answer, book.direction)
         and is_with_its_partner(shown, page, wishes)
-        and has_only_needed_blank(shown, page, wishes, book.direction)
+        and has_only_needed_blank(shown, page, wishes, opens_trailing, book.direction)
     }
   }
 }
@@ -490,17 +514,20 @@ spec fn has_page(shown: Spread, chapter: Int, index: Int) -> Bool {
 }
 
 // A blank after a page means that the next one, if the chapter has one, can't be put there. A blank
-// before a page means that it's marked trailing, and has no leading page to go beside.
+// before a page means that it opens a chapter while those open trailing, or else that it's marked
+// trailing, and has no leading page to go beside.
 spec fn has_only_needed_blank(
   shown: Spread,
   page: Page,
   wishes: [Wish],
+  opens_trailing: Bool,
   direction: Direction,
 ) -> Bool {
   if shown is not :pair(_, _) { return true }
   if leading_page(shown, direction) is none {
+    if page.index == 0 and opens_trailing { return true }
     return wishes.get(page.index)?.placement == :trailing
-      and half_of(wishes, page.index - 1) != :first
+      and half_of(wishes, opens_trailing, page.index - 1) != :first
   }
 
   if trailing_page(shown, direction) is none and wishes.get(page.index + 1) is some(next) {

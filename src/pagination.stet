@@ -39,11 +39,14 @@ pub fn Pagination.new(
   wide: [Picture] = [],
   marks: [Mark] = [],
   facing: [FacingRange] = [],
+  opens_trailing: Bool = false,
 ) -> Pagination fails Problem {
   require length >= 0
 
   claim succeeds == is_valid_measurement(length, breaks, wide, marks, facing)
-  claim if succeeds { result.is_measured_as(length, breaks, wide, marks, facing) }
+  claim if succeeds {
+    result.is_measured_as(length, breaks, wide, marks, facing, opens_trailing)
+  }
 
   check_breaks(length, breaks)
   for picture in wide { check_picture(length, picture) }
@@ -52,7 +55,11 @@ pub fn Pagination.new(
 
   starts: List<Int> = [0] + breaks.filter(offset => 0 < offset < length)
   check_whole(starts, wide)
-  Pagination { length, starts, halves: pair_up(wishes(starts, wide, marks, facing)) }
+  Pagination {
+    length,
+    starts,
+    halves: pair_up(wishes(starts, wide, marks, facing), opens_trailing),
+  }
 }
 
 pub spec fn is_valid_measurement(
@@ -76,15 +83,16 @@ pub spec fn Pagination.is_measured_as(
   wide: [Picture],
   marks: [Mark],
   facing: [FacingRange],
+  opens_trailing: Bool,
 ) -> Bool {
   @length == length
     and @starts == [0] + breaks.filter(offset => 0 < offset < length)
     and (every start in @starts { start == 0 or breaks.has(start) })
     and (every picture in wide { picture.is_whole(@starts) })
-    and is_paired(wishes_of(@starts, wide, marks, facing), @halves)
+    and is_paired(wishes_of(@starts, wide, marks, facing), opens_trailing, @halves)
 }
 
-// An answer decides the half that every page takes.
+// An answer and the side that chapters open on decide the half that every page takes.
 pub proof fn one_answer_has_one_pagination(
   a: Pagination,
   b: Pagination,
@@ -93,9 +101,10 @@ pub proof fn one_answer_has_one_pagination(
   wide: [Picture],
   marks: [Mark],
   facing: [FacingRange],
+  opens_trailing: Bool,
 ) {
-  require a.is_measured_as(length, breaks, wide, marks, facing)
-    and b.is_measured_as(length, breaks, wide, marks, facing)
+  require a.is_measured_as(length, breaks, wide, marks, facing, opens_trailing)
+    and b.is_measured_as(length, breaks, wide, marks, facing, opens_trailing)
 
   claim identical(a, b)
 }

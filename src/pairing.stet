@@ -16,13 +16,17 @@ pub data Wish {
 // The halves of a spread that a page takes, in reading order. A centered page takes the middle.
 pub type Half = first | second | both | middle
 
-pub fn pair_up(wishes: [Wish]) -> List<Half> {
-  claim is_paired(wishes, result)
+// With `opens_trailing`, the first page takes the second half, unless its own wishes place it.
+pub fn pair_up(wishes: [Wish], opens_trailing: Bool) -> List<Half> {
+  claim is_paired(wishes, opens_trailing, result)
 
   var halves = List<Half>()
   for page, wish in wishes {
-    can_trail =
+    can_trail = if page == 0 {
+      opens_trailing and not wants_to_lead(wishes, page)
+    } else {
       halves.last() == :first and (wishes[page - 1].faces_next or not wants_to_lead(wishes, page))
+    }
 
     halves.push(fixed_half(wish) else (if can_trail { :second } else { :first }))
   }
@@ -49,12 +53,13 @@ fn fixed_half(wish: Wish) -> Half? {
   }
 }
 
-pub spec fn is_paired(wishes: [Wish], halves: [Half]) -> Bool {
-  halves.size == wishes.size and every page, half in halves { half == half_of(wishes, page) }
+pub spec fn is_paired(wishes: [Wish], opens_trailing: Bool, halves: [Half]) -> Bool {
+  halves.size == wishes.size
+    and every page, half in halves { half == half_of(wishes, opens_trailing, page) }
 }
 
 // The README's rules, in its order. `pair_up` is proved to follow them.
-pub spec fn half_of(wishes: [Wish], page: Int) -> Half? {
+pub spec fn half_of(wishes: [Wish], opens_trailing: Bool, page: Int) -> Half? {
   wish = try wishes.get(page)
   if wish.is_wide { return :both }
   if wish.placement == :leading { return :first }
@@ -62,7 +67,8 @@ pub spec fn half_of(wishes: [Wish], page: Int) -> Half? {
   if wish.placement == :centered { return :middle }
   if is_kept(wishes, page) { return :first }
   if is_kept(wishes, page - 1) { return :second }
-  if half_of(wishes, page - 1) == :first { :second } else { :first }
+  if page == 0 and opens_trailing { return :second }
+  if half_of(wishes, opens_trailing, page - 1) == :first { :second } else { :first }
 }
 
 // Whether a facing range lies on a page and the next, and doesn't give way.

@@ -1,10 +1,13 @@
-// Examples of marks and facing ranges, and of where they put the pages around them.
+// Examples of marks, facing ranges and chapters that open on the trailing side, and of where they
+// put the pages around them.
 
 import pageturner {
-  Columns, FacingRange, Layout, Mark, Page, Picture, Place, Placement, Spread, Supplied, Turner,
+  Columns, Edit, FacingRange, Layout, Mark, Page, Picture, Place, Placement, Spread, Supplied,
+  Turner,
 }
 
 const two_up = Layout { columns: :two }
+const opening_trailing = Layout { columns: :two, chapters_open_trailing: true }
 
 fn leading(offset: Int) -> Mark { Mark { offset, placement: :leading } }
 
@@ -22,8 +25,9 @@ fn measured(
   marks: [Mark] = [],
   wide: [Picture] = [],
   facing: [FacingRange] = [],
+  layout: Layout = two_up,
 ) -> Turner {
-  var book = Turner([length], opening: 1, two_up)
+  var book = Turner([length], opening: 1, layout)
   book.supply(book.request(0), tens(length), wide, marks, facing)
   book
 }
@@ -244,4 +248,122 @@ test "marks and facing ranges change neither the page count nor the estimates" {
   plain.jump(Place { chapter: 1, offset: 150 })
   marked.jump(plain.anchor)
   expect marked.progress() == plain.progress() and marked.progress().page_count == 36
+}
+
+test "a chapter opens on the trailing side if the layout says so, and its blank isn't counted" {
+  var book = measured(60, layout: opening_trailing)
+  expect book.layout.chapters_open_trailing
+  expect spreads(book) == "blank|1, 2|3, 4|5, 6|blank"
+
+  progress = book.progress()
+  expect (progress.first_page, progress.last_page, progress.page_count) == (1, 1, 6)
+
+  book.set_direction(:right_to_left)
+  expect spreads(book) == "1|blank, 3|2, 5|4, blank|6"
+}
+
+test "chapters open on the leading side if the setting is left out" {
+  book = measured(60, layout: Layout { columns: :two })
+  expect not book.layout.chapters_open_trailing
+  expect spreads(book) == "1|2, 3|4, 5|6"
+}
+
+test "every chapter opens on the trailing side, even an empty one" {
+  lengths = [30, 0, 20]
+  var book = Turner(lengths, opening: 1, opening_trailing)
+  for chapter, length in lengths { book.supply(book.request(chapter), tens(length)) }
+
+  // These are the book's pages blank|1, 2|3, blank|4, blank|5 and 6|blank.
+  expected: List<Spread> = [
+    :pair(none, Page { chapter: 0, index: 0, start: 0, end: 10 }),
+    :pair(
+      Page { chapter: 0, index: 1, start: 10, end: 20 },
+      Page { chapter: 0, index: 2, start: 20, end: 30 },
+    ),
+    :pair(none, Page { chapter: 1, index: 0, start: 0, end: 0 }),
+    :pair(none, Page { chapter: 2, index: 0, start: 0, end: 10 }),
+    :pair(Page { chapter: 2, index: 1, start: 10, end: 20 }, none),
+  ]
+  for at, (first, last) in [(1, 1), (2, 3), (4, 4), (5, 5), (6, 6)] {
+    progress = book.progress()
+    expect book.spread() == expected[at]
+    expect (progress.first_page, progress.last_page, progress.page_count) == (first, last, 6)
+    expect book.turn(:forward) == if last == 6 { :at_edge } else { :moved }
+  }
+}
+
+test "the pages after a trailing first page are placed as any others are" {
+  book = measured(70, wide: [Picture { start: 20, end: 30 }], layout: opening_trailing)
+  expect spreads(book) == "blank|1, 2|blank, 3 wide, 4|5, 6|7"
+}
+
+test "the side that chapters open on has no effect with one column" {
+  book = measured(30, layout: Layout { columns: :one, chapters_open_trailing: true })
+  expect spreads(book) == "1, 2, 3"
+}
+
+test "switching the side that chapters open on is a size change, and keeps the anchor" {
+  var book = measured(60)
+  book.jump(Place { chapter: 0, offset: 25 })
+  expect screen(book) == "3|4"
+
+  for (layout, expected) in [(opening_trailing, "2|3"), (two_up, "3|4")] {
+    outdated = book.request(0)
+    book.resize(layout)
+    expect book.layout == layout and screen(book) == "nothing"
+    expect book.supply(outdated, tens(60)) == :stale
+    expect handed(book.supply(book.request(0), tens(60))) == expected
+    expect book.anchor == Place { chapter: 0, offset: 25 }
+  }
+}
+
+test "queued turns meet a chapter that opens on the trailing side" {
+  var book = Turner([30, 30], opening: 1, opening_trailing)
+  book.supply(book.request(0), tens(30))
+  book.turn(:forward)
+  expect screen(book) == "2|3"
+
+  for _ in 0..2 { expect book.turn(:forward) == :queued }
+  expect handed(book.supply(book.request(1), tens(30))) == "blank|4, 5|6"
+  expect book.anchor == Place { chapter: 1, offset: 10 }
+  expect book.turn(:back) == :moved and screen(book) == "blank|4"
+  expect book.turn(:back) == :moved and screen(book) == "2|3"
+}
+
+test "edits and jumps leave chapters opening on the trailing side" {
+  var book = measured(30, layout: opening_trailing)
+  book.edit_chapter(0, Edit { start: 10, end: 20 })
+  book.set_length(0, 10)
+  book.jump(Place { chapter: 0, offset: 5 })
+  expect book.layout == opening_trailing
+  expect handed(book.supply(book.request(0), [])) == "blank|1"
+}
+
+test "the side that chapters open on changes neither the page count nor the estimates" {
+  var off = Turner([60, 300], opening: 1, two_up)
+  var on = Turner([60, 300], opening: 1, opening_trailing)
+  off.supply(off.request(0), tens(60))
+  on.supply(on.request(0), tens(60))
+  off.jump(Place { chapter: 1, offset: 150 })
+  on.jump(off.anchor)
+  expect on.progress() == off.progress() and on.progress().page_count == 36
+}
+
+fn spreads_opening_trailing(marks: [Mark], wide: [Picture], facing: [FacingRange]) -> Text {
+  spreads(measured(40, marks, wide, facing, opening_trailing))
+}
+
+// The setting gives way to what the book says of its first page, but not to a range that isn't
+// kept.
+test spreads_opening_trailing {
+  [leading(5)], [], []                                 => "1|2, 3|4"
+  [centered(0)], [], []                                => "1 centered, 2|3, 4|blank"
+  [trailing(0)], [], []                                => "blank|1, 2|3, 4|blank"
+  [trailing(10)], [], []                               => "blank|1, blank|2, 3|4"
+  [], [Picture { start: 0, end: 10 }], []              => "1 wide, 2|3, 4|blank"
+  [], [], [range(5, 15)]                               => "1|2, 3|4"
+  [], [], [range(5, 15), range(15, 25)]                => "1|2, 3|4"
+  [], [], [range(5, 25)]                               => "blank|1, 2|3, 4|blank"
+  [leading(10)], [], [range(5, 15)]                    => "blank|1, 2|3, 4|blank"
+  [], [Picture { start: 10, end: 20 }], [range(5, 15)] => "blank|1, 2 wide, 3|4"
 }
