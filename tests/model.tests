@@ -13,10 +13,10 @@ type Contents = List<Content> where 1 <= it.size <= 4
 type Length = Int where 0 <= it <= 12
 type Capacity = Int where 1 <= it <= 4
 
-data Screen { capacity: Capacity, is_two_up: Bool, direction: Direction }
+data Screen { capacity: Capacity, is_two_up: Bool, opens_trailing: Bool, direction: Direction }
 
 fn Screen.layout(self) -> Layout {
-  Layout { columns: if @is_two_up { :two } else { :one } }
+  Layout { columns: if @is_two_up { :two } else { :one }, chapters_open_trailing: @opens_trailing }
 }
 
 // A picture has a page to itself, and letters fill a page up to its capacity.
@@ -92,7 +92,9 @@ fn sides_of(pages: [Page], glyphs: [Glyph], wishes: Wishes) -> List<Side?> {
 
 fn spreads_of(chapter: Int, glyphs: [Glyph], screen: Screen, wishes: Wishes) -> List<Spread> {
   pages = pages_of(chapter, glyphs, screen)
-  sides = sides_of(pages, glyphs, wishes)
+  var sides = sides_of(pages, glyphs, wishes)
+  if screen.opens_trailing and sides[0] is none { sides[0] = :trailing }
+
   var spreads = List<Spread>()
   for page in pages {
     side = sides[page.index]
@@ -291,7 +293,7 @@ fn Model.splice(edit self, chapter: Int, start: Int, end: Int, added: [Glyph]) {
 type Action =
   | turn(Turn)
   | jump(u8, u8)
-  | resize(Capacity, Bool)
+  | resize(Capacity, Bool, Bool)
   | set_direction(Direction)
   | splice(u8, u8, u8, Content)
   | set_length(u8, Length)
@@ -322,8 +324,8 @@ test "any mix of calls agrees with the model" (
         model.queue.clear()
         book.jump(model.anchor)
       }
-      :resize(capacity, is_two_up) => {
-        model.screen = Screen { ..model.screen, capacity, is_two_up }
+      :resize(capacity, is_two_up, opens_trailing) => {
+        model.screen = Screen { ..model.screen, capacity, is_two_up, opens_trailing }
         model.measured = Map()
         outdated.append(answers.map(answer => answer.request))
         book.resize(model.screen.layout())
