@@ -326,9 +326,9 @@ spec fn keeps_pictures_whole(shown: Spread, chapter: Int, wide: [Picture]) -> Bo
 }
 
 // Whatever calls follow an answer, its chapter's pages are where its marks and facing ranges say,
-// with no other blanks than they and the layout call for. This returns what the last call handed
-// over and left on screen, or nothing once the chapter's next answer is accepted, since it then
-// holds of that one.
+// it opens on the side that the layout says, and it has no other blanks than those call for. This
+// returns what the last call handed over and left on screen, or nothing once the chapter's next
+// answer is accepted, since it then holds of that one.
 pub fn look_at_sides(
   edit book: Turner,
   request: Request,
@@ -381,6 +381,7 @@ proof fn answer_places_pages(book: Turner, chapter: Int, answer: Answer, shown: 
       is_as_marked(shown, page, answer, book.direction)
         and is_with_its_partner(shown, page, wishes)
         and has_only_needed_blank(shown, page, wishes, opens_trailing, book.direction)
+        and opens_as_set(shown, page, wishes, opens_trailing, book.direction)
     }
   } by {
     if page.chapter == chapter {
@@ -475,6 +476,7 @@ spec fn is_as_wished(book: Turner, chapter: Int, answer: Answer, shown: Spread) 
       is_as_marked(shown, page, answer, book.direction)
         and is_with_its_partner(shown, page, wishes)
         and has_only_needed_blank(shown, page, wishes, opens_trailing, book.direction)
+        and opens_as_set(shown, page, wishes, opens_trailing, book.direction)
     }
   }
 }
@@ -511,6 +513,27 @@ spec fn is_with_its_partner(shown: Spread, page: Page, wishes: [Wish]) -> Bool {
 
 spec fn has_page(shown: Spread, chapter: Int, index: Int) -> Bool {
   any page in shown.pages() { page.chapter == chapter and page.index == index }
+}
+
+// If nothing in its answer places a chapter's first page, the layout does. It's then on the
+// trailing side and faces a blank if chapters open that way, and is otherwise on the leading side.
+spec fn opens_as_set(
+  shown: Spread,
+  page: Page,
+  wishes: [Wish],
+  opens_trailing: Bool,
+  direction: Direction,
+) -> Bool {
+  wish = wishes.get(page.index) else return false
+  if page.index > 0 or wish.is_wide or wish.placement is not none or is_kept(wishes, 0) {
+    return true
+  }
+
+  if opens_trailing {
+    trailing_page(shown, direction) == page and leading_page(shown, direction) is none
+  } else {
+    leading_page(shown, direction) == page
+  }
 }
 
 // A blank after a page means that the next one, if the chapter has one, can't be put there. A blank

@@ -89,6 +89,13 @@ test "marks and facing ranges are followed through other calls, until the chapte
   expect starts(screens.flat_map(shown => shown.pages())) == expected
 }
 
+test "a chapter's first page is watched while chapters open on the trailing side" {
+  var book = Turner([30], opening: 1, Layout { columns: :two, chapters_open_trailing: true })
+  later: List<Call> = [:turn(:forward), :set_direction(:right_to_left), :turn(:back)]
+  expect look_at_sides(edit book, book.request(0), Answer { breaks: [10, 20] }, later)
+    == [:pair(Page { chapter: 0, index: 0, start: 0, end: 10 }, none)]
+}
+
 test "going back to the old size and length doesn't bring back the old pages or requests" {
   var book = Turner([30, 10], opening: 1)
   for index in 0..2 { book.supply(book.request(index), [10]) }
