@@ -38,6 +38,7 @@ fn rotate(edit book: Turner, breaks: [Int]) {
 fn main() {
   var book = Turner.new([900, 2500], opening: 1)
   rotate(edit book, [500])
+  book.resize(Layout { ..book.layout, chapters_open_trailing: true })
   book.set_direction(:right_to_left)
   book.edit_chapter(1, Edit { start: 0, end: 10 })
   book.set_length(1, 2000)
