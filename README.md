@@ -40,13 +40,13 @@ demo/main.stet is a fuller reader, with word wrapping, a cover, facing pages and
 ## The calls
 | Call | What it does |
 |-|-|
-| `Turner(lengths, opening, layout, direction)` | Opens a book at its start. `opening` is any Int that you choose for this opening, which you can read back as `book.opening`. Each request carries it. The layout has `columns`, which is `:one` or `:two`, and a `page_length_guess` for early estimates. |
+| `Turner(lengths, opening, layout, direction)` | Opens a book at its start. `opening` is any Int that you choose for this opening, which you can read back as `book.opening`. Each request carries it. The layout has `columns`, which is `:one` or `:two`, the switch `chapters_open_trailing`, and a `page_length_guess` for early estimates. You can read it back as `book.layout`. |
 | `spread()` | Returns what to draw: `:single(page)`, `:wide(page)`, `:centered(page)` or `:pair(left, right)`, where a side may be blank. It's none until the reader's chapter is measured. |
 | `next_request()` | Returns the chapter to measure next. `is_waiting()` says whether the reader is held up by it, and `request(chapter)` lets you pick another. |
 | `supply(request, breaks, wide, marks, facing)` | Takes the offsets at which pages start, a `Picture { start, end }` for each double-width picture, and any marks and facing ranges. The last three may be left out. It returns `:stale`, or `:accepted` with the spreads that came on screen. |
 | `turn(:forward)`, `turn(:back)` | Returns `:moved`, `:queued` or `:at_edge`. `queue` has the turns that are waiting. |
 | `jump(place)` | Goes to a chapter and offset. Save `anchor`, and jump to it to reopen the book. |
-| `resize(layout)` | Forgets every measurement. Call it when the font, the window or the orientation changes. |
+| `resize(layout)` | Forgets every measurement. Call it when the font, the window or the orientation changes, or to switch `chapters_open_trailing`. |
 | `set_direction(direction)` | Swaps the sides of each spread, blanks included, for `:left_to_right` or `:right_to_left`. |
 | `edit_chapter(chapter, edit)`, `set_length(chapter, length)` | Says that a chapter's text has changed. |
 | `progress()` | Returns the position by content, and page numbers that are estimates until `is_exact`. |
@@ -82,6 +82,8 @@ A **facing range** has a start and an end, as a picture does, but may have break
 - its first page is trailing by its mark, or its second is leading by its mark; or
 - its first page is the second page of another facing range that's kept. Earlier pages are settled first.
 
+A chapter's **first page** that isn't double-width, marked or in a facing range that's kept goes on the trailing side if the layout has `chapters_open_trailing`, as the next section explains.
+
 **Every other page** goes on the trailing side if the page before it in its chapter is on the leading side, and otherwise on the leading side. A spread never holds pages of two chapters.
 
 A side that gets no page is **blank**, and is none in the `:pair`. That can be either side, but never both. A blank isn't a page, and isn't numbered or counted, so marks and facing ranges don't change the page count or the estimates.
@@ -98,6 +100,26 @@ A side that gets no page is **blank**, and is none in the `:pair`. That can be e
 - Both may come in any order, and may repeat. Ranges may overlap.
 - An answer fails with `:outside_chapter(offset)` if a mark or a range isn't within its chapter, with `:empty_facing_range(offset)` or `:reversed_range` if a range doesn't end after it starts, and with `:conflicting_marks(offset)` if one offset has two different placements. An outdated answer is still `:stale`.
 
+## Opening chapters on the right
+Many comics were drawn for a first page that stands alone, and some readers like each chapter of a novel to open on the right, as in print. One switch does both, and suits a reading app's menu:
+
+```
+book.resize(Layout { ..book.layout, chapters_open_trailing: true })
+```
+
+With it on and two columns, each chapter's first page goes on the trailing side, which is the right when reading left to right, and faces a blank. That includes the book's first chapter, and one that has a single page or is empty. The later pages follow the rules above.
+
+What the book says about a first page comes before the switch. If that page is double-width, is marked, or is in a facing range that's kept, the chapter is as it would be with the switch off.
+
+| Six pages, with the switch on | The spreads, left to right |
+|-|-|
+| Nothing else | blank\|1, 2\|3, 4\|5, 6\|blank |
+| Offset 0 centered | 1 centered, 2\|3, 4\|5, 6\|blank |
+| Offset 0 leading, or a facing range from 5 to 15 | 1\|2, 3\|4, 5\|6 |
+
+- It's off unless it's given, and has no effect with one column. Its blanks change neither the page count nor the estimates, and a change of direction mirrors them.
+- Give it in the layout when you open the book, and switch it with `resize`, which forgets the measurements and keeps the anchor. `resize` replaces the whole layout, so give it each time, as `..book.layout` does. Edits and jumps leave it alone.
+
 ## How pages are estimated
 A measured chapter counts its true pages. The rest are estimated from the mean length of the pages measured so far, leaving out each chapter's last page, and all the pages of a short chapter. Until a chapter that isn't short has been measured at more than one page, `page_length_guess` is used, which is 1,500 by default.
 
@@ -106,7 +128,7 @@ A chapter is **short** if its length is less than a quarter of the book's mean c
 So a few pictures or title pages at the front don't set the estimate for a novel. But a long chapter that's unlike the rest can still mislead it. So can chapters whose text is nearly all on their last page, such as a picture followed by a poem.
 
 ## What's proved
-The laws that span several calls are in proved.stet, under the names in brackets. The rest are beside the code. They all hold whatever marks and facing ranges the answers give.
+The laws that span several calls are in proved.stet, under the names in brackets. The rest are beside the code. They all hold whatever marks and facing ranges the answers give, and with `chapters_open_trailing` on or off.
 
 **The reader's place**
 - With no turn waiting, any number of size changes, direction changes and measurements leaves the anchor where it was. Whenever its chapter is measured, its character is on screen (`reflow`).
@@ -125,7 +147,8 @@ The laws that span several calls are in proved.stet, under the names in brackets
 - An answer to a current request is accepted just if it's valid, which rules out a break inside a picture, an offset with two placements, and a mark or a facing range that doesn't fit. Wishes that clash in any other way are accepted. One that's refused changes nothing. Whatever calls follow, the chapter's pages are cut at exactly the breaks of its latest accepted answer, and a page with any offset of a double-width picture has them all, and is a whole spread (`look_at_pictures`).
 - No spread is all blank. If one has two pages, they're from one chapter, and the earlier is on the leading side.
 - With two columns, every page is on the side that the rules above give it, by its chapter's latest accepted answer. Whatever calls follow, a page that isn't double-width is where its earliest mark says, and neither page of a facing range is seen without the other unless the range gives way. With one column, every spread is `:single` or `:wide` (`look_at_sides`).
-- A blank comes after a page only at its chapter's end, or if the next page is double-width, is marked leading or centered, or is the first of a facing range that's kept. A blank comes before a page only if that's marked trailing, and doesn't follow a leading page of its chapter (`look_at_sides`).
+- With two columns and `chapters_open_trailing`, a chapter's first page is on the trailing side and faces a blank, unless it's double-width, is marked, or is in a facing range that's kept. With the switch off, and the same exceptions, it's on the leading side (`look_at_sides`).
+- A blank comes after a page only at its chapter's end, or if the next page is double-width, is marked leading or centered, or is the first of a facing range that's kept. A blank comes before a page only if that's marked trailing and doesn't follow a leading page of its chapter, or if it's a chapter's first and `chapters_open_trailing` is on (`look_at_sides`).
 - After a size change or an edit, no page of a chapter that it affects is shown until an answer is accepted (`look_after_change`). An answer to a request from before that change is never accepted, and changes nothing (`answer_late`).
 - A book that's just been opened shows no page of a chapter until an answer for it is accepted (`look_after_opening`). An answer to a request from an opening with another number is never accepted or refused, and changes nothing (`answer_another_opening`).
 
@@ -144,9 +167,9 @@ No length or offset causes an overflow or an index out of range.
 
 ## What's only tested
 - The rest of the rule for estimates: that every chapter that isn't short is learned from, and the numbers that come of it.
-- That marks and facing ranges leave the estimates alone.
+- That marks, facing ranges and `chapters_open_trailing` leave the estimates alone.
 - Which `Problem` a refused call fails with, which offset it gives, and the fraction read.
 
-tests/model.tests compares generated mixes of calls, new openings, late answers, marks and facing ranges with a plain model, and tests/estimates.tests compares the estimates with another. Both also compare the anchor, `is_waiting` and the next request after every call. tests/pictures.tests draws breaks and pictures that may clash, and tests/sides.tests has examples of marks and facing ranges, and draws marks that may clash. proved.tests runs the laws on turns, pictures, sides and outdated pages with small books. test/large_book.stet reads a million pages in 10,000 chapters, test/many_pictures.stet a million pictures in one, and test/many_marks.stet a million marks and a million facing ranges. test/import.sh adds the package to a new project, runs the first example above, and proves a program that makes every call.
+tests/model.tests compares generated mixes of calls, new openings, late answers, layouts, marks and facing ranges with a plain model, and tests/estimates.tests compares the estimates with another. Both also compare the anchor, `is_waiting` and the next request after every call. tests/pictures.tests draws breaks and pictures that may clash, and tests/sides.tests has examples of marks, facing ranges and chapters that open on the right, and draws marks that may clash. proved.tests runs the laws on turns, pictures, sides and outdated pages with small books. test/large_book.stet reads a million pages in 10,000 chapters, test/many_pictures.stet a million pictures in one, and test/many_marks.stet a million marks and a million facing ranges. test/import.sh adds the package to a new project, runs the first example above, and proves a program that makes every call.
 
 Two things are checked at run time: that a `page_length_guess` is at least 1, and that a chapter's count of revisions fits in an Int.
