@@ -48,7 +48,7 @@ demo/main.stet is a fuller reader, with word wrapping, a cover, facing pages and
 | `jump(place)` | Goes to a chapter and offset. Save `anchor`, and jump to it to reopen the book. |
 | `resize(layout)` | Forgets every measurement. Call it when the font, the window or the orientation changes, or to switch `chapters_open_trailing`. |
 | `set_direction(direction)` | Swaps the sides of each spread, blanks included, for `:left_to_right` or `:right_to_left`. |
-| `edit_chapter(chapter, edit)`, `set_length(chapter, length)` | Says that a chapter's text has changed. |
+| `edit_chapter(chapter, edit)`, `set_length(chapter, length)` | Says that a chapter's text has changed. `Edit { start, end, inserted }` replaces that range with so many new offsets. `set_length` takes the change to be at the chapter's end, so use `edit_chapter` for any other. |
 | `progress()` | Returns the position by content, and page numbers that are estimates until `is_exact`. |
 | `place_at(position)` | Turns a slider's position into a place to jump to. |
 
@@ -128,28 +128,30 @@ A chapter is **short** if its length is less than a quarter of the book's mean c
 So a few pictures or title pages at the front don't set the estimate for a novel. But a long chapter that's unlike the rest can still mislead it. So can chapters whose text is nearly all on their last page, such as a picture followed by a poem.
 
 ## What's proved
-The laws that span several calls are in proved.stet, under the names in brackets. The rest are beside the code. They all hold whatever marks and facing ranges the answers give, and with `chapters_open_trailing` on or off.
+The **anchor** is the character that marks the reader's place. A name in brackets is that rule's proof in proved.stet, and the other proofs are beside the code. The rules all hold whatever marks and facing ranges the answers give, and with `chapters_open_trailing` on or off.
 
 **The reader's place**
 - With no turn waiting, any number of size changes, direction changes and measurements leaves the anchor where it was. Whenever its chapter is measured, its character is on screen (`reflow`).
-- An edit or a new length leaves the anchor on its character. If that's removed, the anchor goes to the start of the edit, or to the chapter's last character if the chapter now ends there.
+- `edit_chapter` leaves the anchor on its character. If that's removed, the anchor goes to the start of the edit, or to the chapter's last character if the chapter now ends there.
+- `set_length` leaves the anchor at its offset, or on the chapter's last character if that offset is gone. If the text before the anchor grew or shrank, that's a different character.
 - Every valid jump, edit and new length is accepted, as long as the book's length fits in an Int.
 - Only `set_direction` changes the reading direction, and only `resize` changes the layout. No call changes the opening's number.
 
 **Turns**
 - Turning forward from the start hands you every page exactly once, in order, however the turns are interleaved with answers and direction changes (`read_while_measuring`). If you give a valid answer whenever the reader waits, they reach the last page (`read_through`).
-- A turn in either direction goes to the neighboring spread, puts the anchor on its first character, and is refused only at the covers.
-- Queued turns are taken in order, and wait only for the reader's own chapter or the one that they lead into. Only a jump drops them. The reader ends up where the same turns lead in a book that had those pages from the start (`turn_in_both`).
-- `supply` returns the reader's own spread if that's new or changed, and then one for each queued turn that moved. The last is the one on screen, and if there are none, the screen is as it was. Repeating an answer changes nothing, and returns no spread.
+- A turn in either direction goes to the neighboring spread, puts the anchor on its first character, and is refused only at the book's start or end.
+- Queued turns are taken in order. The oldest waits only for the reader's own chapter or the one that it leads into. Only a jump drops them. The reader ends up where the same turns lead in a book that had those pages from the start (`turn_in_both`).
+- `supply` returns the reader's own spread if that's new or changed, and then one for each queued turn that moved. The last is the one on screen, and if there are none, the screen is as it was. Repeating a chapter's latest answer changes nothing, and returns no spread.
 - The next request is for the chapter that the reader is waiting for, or else the nearest unmeasured one, and the later of two that are equally near.
 
 **What's drawn,** whether it comes from `spread` or from `supply`
-- An answer to a current request is accepted just if it's valid, which rules out a break inside a picture, an offset with two placements, and a mark or a facing range that doesn't fit. Wishes that clash in any other way are accepted. One that's refused changes nothing. Whatever calls follow, the chapter's pages are cut at exactly the breaks of its latest accepted answer, and a page with any offset of a double-width picture has them all, and is a whole spread (`look_at_pictures`).
+- An answer to a current request is refused if anything in it is outside the chapter, a break is repeated, out of order or inside a picture, a picture or a facing range doesn't end after it starts, or an offset has two different placements. It then changes nothing. Any other is accepted.
+- A chapter's pages are cut at exactly the breaks of its latest accepted answer. Each double-width picture is all on one page, which fills its spread (`look_at_pictures`).
 - No spread is all blank. If one has two pages, they're from one chapter, and the earlier is on the leading side.
-- With two columns, every page is on the side that the rules above give it, by its chapter's latest accepted answer. Whatever calls follow, a page that isn't double-width is where its earliest mark says, and neither page of a facing range is seen without the other unless the range gives way. With one column, every spread is `:single` or `:wide` (`look_at_sides`).
+- With two columns, every page is on the side that the rules above give it, by its chapter's latest accepted answer. A page that isn't double-width is where its earliest mark says. If a facing range lies on exactly two pages, they share a spread unless it gives way. With one column, every spread is `:single` or `:wide` (`look_at_sides`).
 - With two columns and `chapters_open_trailing`, a chapter's first page is on the trailing side and faces a blank, unless it's double-width, is marked, or is in a facing range that's kept. With the switch off, and the same exceptions, it's on the leading side (`look_at_sides`).
 - A blank comes after a page only at its chapter's end, or if the next page is double-width, is marked leading or centered, or is the first of a facing range that's kept. A blank comes before a page only if that's marked trailing and doesn't follow a leading page of its chapter, or if it's a chapter's first and `chapters_open_trailing` is on (`look_at_sides`).
-- After a size change or an edit, no page of a chapter that it affects is shown until an answer is accepted (`look_after_change`). An answer to a request from before that change is never accepted, and changes nothing (`answer_late`).
+- A size change outdates every chapter, and an edit or a new length outdates only its own. No page of an outdated chapter is shown until a new answer is accepted (`look_after_change`). An answer to an earlier request for that chapter is never accepted, and changes nothing (`answer_late`).
 - A book that's just been opened shows no page of a chapter until an answer for it is accepted (`look_after_opening`). An answer to a request from an opening with another number is never accepted or refused, and changes nothing (`answer_another_opening`).
 
 **Progress**
@@ -160,10 +162,11 @@ The laws that span several calls are in proved.stet, under the names in brackets
 No length or offset causes an overflow or an index out of range.
 
 ## Where the proofs stop
-- "Every page exactly once" is about a reading with no jump, turn back, size change or edit. It also leaves out a second answer that gives the chapter on screen different pages, or puts them on different sides.
-- The comparison with a book that was already measured is about turns and answers alone. After a size change or an edit, the queued turns are proved to be kept, and they turn the new pages.
-- Your measurements are taken on trust. Only the pictures that you list are kept whole.
-- A request is taken to come back unaltered, and one with this opening's number is taken to be from this Turner.
+- "Every page exactly once" is about a reading with no jump, turn back, size change or edit. It counts every spread that `supply` returns, so if you draw only the last, the reader misses the others.
+- That queued turns end where they would have in a measured book is proved when only turns and answers happen meanwhile. After a size change or an edit, they're proved to be kept, and they turn the new pages.
+- Neither of those two rules covers a second answer that gives a chapter different pages, or puts them on different sides. For "every page exactly once", that only matters in the chapter on screen.
+- The package never sees the text, so it trusts your measurements and edits. Only the pictures that you list are kept whole.
+- It also trusts you to hand each request back unaltered, and to give each opening a number of its own.
 
 ## What's only tested
 - The rest of the rule for estimates: that every chapter that isn't short is learned from, and the numbers that come of it.
