@@ -256,6 +256,23 @@ test "a turn can't overtake one that's waiting" {
   expect book.screen() == "0:10-20"
 }
 
+// Opens a book on the last page of its first chapter, which is the only one that's measured.
+fn at_end_of_first(lengths: [Int]) -> Turner {
+  var book = Turner(lengths, opening: 1)
+  book.measure(0, 10)
+  book.jump(at(0, 25))
+  book
+}
+
+test "a reader can turn away from a chapter that isn't measured" {
+  var book = at_end_of_first([30, 30])
+  expect book.turn(:forward) == :queued
+  book.turn(:back)
+  expect book.queue.is_empty() and not book.is_waiting()
+  expect book.screen() == "0:20-30" and book.anchor == at(0, 20)
+  expect book.turn(:back) == :moved and book.screen() == "0:10-20"
+}
+
 test "a queued turn outlasts a size change, but not a jump" {
   var book = Turner([40], opening: 1)
   book.turn(:forward)
