@@ -61,6 +61,8 @@ pub type Turned =
   | moved
   // The turn will be taken when the measurements that it needs have been supplied.
   | queued
+  // The turn canceled the newest one that was waiting. The screen is as it was.
+  | taken_back
   // The book has no more pages that way.
   | at_edge
 
@@ -357,12 +359,19 @@ pub fn Turner.turn(edit self, turn: Turn) -> ignorable Turned {
   spec before = (old self).spread()
 
   claim identical(self, Turner { ..old self, anchor: @anchor, queue: @queue })
-  claim @queue == if result == :queued { old @queue + [turn] } else { old @queue }
-  claim if result == :moved {
+  claim @queue == match result {
+    :queued => old @queue + [turn]
+    :taken_back => (old @queue)[..old @queue.size - 1]
+    :moved | :at_edge => old @queue
+  }
+
+  claim if result == :moved or (result == :taken_back and @queue.size == 0) {
     @spread() is some(shown) and starts_at(shown, @anchor)
   } else {
     @anchor == old @anchor
   }
+
+  claim if result != :moved { @spread() == before }
 
   claim if result == :moved {
     old @queue.size == 0 and before is some(from) and @spread() is some(to) and match turn {
@@ -374,7 +383,9 @@ pub fn Turner.turn(edit self, turn: Turn) -> ignorable Turned {
   claim (result == :at_edge)
     == (old @queue.size == 0 and before is some(shown) and is_at_edge(@chapters, shown, turn))
 
-  claim (result == :queued) == (old @queue.size > 0 or (old self).needed_for(turn) is not none)
+  claim (result == :taken_back) == (old self).undoes_waiting_turn(turn)
+  claim (result is :queued | :taken_back)
+    == (old @queue.size > 0 or (old self).needed_for(turn) is not none)
 
   proof turning.turns_to_the_neighbor(@chapters, @anchor, turn, @layout.columns, @direction)
   if @queue.is_empty() {
@@ -390,6 +401,17 @@ pub fn Turner.turn(edit self, turn: Turn) -> ignorable Turned {
 
   @queue.push(turn)
   :queued
+}
+
+// Whether the reader's spread is on screen, the waiting turns all go against this one, and there's
+// a chapter for each of them to go into.
+spec fn Turner.undoes_waiting_turn(self, turn: Turn) -> Bool {
+  @spread() is not none and @queue.size > 0 and every at, waiting in @queue {
+    waiting != turn and match waiting {
+      :forward => @anchor.chapter + at + 1 < @chapters.size
+      :back => @anchor.chapter - at - 1 >= 0
+    }
+  }
 }
 
 // The chapter that a turn can't be taken without: the reader's own if that isn't measured, or else

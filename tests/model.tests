@@ -3,7 +3,7 @@
 
 import pageturner {
   Direction, Edit, FacingRange, Layout, Mark, Page, Picture, Place, Placement, Request, Spread,
-  Supplied, Turn, Turner,
+  Supplied, Turn, Turned, Turner,
 }
 
 // A glyph that takes up several offsets has `continued` at each but its first.
@@ -259,6 +259,23 @@ fn Model.catch_up(edit self) -> List<Spread> {
   shown
 }
 
+fn Model.turn(edit self, turn: Turn) -> Turned {
+  beyond = if turn == :back {
+    @chapters[@anchor.chapter + 1..]
+  } else {
+    @chapters[..@anchor.chapter]
+  }
+
+  if @spread() is some(shown) and not @queue.has(turn) and 1 <= @queue.size <= beyond.size {
+    _ = @queue.pop()
+    if @queue.is_empty() { @anchor = start_of(shown) }
+    return :taken_back
+  }
+
+  @queue.push(turn)
+  if not @catch_up().is_empty() { :moved } else if @queue.is_empty() { :at_edge } else { :queued }
+}
+
 // The chapter that holds the reader up: their own, or the one that a queued turn leads into.
 fn Model.awaited_chapter(self) -> Int? {
   if not @measured.has(@anchor.chapter) { return @anchor.chapter }
@@ -289,6 +306,11 @@ fn Model.splice(edit self, chapter: Int, start: Int, end: Int, added: [Glyph]) {
   @anchor.offset = spliced.find(true) else min(start, max(spliced.size - 1, 0))
 }
 
+fn pick_place(lengths: [Int], pick: u8, offset: u8) -> Place {
+  chapter = Int(pick) % lengths.size
+  Place { chapter, offset: Int(offset) % max(lengths[chapter], 1) }
+}
+
 // Each number picks among the chapters, offsets or unsupplied answers that there are at the time.
 type Action =
   | turn(Turn)
@@ -312,15 +334,9 @@ test "any mix of calls agrees with the model" (
   var answers = List<Answer>(), outdated = List<Request>()
   for step, action in actions {
     match action {
-      :turn(turn) => {
-        model.queue.push(turn)
-        has_moved = not model.catch_up().is_empty()
-        expect book.turn(turn)
-          == if has_moved { :moved } else if model.queue.is_empty() { :at_edge } else { :queued }
-      }
+      :turn(turn) => expect book.turn(turn) == model.turn(turn)
       :jump(pick, offset) => {
-        chapter = Int(pick) % model.chapters.size
-        model.anchor = Place { chapter, offset: Int(offset) % max(model.chapters[chapter].size, 1) }
+        model.anchor = pick_place(model.chapters.map(glyphs => glyphs.size), pick, offset)
         model.queue.clear()
         book.jump(model.anchor)
       }
@@ -374,7 +390,65 @@ test "any mix of calls agrees with the model" (
   }
 }
 
-// That test seldom reads a chapter through, and this one always does.
+// That test seldom has several turns waiting, and this one mostly does. A u8 picks a chapter.
+type Browsing = turn(Turn) | turn_twice(Turn) | answer(u8)
+
+test "turns both ways agree with the model, and end where they would in a measured book" (
+  contents: Contents,
+  screen: Screen,
+  wishes: Wishes,
+  start: (u8, u8),
+  events: List<Browsing>,
+) {
+  var book = open(contents, screen), measured = open(contents, screen)
+  var model = Model { chapters: contents.map(glyphs => copy glyphs[..]), screen }
+  answers =
+    List.filled_by(contents.size, at => measure(book.request(at), contents[at], screen, wishes))
+  for answer in answers { _ = answer.give(edit measured) }
+
+  model.anchor = pick_place(contents.map(glyphs => glyphs.size), start.0, start.1)
+  book.jump(model.anchor)
+  measured.jump(model.anchor)
+  for event in events {
+    match event {
+      :turn(turn) | :turn_twice(turn) => for _ in 0..(if event is :turn(_) { 1 } else { 2 }) {
+        expect book.turn(turn) == model.turn(turn)
+        measured.turn(turn)
+      }
+      :answer(pick) => supply_both(edit book, edit model, answers[Int(pick) % answers.size])
+    }
+
+    expect_same(book, model)
+    if book.queue.is_empty() { expect book.anchor == measured.anchor }
+  }
+
+  for answer in answers { supply_both(edit book, edit model, answer) }
+  expect book.anchor == measured.anchor
+}
+
+// No other chapter is ever measured. Each has a page at least, so the turns can't reach a cover.
+test "a reader can always turn back to their spread, however long the other chapters take" (
+  contents: Contents,
+  screen: Screen,
+  wishes: Wishes,
+  chapter: u8,
+  offset: u8,
+) {
+  var book = open(contents, screen)
+  book.jump(pick_place(contents.map(glyphs => glyphs.size), chapter, offset))
+  [shown] = serve(edit book, contents, screen, wishes) else panic("it's the reader's own chapter")
+  (away, home, beyond) = each(
+    (Turn.forward, Turn.back, contents.size - 1 - book.anchor.chapter),
+    (Turn.back, Turn.forward, book.anchor.chapter),
+  )
+
+  for count in 1..=beyond {
+    for turn in List.filled(count, away) + List.filled(count, home) { book.turn(turn) }
+    expect not book.is_waiting() and book.spread() == shown
+  }
+}
+
+// Those tests seldom read a chapter through, and this one always does.
 test "a chapter's spreads are those of the model" (
   glyphs: Content,
   screen: Screen,
