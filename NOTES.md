@@ -7,7 +7,7 @@
 1. However often I change the type size or rotate the screen, the same character stays on screen until I turn or jump.
 2. Turning forward through the book shows me every page exactly once, in order.
 3. Every offset of a double-width picture is on one page, and that page fills its spread.
-4. A turn that has to wait isn't lost. Unless the size or the text changes meanwhile, I end up where I would have if nothing had needed measuring.
+4. A turn that has to wait isn't lost. Unless the size or the text changes meanwhile, my turns, including those taken back, leave me where I'd have been if nothing had needed measuring.
 5. I never see pages that were measured for an opening with another number, for an earlier size or for an earlier text.
 6. When text is added or removed elsewhere, I keep my character.
 7. My page number is never beyond the page count, and both are exact once the whole book is measured.
@@ -24,7 +24,7 @@ Rules 1 to 3 hold whatever is marked, and however chapters open.
 - A double-width picture is one page that fills a spread. With one page on screen it's still shown whole, and the caller scales it.
 - A chapter's length may change in pages or in content, and the place is kept through both.
 - A turn in either direction puts the anchor on the first character of the new spread. One that's refused at a cover leaves it alone.
-- While a turn is queued, the screen stays as it is, and later turns queue behind it, even ones that go the other way.
+- While a turn is queued, the screen stays as it is, and later turns queue behind it, even ones that go the other way, unless they take a turn back. README.md says when they do.
 - A queued turn that outlasts a size change or an edit turns the new pages, so that no text is skipped. It may then land somewhere other than a turn that hadn't waited.
 - A page that no mark, facing range or setting places goes on the trailing side if the page before it in its chapter is on the leading side, and otherwise on the leading side. A side that gets no page is blank.
 - A blank isn't a page, and no spread is all blank. Marks, facing ranges and `chapters_open_trailing` change neither the page count nor the estimates. With one column they have no effect, though marks and ranges are still checked.

@@ -44,7 +44,7 @@ demo/main.stet is a fuller reader, with word wrapping, a cover, facing pages and
 | `spread()` | Returns what to draw: `:single(page)`, `:wide(page)`, `:centered(page)` or `:pair(left, right)`, where a side may be blank. It's none until the reader's chapter is measured. |
 | `next_request()` | Returns the chapter to measure next. `is_waiting()` says whether the reader is held up by it, and `request(chapter)` lets you pick another. |
 | `supply(request, breaks, wide, marks, facing)` | Takes the offsets at which pages start, a `Picture { start, end }` for each double-width picture, and any marks and facing ranges. The last three may be left out. It returns `:stale`, or `:accepted` with the spreads that came on screen. |
-| `turn(:forward)`, `turn(:back)` | Returns `:moved`, `:queued` or `:at_edge`. `queue` has the turns that are waiting. |
+| `turn(:forward)`, `turn(:back)` | Returns `:moved`, `:queued`, `:taken_back` or `:at_edge`. `queue` has the turns that are waiting. |
 | `jump(place)` | Goes to a chapter and offset. Save `anchor`, and jump to it to reopen the book. |
 | `resize(layout)` | Forgets every measurement. Call it when the font, the window or the orientation changes, or to switch `chapters_open_trailing`. |
 | `set_direction(direction)` | Swaps the sides of each spread, blanks included, for `:left_to_right` or `:right_to_left`. |
@@ -59,6 +59,14 @@ demo/main.stet is a fuller reader, with word wrapping, a cover, facing pages and
 - Give a book a new number each time that you open or reopen it, as from a counter. An answer to a request with another number is `:stale`, and is never refused. **Two openings with the same number can't be told apart,** and nor can two copies of one Turner, so each may accept the other's answers.
 - Bad input fails with a `Problem`, and changes nothing. The exception is a `page_length_guess` below 1, which panics where you build the `Layout`. If you work it out from the window's size, pass `max(guess, 1)`.
 - A turn takes time in the logarithm of its chapter's page count. `progress`, `place_at`, `next_request`, `resize` and edits may look at every chapter.
+
+## Turns that wait
+A turn is queued if it needs a chapter that isn't measured, or if other turns are waiting. But it **takes back** the newest waiting turn instead, and returns `:taken_back`, if:
+- the reader's spread is on screen;
+- all the waiting turns go the other way; and
+- there are at least as many chapters beyond the reader's, in their direction, as waiting turns. With fewer, one of them might be refused at a cover, and then the two turns wouldn't cancel.
+
+The screen stays as it is. If no turn is left waiting, the anchor goes to the spread's first character.
 
 ## Which side a page goes on
 With two columns, a chapter's pages pair up from its start. An answer can change that, as for a cover, a chapter that opens on the right, or a figure and its caption:

@@ -17,7 +17,8 @@ import ./src/problem
 import ./src/progress
 import ./src/spread
 import ./src/turning {
-  has_taken_turns, is_at_edge, is_next_spread, spread_at, starts_at, step, take_turns,
+  count_forward, has_taken_turns, is_at_edge, is_next_spread, spread_at, starts_at, step,
+  take_turns,
 }
 
 pub type Columns = pagination.Columns
@@ -76,9 +77,12 @@ pub type Turner {
   pub readonly direction: Direction,
   // The turns that are waiting for a measurement, oldest first.
   pub readonly queue: List<Turn>,
+  // How many of them go forward. It saves a turn from searching the queue.
+  forward_count: Int,
 }
   claim is_in_book(@chapters, @anchor)
   claim total_extent(@chapters) <= Int.max_value()
+  claim @forward_count == count_forward(@queue)
 
   // No turn waits unless it has to.
   claim if @queue.size > 0 {
@@ -129,7 +133,7 @@ pub fn Turner.new(
 
   chapters = lengths.map(length => Chapter(length))
   anchor = Place { chapter: 0, offset: 0 }
-  Turner { opening, chapters, anchor, layout, direction, queue: [] }
+  Turner { opening, chapters, anchor, layout, direction, queue: [], forward_count: 0 }
 }
 
 pub fn Turner.chapter_count(self) -> Int { @chapters.size }
@@ -354,11 +358,13 @@ pub fn Turner.set_direction(edit self, direction: Direction) {
 }
 
 // Turns one spread, and moves the anchor to its first character. If the turn needs a chapter that
-// isn't measured, or earlier turns are waiting, it's queued and the screen stays as it is.
+// isn't measured, or earlier turns are waiting, it's queued and the screen stays as it is. A turn
+// against all the waiting ones takes back the newest instead, as long as the reader's spread is on
+// screen, and there are at least as many chapters beyond theirs as waiting turns.
 pub fn Turner.turn(edit self, turn: Turn) -> ignorable Turned {
   spec before = (old self).spread()
 
-  claim identical(self, Turner { ..old self, anchor: @anchor, queue: @queue })
+  claim @has_only_moved(old self)
   claim @queue == match result {
     :queued => old @queue + [turn]
     :taken_back => (old @queue)[..old @queue.size - 1]
@@ -397,10 +403,37 @@ pub fn Turner.turn(edit self, turn: Turn) -> ignorable Turned {
       :edge => return :at_edge
       :needs(_) => {}
     }
+  } else if @can_take_back(turn) {
+    if @queue.pop() == :forward { @forward_count -= 1 }
+    if @queue.is_empty() {
+      @anchor = turning.start_of_spread(@chapters, @anchor, @layout.columns)
+    }
+
+    return :taken_back
   }
 
   @queue.push(turn)
+  if turn == :forward { @forward_count += 1 }
   :queued
+}
+
+// A turn doesn't undo one that's refused at a cover. But every chapter has a spread, so none of the
+// waiting turns can be refused if there's a chapter for each.
+fn Turner.can_take_back(self, turn: Turn) -> Bool {
+  @chapters[@anchor.chapter].pagination is not none and match turn {
+    :back => @forward_count == @queue.size and @queue.size < @chapters.size - @anchor.chapter
+    :forward => @forward_count == 0 and @queue.size <= @anchor.chapter
+  }
+}
+
+// Whether nothing differs from an earlier state but the anchor and the waiting turns.
+spec fn Turner.has_only_moved(self, earlier: Turner) -> Bool {
+  identical(self, Turner {
+    ..earlier,
+    anchor: @anchor,
+    queue: @queue,
+    forward_count: @forward_count,
+  })
 }
 
 // Whether the reader's spread is on screen, the waiting turns all go against this one, and there's
@@ -427,7 +460,7 @@ spec fn Turner.needed_for(self, turn: Turn) -> Int? {
 pub fn Turner.jump(edit self, place: Place) fails Problem {
   claim succeeds == is_in_book(old @chapters, place)
   claim if succeeds { @anchor == place and @queue.size == 0 } else { identical(self, old self) }
-  claim identical(self, Turner { ..old self, anchor: @anchor, queue: @queue })
+  claim @has_only_moved(old self)
 
   @check_chapter(place.chapter)
   if not (0 <= place.offset < extent(@chapters[place.chapter].length)) {
@@ -436,6 +469,7 @@ pub fn Turner.jump(edit self, place: Place) fails Problem {
 
   @anchor = place
   @queue.clear()
+  @forward_count = 0
 }
 
 // Whether the reader is waiting for the next request, because there's nothing to draw or a turn is
@@ -627,7 +661,7 @@ pub fn Turner.supply(
     places.push(@anchor)
   }
 
-  reached = take_turns(@chapters, edit @anchor, edit @queue, @layout.columns)
+  reached = take_turns(@chapters, edit @anchor, edit @queue, edit @forward_count, @layout.columns)
   proof turning.walks_through_neighbors(
     @chapters,
     old @anchor,

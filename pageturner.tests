@@ -251,7 +251,7 @@ test "a turn can't overtake one that's waiting" {
   var book = Turner([20, 10], opening: 1)
   book.measure(0, 10)
   book.turn(:forward)
-  expect book.turn(:forward) == :queued and book.turn(:back) == :queued
+  for turn in [Turn.forward, :forward, :back] { expect book.turn(turn) == :queued }
   book.measure(1, 10)
   expect book.screen() == "0:10-20"
 }
@@ -267,10 +267,40 @@ fn at_end_of_first(lengths: [Int]) -> Turner {
 test "a reader can turn away from a chapter that isn't measured" {
   var book = at_end_of_first([30, 30])
   expect book.turn(:forward) == :queued
-  book.turn(:back)
+  expect book.turn(:back) == :taken_back
   expect book.queue.is_empty() and not book.is_waiting()
   expect book.screen() == "0:20-30" and book.anchor == at(0, 20)
   expect book.turn(:back) == :moved and book.screen() == "0:10-20"
+}
+
+test "only the newest waiting turn is taken back, and the anchor stays while another waits" {
+  var book = at_end_of_first([30, 30, 30, 30])
+  for _ in 0..2 { expect book.turn(:forward) == :queued }
+  expect book.turn(:back) == :taken_back and book.queue == [:forward] and book.anchor == at(0, 25)
+  expect shown_by(book.measure(1, 10)) == ["1:0-10"]
+}
+
+test "a turn forward takes back a waiting turn back" {
+  var book = Turner([30, 30, 30, 30], opening: 1)
+  book.measure(3, 10)
+  book.jump(at(3, 0))
+  for _ in 0..2 { expect book.turn(:back) == :queued }
+  expect book.turn(:forward) == :taken_back
+  expect shown_by(book.measure(2, 10)) == ["2:20-30"]
+}
+
+test "a waiting turn that might meet a cover isn't taken back" {
+  var book = at_end_of_first([30, 10])
+  for turn in [Turn.forward, :forward, :back] { expect book.turn(turn) == :queued }
+  expect shown_by(book.measure(1, 10)) == ["1:0-10", "0:20-30"] and book.anchor == at(0, 20)
+}
+
+test "no turn is taken back with nothing on screen, or while the waiting ones go both ways" {
+  var book = at_end_of_first(each([30, 10][..], [30, 10, 10, 10, 10][..]))
+  book.resize(Layout {})
+  for turn in [Turn.forward, :back, :forward] { expect book.turn(turn) == :queued }
+  expect shown_by(book.measure(0, 10)) == ["0:20-30"]
+  expect book.turn(each(Turn.all)) == :queued
 }
 
 test "a queued turn outlasts a size change, but not a jump" {

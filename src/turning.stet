@@ -28,6 +28,14 @@ pub fn spread_at(
   arrange(place.chapter, pages, pages.page_at(place.offset), columns, direction)
 }
 
+// Returns the first character of the spread that has a place.
+pub fn start_of_spread(chapters: [Chapter], place: Place, columns: Columns) -> Place {
+  proved require is_in_book(chapters, place) and chapters[place.chapter].pagination is not none
+
+  pages = chapters[place.chapter].pagination else never
+  Place { ..place, offset: pages.spread_start(pages.page_at(place.offset), columns) }
+}
+
 // A turn in either direction leads to the first character of the neighboring spread.
 pub fn step(chapters: [Chapter], from: Place, turn: Turn, columns: Columns) -> Step {
   proved require is_in_book(chapters, from)
@@ -57,11 +65,12 @@ pub fn take_turns(
   chapters: [Chapter],
   edit anchor: Place,
   edit queue: List<Turn>,
+  edit forward_count: Int,
   columns: Columns,
 ) -> List<Place> {
-  proved require is_in_book(chapters, anchor)
+  proved require is_in_book(chapters, anchor) and forward_count == count_forward(queue)
 
-  claim is_in_book(chapters, anchor)
+  claim is_in_book(chapters, anchor) and forward_count == count_forward(queue)
   claim has_taken_turns(chapters, old anchor, old queue, anchor, queue, columns)
   claim result
     == places_reached(chapters, old anchor, (old queue)[..old queue.size - queue.size], columns)
@@ -84,6 +93,7 @@ pub fn take_turns(
   var visited = List<Place>(), taken = 0
   while taken < queue.size {
     invariant after_turns(chapters, old anchor, queue[..taken], columns) == anchor
+    invariant forward_count == count_forward(queue[taken..])
 
     // The places so far are those that the turns so far led to.
     invariant visited == places_reached(chapters, old anchor, queue[..taken], columns)
@@ -97,6 +107,7 @@ pub fn take_turns(
       :needs(_) => break
     }
 
+    if queue[taken] == :forward { forward_count -= 1 }
     taken += 1
   }
 
@@ -150,6 +161,8 @@ pub spec fn places_reached(
   if not is_in_book(chapters, place) { return reached }
   if step(chapters, place, turn, columns) is :to(next) { reached + [next] } else { reached }
 }
+
+pub spec fn count_forward(turns: [Turn]) -> Int { turns.count(turn => turn == :forward) }
 
 pub spec fn are_forward(turns: [Turn]) -> Bool {
   every turn in turns { turn == :forward }
