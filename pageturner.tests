@@ -466,6 +466,20 @@ test anchor_after {
   50, 0, 100, 0  => 0
 }
 
+test "a reader keeps their offset through a reload, as far as the new text goes" {
+  (change, expected) = each(
+    (Edit { start: 0, end: 30_000, inserted: 30_001 }, 20_000),
+    (Edit { start: 0, end: 30_000, inserted: 10_000 }, 9_999),
+    (Edit { start: 19_000, end: 21_000, inserted: 500 }, 19_500),
+    (Edit { start: 19_000, end: 21_000 }, 19_000),
+  )
+
+  var book = Turner([30_000], opening: 1)
+  book.jump(at(0, 20_000))
+  book.edit_chapter(0, change)
+  expect book.anchor == at(0, expected)
+}
+
 test "only the edited chapter is measured again, and an answer for its old text is ignored" {
   var book = Turner([30, 30], opening: 1)
   for index in 0..2 { book.measure(index, 10) }
