@@ -291,8 +291,11 @@ pub fn Turner.edit_chapter(edit self, index: Int, change: Edit) fails Problem {
   claim if index != from.chapter { @anchor == from }
   claim if succeeds and index == from.chapter {
     change.keeps_character(before[index].length, from.offset, @anchor.offset)
-      and change.stays_at_gap(before[index].length, from.offset, @anchor.offset)
+      and change.stays_close(before[index].length, from.offset, @anchor.offset)
   }
+
+  // No edit sends the reader back by more than the chapter shrinks.
+  claim from.offset - @anchor.offset <= max(-change.growth(), 0)
 
   claim if succeeds {
     @chapters[index].length == before[index].length + change.growth()

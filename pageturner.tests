@@ -461,7 +461,7 @@ test anchor_after {
   50, 51, 90, 3  => 50
   50, 50, 50, 7  => 57
   50, 10, 50, 5  => 15
-  50, 40, 60, 5  => 40
+  50, 40, 60, 5  => 45
   50, 40, 100, 0 => 39
   50, 0, 100, 0  => 0
 }

@@ -33,7 +33,7 @@ pub fn new_offset(change: Edit, length: Int, offset: Int) -> Int {
 
   claim 0 <= result < extent(length + change.growth())
   claim change.keeps_character(length, offset, result)
-  claim change.stays_at_gap(length, offset, result)
+  claim change.stays_close(length, offset, result)
 
   // An empty chapter has no character to follow, and its reader hasn't seen any of the new text.
   if offset < change.start or length == 0 { return offset }
@@ -53,11 +53,11 @@ pub spec fn Edit.keeps_character(self, length: Int, from: Int, to: Int) -> Bool 
     and if @end <= from < length { length + @growth() - to == length - from }
 }
 
-// A reader whose character is removed, or who had none, is left where the edit starts. If the
-// chapter now ends there, that's on its last character.
-pub spec fn Edit.stays_at_gap(self, length: Int, from: Int, to: Int) -> Bool {
-  ends_at_gap = @start > 0 and @end == length and @inserted == 0
+// A reader whose character is removed, or who had none, keeps their offset. But they go no further
+// than the first character after the inserted text, or than the chapter's last.
+pub spec fn Edit.stays_close(self, length: Int, from: Int, to: Int) -> Bool {
+  limits = [from, @start + @inserted, extent(length + @growth()) - 1]
   if @start <= from < @end or length == 0 {
-    to == if ends_at_gap { @start - 1 } else { @start }
+    limits.has(to) and every limit in limits { to <= limit }
   }
 }

@@ -303,7 +303,8 @@ fn Model.splice(edit self, chapter: Int, start: Int, end: Int, added: [Glyph]) {
 
   marks = List.filled_by(glyphs.size, offset => offset == @anchor.offset)
   spliced = marks[..start] + List.filled(added.size, false) + marks[end..]
-  @anchor.offset = spliced.find(true) else min(start, max(spliced.size - 1, 0))
+  @anchor.offset =
+    spliced.find(true) else min(min(@anchor.offset, start + added.size), max(spliced.size - 1, 0))
 }
 
 fn pick_place(lengths: [Int], pick: u8, offset: u8) -> Place {
