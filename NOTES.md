@@ -9,7 +9,7 @@
 3. Every offset of a double-width picture is on one page, and that page fills its spread.
 4. A turn that has to wait isn't lost. Unless the size or the text changes meanwhile, my turns, including those taken back, leave me where I'd have been if nothing had needed measuring.
 5. I never see pages that were measured for an opening with another number, for an earlier size or for an earlier text.
-6. When text is added or removed elsewhere, I keep my character.
+6. An edit that doesn't remove my character keeps me on it.
 7. My page number is never beyond the page count, and both are exact once the whole book is measured.
 8. Measuring a short chapter never changes how many pages another chapter is estimated to have. README.md says what's short.
 9. With two columns, every page that isn't double-width is where its earliest mark says, and a facing range's two pages are seen together unless it gives way. README.md says when it does.
@@ -36,7 +36,6 @@ Rules 1 to 3 hold whatever is marked, and however chapters open.
 - A second answer to the same request replaces the first, marks and facing ranges included. The reader's spread is returned to be redrawn only if the answer changes it. If it pairs the pages differently, I may see one of them again.
 - An answer to an outdated request is ignored and not refused, even if its breaks, pictures, marks or facing ranges are invalid. A request with another opening's number is outdated even if this book has no such chapter, but one with this opening's number is then refused.
 - When an empty chapter gains text, a reader who's in it stays at its start.
-- If an edit removes the anchor's character, the anchor goes to the start of the edit, or to the chapter's last character if the chapter now ends there.
 - When nobody is waiting, the nearest unmeasured chapter is asked for, and the later of two that are equally near.
 - The estimate never learns from a chapter's last page, even one that's longer than the others. README.md says when that misleads it.
 - The fraction read is the share of the content before the anchor, so it doesn't move with the size, and is short of 100% on the last spread. There, `last_page` equals `page_count`.

@@ -55,6 +55,7 @@ demo/main.stet is a fuller reader, with word wrapping, a cover, facing pages and
 - Offsets may be bytes, characters or any other unit. Give each picture at least one offset, since two pages can't start at the same one.
 - A picture's `end` is the first offset after it, as a page's is. It has to lie within its chapter, and an empty chapter counts as one offset. Pictures may come in any order, and may repeat or overlap.
 - A break may be at a picture's start or end. An answer with one between them fails with `:break_in_picture(offset)`, and you can answer the request again.
+- If an edit removes the anchor's character, as when you report a reload as replacing the whole chapter, the anchor keeps its offset. But it goes no further than the first character after the inserted text, or the chapter's last character, so a plain deletion leaves it at the gap. **This is a guess,** since nothing says where the character went. If you know just what changed, report only that. Report a replacement as one edit, and not as a deletion and then an insertion.
 - Measuring may take as long as it likes, and answers may come in any order. `next_request` gives the same request until it's answered, and answering it twice does no harm.
 - Give a book a new number each time that you open or reopen it, as from a counter. An answer to a request with another number is `:stale`, and is never refused. **Two openings with the same number can't be told apart,** and nor can two copies of one Turner, so each may accept the other's answers.
 - Bad input fails with a `Problem`, and changes nothing. The exception is a `page_length_guess` below 1, which panics where you build the `Layout`. If you work it out from the window's size, pass `max(guess, 1)`.
@@ -140,7 +141,7 @@ The **anchor** is the character that marks the reader's place. A name in bracket
 
 **The reader's place**
 - With no turn waiting, any number of size changes, direction changes and measurements leaves the anchor where it was. Whenever its chapter is measured, its character is on screen (`reflow`).
-- `edit_chapter` leaves the anchor on its character. If that's removed, the anchor goes to the start of the edit, or to the chapter's last character if the chapter now ends there.
+- `edit_chapter` leaves the anchor on its character. If that's removed, the anchor keeps its offset, but goes no further than the first character after the inserted text, or the chapter's last character. No edit lowers its offset by more than the chapter shrinks.
 - `set_length` leaves the anchor at its offset, or on the chapter's last character if that offset is gone. If the text before the anchor grew or shrank, that's a different character.
 - Every valid jump, edit and new length is accepted, as long as the book's length fits in an Int.
 - Only `set_direction` changes the reading direction, and only `resize` changes the layout. No call changes the opening's number.

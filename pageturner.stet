@@ -272,8 +272,9 @@ pub fn Turner.resize(edit self, layout: Layout) {
   @layout = layout
 }
 
-// Call this when a chapter's text changes. The anchor stays on its character, or if that was
-// removed, goes to where it was. Only this chapter has to be measured again.
+// Call this when a chapter's text changes. The anchor stays on its character. If that was removed,
+// it keeps its offset, but goes no further than the first character after the inserted text, or the
+// chapter's last. Only this chapter has to be measured again.
 pub fn Turner.edit_chapter(edit self, index: Int, change: Edit) fails Problem {
   spec before = old @chapters
   spec from = old @anchor

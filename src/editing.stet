@@ -25,8 +25,8 @@ pub fn new_length(change: Edit, length: Int) -> Int fails Problem {
   (length - (change.end - change.start)).checked_add(change.inserted) else fail :too_long
 }
 
-// Returns the offset that a character has after the edit. One that was removed goes to the start of
-// the edit, or to the chapter's last character if the chapter now ends there.
+// Returns the offset that a character has after the edit. Nothing says where one that was removed
+// has gone, so it keeps its offset as far as the inserted text allows.
 pub fn new_offset(change: Edit, length: Int, offset: Int) -> Int {
   proved require change.fits(length) and length + change.growth() <= Int.max_value()
   proved require 0 <= offset < extent(length)
@@ -42,7 +42,7 @@ pub fn new_offset(change: Edit, length: Int, offset: Int) -> Int {
   if offset >= change.end {
     offset + growth
   } else {
-    min(change.start, extent(length + growth) - 1)
+    min(min(offset, change.start + change.inserted), extent(length + growth) - 1)
   }
 }
 
