@@ -434,6 +434,15 @@ test "a slider's position leads back to itself, at any size" {
   expect book.place_at(-1) is none and book.place_at(8) is none
 }
 
+test "a slider's far end is the book's last character" {
+  book = Turner([100, 200], opening: 1)
+  expect book.place_at(each(299, 300)) == at(1, 199)
+  expect book.place_at(each(301, -1)) is none
+  expect Turner([100, 0], opening: 1).place_at(101) == at(1, 0)
+  expect Turner([Int.max_value()], opening: 1).place_at(Int.max_value())
+    == at(0, Int.max_value() - 1)
+}
+
 test "a book may be as long as an Int can count, and no longer" {
   most = Int.max_value()
   expect Turner([most, 0], opening: 1) fails :too_long
