@@ -248,9 +248,11 @@ pub spec fn Turner.page_counts(self) -> [Int] {
 // Returns the character at a position in the whole book, as for a slider that runs from 0 up to
 // `progress().length`. It's none if the position is outside the book.
 pub fn Turner.place_at(self, position: Int) -> Place? {
-  claim (result is not none) == (0 <= position < total_extent(@chapters))
+  spec length = total_extent(@chapters)
+
+  claim (result is not none) == (0 <= position <= length)
   claim if result is some(place) {
-    is_in_book(@chapters, place) and @position_of(place) == position
+    is_in_book(@chapters, place) and @position_of(place) == min(position, length - 1)
   }
 
   progress.place_at(@chapters, position)

@@ -431,7 +431,7 @@ test "a slider's position leads back to itself, at any size" {
   book.resize(two_up)
   expect book.progress().position == position
   expect book.progress().fraction() == F64(position) / 8.0
-  expect book.place_at(-1) is none and book.place_at(8) is none
+  expect book.place_at(-1) is none and book.place_at(8) == at(2, 3) and book.place_at(9) is none
 }
 
 test "a slider's far end is the book's last character" {
