@@ -50,7 +50,7 @@ demo/main.stet is a fuller reader, with word wrapping, a cover, facing pages and
 | `set_direction(direction)` | Swaps the sides of each spread, blanks included, for `:left_to_right` or `:right_to_left`. |
 | `edit_chapter(chapter, edit)`, `set_length(chapter, length)` | Says that a chapter's text has changed. `Edit { start, end, inserted }` replaces that range with so many new offsets. `set_length` takes the change to be at the chapter's end, so use `edit_chapter` for any other. |
 | `progress()` | Returns the position by content, and page numbers that are estimates until `is_exact`. |
-| `place_at(position)` | Turns a slider's position into a place to jump to. |
+| `place_at(position)` | Turns a slider's position, from 0 to `progress().length`, into a place to jump to. It's none for any other position. |
 
 - Offsets may be bytes, characters or any other unit. Give each picture at least one offset, since two pages can't start at the same one.
 - A picture's `end` is the first offset after it, as a page's is. It has to lie within its chapter, and an empty chapter counts as one offset. Pictures may come in any order, and may repeat or overlap.
@@ -164,7 +164,7 @@ The **anchor** is the character that marks the reader's place. A name in bracket
 - A book that's just been opened shows no page of a chapter until an answer for it is accepted (`look_after_opening`). An answer to a request from an opening with another number is never accepted or refused, and changes nothing (`answer_another_opening`).
 
 **Progress**
-- The position counts the offsets before the anchor, and `place_at` returns the place that has a given position.
+- The position counts the offsets before the anchor, and `place_at` returns the place that has a given position. The book's length gives the last chapter's last character, or its offset 0 if it's empty. Negative and larger positions have no place.
 - The page numbers are never beyond the page count, and are exact once every chapter is measured.
 - Measuring a short chapter never changes how many pages another chapter is estimated to have.
 

@@ -245,8 +245,9 @@ pub spec fn Turner.page_counts(self) -> [Int] {
   progress.page_counts(@chapters, @layout.page_length_guess)
 }
 
-// Returns the character at a position in the whole book, as for a slider that runs from 0 up to
-// `progress().length`. It's none if the position is outside the book.
+// Returns the character at a position in the whole book, as for a slider that runs from 0 to
+// `progress().length`. That length itself gives the last character. It's none for a position that's
+// negative or larger.
 pub fn Turner.place_at(self, position: Int) -> Place? {
   spec length = total_extent(@chapters)
 

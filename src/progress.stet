@@ -206,10 +206,14 @@ proof fn pages_add_up(chapters: [Chapter], index: Int, density: Density) {
 }
 
 pub fn place_at(chapters: [Chapter], position: Int) -> Place? {
-  claim (result is not none) == (0 <= position < total_extent(chapters))
+  require chapters.size >= 1
+
+  spec length = total_extent(chapters)
+
+  claim (result is not none) == (0 <= position <= length)
   claim if result is some(place) {
     is_in_book(chapters, place)
-      and total_extent(chapters[..place.chapter]) + place.offset == position
+      and total_extent(chapters[..place.chapter]) + place.offset == min(position, length - 1)
   }
 
   if position < 0 { return none }
@@ -220,5 +224,7 @@ pub fn place_at(chapters: [Chapter], position: Int) -> Place? {
     offset -= extent(chapter.length)
   }
 
-  none
+  if offset > 0 { return none }
+  last = chapters.size - 1
+  Place { chapter: last, offset: extent(chapters[last].length) - 1 }
 }
