@@ -247,6 +247,14 @@ test "a queued turn past the end doesn't cancel a later turn back" {
   expect shown_by(book.measure(0, 10)) == ["0:0-10", "0:10-20", "0:0-10"]
 }
 
+test "an answer says that a waiting turn met the end of the book" {
+  var book = at_end_of_first([30])
+  book.resize(Layout {})
+  var unturned = copy book
+  expect book.turn(:forward) == :queued
+  expect book.measure(0, 10) != unturned.measure(0, 10)
+}
+
 test "a turn can't overtake one that's waiting" {
   var book = Turner([20, 10], opening: 1)
   book.measure(0, 10)
