@@ -51,9 +51,10 @@ pub data Layout {
 pub data Request { opening: Int, chapter: Int, revision: Int }
 
 pub type Supplied =
-  // Holds the spreads that came on screen, in order, so the last is the one to draw. Each queued
-  // turn that moved adds one. If the list is empty, the screen is as it was.
-  | accepted(List<Spread>)
+  // `shown` has the spreads that came on screen, in order, so the last is the one to draw. Each
+  // queued turn that moved adds one. If it's empty, the screen is as it was. `refused` has the
+  // queued turns that met a cover, in order. Each would have been `:at_edge` if it hadn't waited.
+  | accepted(shown: List<Spread>, refused: List<Turn>)
   // The answer was ignored, because the request is from another opening, or the size or the text
   // has changed since it was made.
   | stale
@@ -584,42 +585,51 @@ pub fn Turner.supply(
   }
 
   // It returns the reader's own spread if that's new, and then one for each turn that moved.
-  claim if succeeds and result is :accepted(shown) {
+  claim if succeeds and result is :accepted(shown, _) {
     taken = (old @queue)[..old @queue.size - @queue.size]
     moves = turning.places_reached(@chapters, old @anchor, taken, @layout.columns)
     is_new = spread_at(@chapters, old @anchor, @layout.columns, @direction) != (old self).spread()
     @are_spreads_at(shown, if is_new { [old @anchor] + moves } else { moves })
   }
 
+  // It lists each of the turns that it took and that met a cover.
+  claim if succeeds and result is :accepted(_, refused) {
+    taken = (old @queue)[..old @queue.size - @queue.size]
+    refused == turning.turns_refused(@chapters, old @anchor, taken, @layout.columns)
+  }
+
   // A caller who draws the last of them, or nothing if there are none, has the right screen.
-  claim if succeeds and result is :accepted(shown) {
+  claim if succeeds and result is :accepted(shown, _) {
     @spread() == (shown.last() else (old self).spread())
   }
 
   // The reader is never handed the spread that they're already looking at.
-  claim if succeeds and result is :accepted(shown) and shown.first() is some(first) {
+  claim if succeeds and result is :accepted(shown, _) and shown.first() is some(first) {
     (old self).spread() != first
   }
 
   // Repeating a chapter's answer does nothing at all.
   claim if succeeds and is_current and (old self).has_answer(index, breaks, wide, marks, facing) {
-    identical(self, old self) and result is :accepted(shown) and shown.size == 0
+    identical(self, old self)
+      and result is :accepted(shown, refused)
+      and shown.size == 0
+      and refused.size == 0
   }
 
   // If the reader has only turned forward, they carry on from the screen with no gap or repeat.
-  claim if succeeds and result is :accepted(shown) and turning.are_forward(old @queue) {
+  claim if succeeds and result is :accepted(shown, _) and turning.are_forward(old @queue) {
     every at in 1..shown.size { is_next_spread(@chapters, shown[at - 1], shown[at]) }
   }
 
   claim if succeeds
-      and result is :accepted(shown)
+      and result is :accepted(shown, _)
       and turning.are_forward(old @queue)
       and index != old @anchor.chapter
       and shown.size > 0 {
     (old self).spread() is some(before) and is_next_spread(@chapters, before, shown[0])
   }
 
-  claim if succeeds and result is :accepted(shown) {
+  claim if succeeds and result is :accepted(shown, _) {
     every each in shown { @is_fit_to_draw(each) }
   }
 
@@ -687,7 +697,7 @@ pub fn Turner.supply(
   }
 
   places.append(reached)
-  :accepted(places.map(place => @measured_spread(place)))
+  :accepted(places.map(place => @measured_spread(place)), [])
 }
 
 pub spec fn Turner.is_current(self, request: Request) -> Bool {

@@ -21,7 +21,7 @@ fn describe(shown: Spread) -> Text {
 test "a book opens at its start, with nothing to draw until that's measured" {
   var book = Turner([25, 40], opening: 1)
   expect book.screen() == "nothing"
-  expect book.measure(0, 10) is :accepted(_)
+  expect book.measure(0, 10) is :accepted(_, _)
   expect book.spread() == :single(Page { chapter: 0, index: 0, start: 0, end: 10 })
 }
 
@@ -132,7 +132,7 @@ test "a picture has to take up at least one offset, and lie within its chapter" 
   book.jump(at(1, 0))
   expect book.supply(book.request(1), [], [picture(0, 2)]) fails :outside_chapter(2)
   expect book.supply(book.request(1), [], [picture(0, 1)])
-    == :accepted([:wide(Page { chapter: 1, index: 0, start: 0, end: 0 })])
+    == :accepted([:wide(Page { chapter: 1, index: 0, start: 0, end: 0 })], [])
 }
 
 // Returns every spread of a measured book, from its first to its last.
@@ -209,7 +209,7 @@ test "a place or a chapter outside the book is refused" {
 }
 
 fn shown_by(supplied: Supplied) -> List<Text> {
-  :accepted(spreads) = supplied else panic("the answer was stale")
+  :accepted(spreads, _) = supplied else panic("the answer was stale")
   spreads.map(describe)
 }
 
@@ -251,8 +251,18 @@ test "an answer says that a waiting turn met the end of the book" {
   var book = at_end_of_first([30])
   book.resize(Layout {})
   var unturned = copy book
+  last = Spread.single(page(2, 20, 30))
   expect book.turn(:forward) == :queued
-  expect book.measure(0, 10) != unturned.measure(0, 10)
+  expect book.measure(0, 10) == :accepted([last], [:forward]) and book.anchor == at(0, 25)
+  expect book.measure(0, 10) == :accepted([], [])
+  expect unturned.measure(0, 10) == :accepted([last], [])
+}
+
+test "an answer lists the turns that met either cover, in order" {
+  var book = Turner([20], opening: 1)
+  for turn in [Turn.back, :forward, :forward, :forward, :back, :back] { book.turn(turn) }
+  expect book.measure(0, 10) is :accepted(_, refused)
+    and refused == [:back, :forward, :forward, :back]
 }
 
 test "a turn can't overtake one that's waiting" {
@@ -300,7 +310,9 @@ test "a turn forward takes back a waiting turn back" {
 test "a waiting turn that might meet a cover isn't taken back" {
   var book = at_end_of_first([30, 10])
   for turn in [Turn.forward, :forward, :back] { expect book.turn(turn) == :queued }
-  expect shown_by(book.measure(1, 10)) == ["1:0-10", "0:20-30"] and book.anchor == at(0, 20)
+  supplied = book.measure(1, 10)
+  expect shown_by(supplied) == ["1:0-10", "0:20-30"] and book.anchor == at(0, 20)
+  expect supplied is :accepted(_, refused) and refused == [:forward]
 }
 
 test "no turn is taken back with nothing on screen, or while the waiting ones go both ways" {

@@ -156,7 +156,7 @@ fn supply_and_read(edit book: Turner, edit seen: List<Page>, request: Request, a
   }
 
   supplied = answer.give(edit book, request) catch _ { return }
-  :accepted(spreads) = supplied else return
+  :accepted(spreads, _) = supplied else return
   for at, shown in spreads {
     invariant if at == 0 {
       seen == old seen
@@ -225,7 +225,7 @@ fn make(edit book: Turner, call: Call) -> List<Spread>? {
     :set_direction(direction) => book.set_direction(direction)
     :edit_chapter(index, change) => book.edit_chapter(index, change)
     :set_length(index, length) => book.set_length(index, length)
-    :supply(request, answer) => if answer.give(edit book, request) is :accepted(shown) {
+    :supply(request, answer) => if answer.give(edit book, request) is :accepted(shown, _) {
       return shown
     }
   }
@@ -284,7 +284,7 @@ pub fn look_at_pictures(
     }
   }
 
-  :accepted(handed) = answer.give(edit book, request) else return []
+  :accepted(handed, _) = answer.give(edit book, request) else return []
   spec answered = book
   screens = handed + watch(edit book, request.chapter, later)
   prove every shown in screens {
@@ -339,7 +339,7 @@ pub fn look_at_sides(
     every shown in result { is_as_wished(book, request.chapter, answer, shown) }
   }
 
-  :accepted(first) = answer.give(edit book, request) else return []
+  :accepted(first, _) = answer.give(edit book, request) else return []
   var handed = first
   for call in later {
     // A size change or an edit may drop the answer, but then none of its pages are shown.

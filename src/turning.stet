@@ -162,6 +162,21 @@ pub spec fn places_reached(
   if step(chapters, place, turn, columns) is :to(next) { reached + [next] } else { reached }
 }
 
+// Those of the turns that are refused at a cover, in order.
+pub spec fn turns_refused(
+  chapters: [Chapter],
+  from: Place,
+  turns: [Turn],
+  columns: Columns,
+) -> [Turn] {
+  turn = turns.last() else return []
+  earlier = turns[..turns.size - 1]
+  refused = turns_refused(chapters, from, earlier, columns)
+  place = after_turns(chapters, from, earlier, columns) else return refused
+  if not is_in_book(chapters, place) { return refused }
+  if step(chapters, place, turn, columns) is :edge { refused + [turn] } else { refused }
+}
+
 pub spec fn count_forward(turns: [Turn]) -> Int { turns.count(turn => turn == :forward) }
 
 pub spec fn are_forward(turns: [Turn]) -> Bool {

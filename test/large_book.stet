@@ -16,7 +16,7 @@ fn main() -> u8 {
   var book = Turner(lengths, opening: 1, Layout { columns: :two }), seen = 0, is_in_order = true
   for _ in 0..page_count { book.turn(:forward) }
   while book.next_request() is some(request) {
-    :accepted(spreads) = book.supply(request, breaks, wide: [picture]) else return 1
+    :accepted(spreads, _) = book.supply(request, breaks, wide: [picture]) else return 1
     for page in spreads.flat_map(spread => spread.pages()) {
       if page.chapter * pages_per_chapter + page.index != seen { is_in_order = false }
       seen += 1

@@ -154,7 +154,7 @@ fn serve(edit book: Turner, contents: [Content], screen: Screen, wishes: Wishes)
 
 fn supply(edit book: Turner, answer: Answer) -> List<Spread> {
   supplied = answer.give(edit book)
-  :accepted(shown) = supplied else panic("it's current")
+  :accepted(shown, _) = supplied else panic("it's current")
   shown
 }
 
@@ -242,21 +242,23 @@ fn Model.spread(self) -> Spread? {
   if @measured.has(@anchor.chapter) { @spreads()[@spread_number()] } else { none }
 }
 
-// Takes what turns it can, and returns the spreads that they showed.
-fn Model.catch_up(edit self) -> List<Spread> {
-  var shown = List<Spread>()
+// Takes what turns it can, and returns the spreads that they showed and the turns that met a cover.
+fn Model.catch_up(edit self) -> (List<Spread>, List<Turn>) {
+  var shown = List<Spread>(), refused = List<Turn>()
   spreads = @spreads()
   while @queue.first() is some(turn) and @measured.has(@anchor.chapter) {
     if spreads.get(@spread_number() + if turn == :forward { 1 } else { -1 }) is some(next) {
       if not @measured.has(start_of(next).chapter) { break }
       @anchor = start_of(next)
       shown.push(next)
+    } else {
+      refused.push(turn)
     }
 
     _ = @queue.remove(0)
   }
 
-  shown
+  (shown, refused)
 }
 
 fn Model.turn(edit self, turn: Turn) -> Turned {
@@ -273,7 +275,8 @@ fn Model.turn(edit self, turn: Turn) -> Turned {
   }
 
   @queue.push(turn)
-  if not @catch_up().is_empty() { :moved } else if @queue.is_empty() { :at_edge } else { :queued }
+  (shown, _) = @catch_up()
+  if not shown.is_empty() { :moved } else if @queue.is_empty() { :at_edge } else { :queued }
 }
 
 // The chapter that holds the reader up: their own, or the one that a queued turn leads into.
@@ -394,7 +397,7 @@ test "any mix of calls agrees with the model" (
 // That test seldom has several turns waiting, and this one mostly does. A u8 picks a chapter.
 type Browsing = turn(Turn) | turn_twice(Turn) | answer(u8)
 
-test "turns both ways agree with the model, and end where they would in a measured book" (
+test "turns both ways agree with the model, and end and are refused as in a measured book" (
   contents: Contents,
   screen: Screen,
   wishes: Wishes,
@@ -410,21 +413,29 @@ test "turns both ways agree with the model, and end where they would in a measur
   model.anchor = pick_place(contents.map(glyphs => glyphs.size), start.0, start.1)
   book.jump(model.anchor)
   measured.jump(model.anchor)
+
+  var reported = List<Turn>(), refused = List<Turn>()
   for event in events {
     match event {
       :turn(turn) | :turn_twice(turn) => for _ in 0..(if event is :turn(_) { 1 } else { 2 }) {
-        expect book.turn(turn) == model.turn(turn)
-        measured.turn(turn)
+        turned = book.turn(turn)
+        expect turned == model.turn(turn)
+        if turned == :at_edge { reported.push(turn) }
+        if measured.turn(turn) == :at_edge { refused.push(turn) }
       }
-      :answer(pick) => supply_both(edit book, edit model, answers[Int(pick) % answers.size])
+      :answer(pick) => {
+        reported.append(supply_both(edit book, edit model, answers[Int(pick) % answers.size]))
+      }
     }
 
     expect_same(book, model)
-    if book.queue.is_empty() { expect book.anchor == measured.anchor }
+    if book.queue.is_empty() {
+      expect book.anchor == measured.anchor and reported == refused
+    }
   }
 
-  for answer in answers { supply_both(edit book, edit model, answer) }
-  expect book.anchor == measured.anchor
+  for answer in answers { reported.append(supply_both(edit book, edit model, answer)) }
+  expect book.anchor == measured.anchor and reported == refused
 }
 
 // No other chapter is ever measured. Each has a page at least, so the turns can't reach a cover.
@@ -461,13 +472,15 @@ test "a chapter's spreads are those of the model" (
   expect shown == spreads_of(0, glyphs, screen, wishes)
 }
 
-fn supply_both(edit book: Turner, edit model: Model, answer: Answer) {
+// Returns the turns that the answer refused.
+fn supply_both(edit book: Turner, edit model: Model, answer: Answer) -> ignorable List<Turn> {
   before = model.spread()
   model.measured[answer.request.chapter] = answer.wishes
   var shown = List<Spread>()
   if model.spread() is some(spread) and before != spread { shown.push(spread) }
-  shown.append(model.catch_up())
-  expect answer.give(edit book) == :accepted(shown)
+  (passed, refused) = model.catch_up()
+  expect answer.give(edit book) == :accepted(shown + passed, refused)
+  refused
 }
 
 fn expect_same(book: Turner, model: Model) {

@@ -50,7 +50,7 @@ fn describe(shown: Spread) -> Text {
 fn screen(book: Turner) -> Text { describe(book.spread() else return "nothing") }
 
 fn handed(supplied: Supplied) -> Text {
-  :accepted(spreads) = supplied else panic("the answer was stale")
+  :accepted(spreads, _) = supplied else panic("the answer was stale")
   spreads.map(describe).join(", ")
 }
 
@@ -107,7 +107,7 @@ test "a mark outside its chapter is refused, and so is an offset with two placem
   expect book.supply(request, tens(30), marks: [leading(-1)]) fails :outside_chapter(-1)
   expect book.supply(request, tens(30), marks: clash) fails :conflicting_marks(5)
   expect screen(book) == "nothing"
-  expect book.supply(request, tens(30), marks: [trailing(5), trailing(5)]) is :accepted(_)
+  expect book.supply(request, tens(30), marks: [trailing(5), trailing(5)]) is :accepted(_, _)
 
   book.resize(book.layout)
   expect book.supply(request, tens(30), marks: [leading(30)]) == :stale
