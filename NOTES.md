@@ -15,6 +15,7 @@
 9. With two columns, every page that isn't double-width is where its earliest mark says, and a facing range's two pages are seen together unless it gives way. README.md says when it does.
 10. I see a blank only where the rules for marks, facing ranges, a chapter's first page and other pages call for one.
 11. With two columns and `chapters_open_trailing`, a chapter's first page is on the trailing side and faces a blank, unless it's double-width, is marked, or is in a facing range that's kept.
+12. Every turn that's refused at a cover is reported exactly once, whether or not it waited.
 
 Rules 1 to 3 hold whatever is marked, and however chapters open.
 

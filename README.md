@@ -43,7 +43,7 @@ demo/main.stet is a fuller reader, with word wrapping, a cover, facing pages and
 | `Turner(lengths, opening, layout, direction)` | Opens a book at its start. `opening` is any Int that you choose for this opening, which you can read back as `book.opening`. Each request carries it. The layout has `columns`, which is `:one` or `:two`, the switch `chapters_open_trailing`, and a `page_length_guess` for early estimates. You can read it back as `book.layout`. |
 | `spread()` | Returns what to draw: `:single(page)`, `:wide(page)`, `:centered(page)` or `:pair(left, right)`, where a side may be blank. It's none until the reader's chapter is measured. |
 | `next_request()` | Returns the chapter to measure next. `is_waiting()` says whether the reader is held up by it, and `request(chapter)` lets you pick another. |
-| `supply(request, breaks, wide, marks, facing)` | Takes the offsets at which pages start, a `Picture { start, end }` for each double-width picture, and any marks and facing ranges. The last three may be left out. It returns `:stale`, or `:accepted` with the spreads that came on screen. |
+| `supply(request, breaks, wide, marks, facing)` | Takes the offsets at which pages start, a `Picture { start, end }` for each double-width picture, and any marks and facing ranges. The last three may be left out. It returns `:stale`, or `:accepted(shown, refused)` with the spreads that came on screen and the waiting turns that met a cover. |
 | `turn(:forward)`, `turn(:back)` | Returns `:moved`, `:queued`, `:taken_back` or `:at_edge`. `queue` has the turns that are waiting. |
 | `jump(place)` | Goes to a chapter and offset. Save `anchor`, and jump to it to reopen the book. |
 | `resize(layout)` | Forgets every measurement. Call it when the font, the window or the orientation changes, or to switch `chapters_open_trailing`. |
@@ -68,6 +68,8 @@ A turn is queued if it needs a chapter that isn't measured, or if other turns ar
 - there are at least as many chapters beyond the reader's, in their direction, as waiting turns. With fewer, one of them might be refused at a cover, and then the two turns wouldn't cancel.
 
 The screen stays as it is. If no turn is left waiting, the anchor goes to the spread's first character.
+
+A turn that waits may then meet a cover. The answer that takes it lists it in `refused`, in order, as `:forward` or `:back`. So to learn that a book is finished, look for `:forward` there, as well as for `:at_edge` from a turn forward. A turn that a jump drops is never refused or listed.
 
 ## Which side a page goes on
 With two columns, a chapter's pages pair up from its start. An answer can change that, as for a cover, a chapter that opens on the right, or a figure and its caption:

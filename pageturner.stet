@@ -17,7 +17,7 @@ import ./src/problem
 import ./src/progress
 import ./src/spread
 import ./src/turning {
-  count_forward, has_taken_turns, is_at_edge, is_next_spread, spread_at, starts_at, step,
+  Taken, count_forward, has_taken_turns, is_at_edge, is_next_spread, spread_at, starts_at, step,
   take_turns,
 }
 
@@ -527,7 +527,7 @@ pub fn Turner.request(self, index: Int) -> Request fails Problem {
 // has the double-width pictures, which may be in any order, and may repeat or overlap. A break
 // inside one is refused. `marks` say which side pages go on, and `facing` which pages share a
 // spread. Those may be in any order too. A second answer to a request replaces the first. Queued
-// turns are then taken, as far as they can be.
+// turns are then taken, as far as they can be, and any that meet a cover are listed.
 pub fn Turner.supply(
   edit self,
   request: Request,
@@ -678,7 +678,8 @@ pub fn Turner.supply(
     places.push(@anchor)
   }
 
-  reached = take_turns(@chapters, edit @anchor, edit @queue, edit @forward_count, @layout.columns)
+  Taken { reached, refused } =
+    take_turns(@chapters, edit @anchor, edit @queue, edit @forward_count, @layout.columns)
   proof turning.walks_through_neighbors(
     @chapters,
     old @anchor,
@@ -697,7 +698,7 @@ pub fn Turner.supply(
   }
 
   places.append(reached)
-  :accepted(places.map(place => @measured_spread(place)), [])
+  :accepted(places.map(place => @measured_spread(place)), refused)
 }
 
 pub spec fn Turner.is_current(self, request: Request) -> Bool {

@@ -59,51 +59,60 @@ pub fn step(chapters: [Chapter], from: Place, turn: Turn, columns: Columns) -> S
   :to(Place { chapter: index, offset: entered.spread_start(entry, columns) })
 }
 
-// Takes turns from the front of the queue until one has to wait, and returns the places that they
-// led to. The turns can't be netted off, since one that meets the edge of the book does nothing.
+// What became of some turns: the places that they led to, and the turns that met a cover.
+pub data Taken { reached: List<Place>, refused: List<Turn> }
+
+// Takes turns from the front of the queue until one has to wait. The turns can't be netted off,
+// since one that meets the edge of the book does nothing.
 pub fn take_turns(
   chapters: [Chapter],
   edit anchor: Place,
   edit queue: List<Turn>,
   edit forward_count: Int,
   columns: Columns,
-) -> List<Place> {
+) -> Taken {
   proved require is_in_book(chapters, anchor) and forward_count == count_forward(queue)
 
   claim is_in_book(chapters, anchor) and forward_count == count_forward(queue)
   claim has_taken_turns(chapters, old anchor, old queue, anchor, queue, columns)
-  claim result
+  claim result.reached
     == places_reached(chapters, old anchor, (old queue)[..old queue.size - queue.size], columns)
-  claim anchor == (result.last() else old anchor)
-  claim if chapters[old anchor.chapter].pagination is none { result.size == 0 }
+  claim result.refused
+    == turns_refused(chapters, old anchor, (old queue)[..old queue.size - queue.size], columns)
+  claim anchor == (result.reached.last() else old anchor)
+  claim if chapters[old anchor.chapter].pagination is none { result.reached.size == 0 }
   claim if queue.size > 0 { step(chapters, anchor, queue[0], columns) is :needs(_) }
   claim if (old queue).size == 0
       or step(chapters, old anchor, (old queue)[0], columns) is :needs(_) {
-    result.size == 0 and queue == old queue
+    result.reached.size == 0 and queue == old queue
   }
 
-  claim if result.first() is some(place) {
+  claim if result.reached.first() is some(place) {
     step(chapters, old anchor, :forward, columns) == :to(place)
       or step(chapters, old anchor, :back, columns) == :to(place)
   }
 
-  claim if are_forward(old queue) { is_forward_walk(chapters, old anchor, result, columns) }
-  claim every place in result { is_spread_start(chapters, place, columns) }
+  claim if are_forward(old queue) {
+    is_forward_walk(chapters, old anchor, result.reached, columns)
+  }
 
-  var visited = List<Place>(), taken = 0
+  claim every place in result.reached { is_spread_start(chapters, place, columns) }
+
+  var reached = List<Place>(), refused = List<Turn>(), taken = 0
   while taken < queue.size {
     invariant after_turns(chapters, old anchor, queue[..taken], columns) == anchor
     invariant forward_count == count_forward(queue[taken..])
 
     // The places so far are those that the turns so far led to.
-    invariant visited == places_reached(chapters, old anchor, queue[..taken], columns)
+    invariant reached == places_reached(chapters, old anchor, queue[..taken], columns)
+    invariant refused == turns_refused(chapters, old anchor, queue[..taken], columns)
 
     match step(chapters, anchor, queue[taken], columns) {
       :to(place) => {
         anchor = place
-        visited.push(place)
+        reached.push(place)
       }
-      :edge => {}
+      :edge => refused.push(queue[taken])
       :needs(_) => break
     }
 
@@ -112,7 +121,7 @@ pub fn take_turns(
   }
 
   queue.remove_range(0, taken)
-  visited
+  Taken { reached, refused }
 }
 
 // Whether the turns that have gone from the front of a queue lead from one place to the other.
