@@ -217,6 +217,11 @@ pub spec fn Turner.destination(self, fuller: Turner) -> Place? {
   turning.after_turns(fuller.chapters, @anchor, @queue, @layout.columns)
 }
 
+// Which of the queued turns would meet a cover with another Turner's measurements.
+pub spec fn Turner.refusals(self, fuller: Turner) -> [Turn] {
+  turning.turns_refused(fuller.chapters, @anchor, @queue, @layout.columns)
+}
+
 // Says how far through the book the reader is. It always has an answer, however little is measured.
 // Unmeasured chapters are estimated from the measured ones, apart from any that's short, which
 // means less than a quarter of the mean chapter length.
@@ -397,9 +402,28 @@ pub fn Turner.turn(edit self, turn: Turn) -> ignorable Turned {
   claim (result == :at_edge)
     == (old @queue.size == 0 and before is some(shown) and is_at_edge(@chapters, shown, turn))
 
-  claim (result == :taken_back) == (old self).undoes_waiting_turn(turn)
+  claim (result == :taken_back)
+    == (before is not none
+      and old @queue.size > 0
+      and turning.can_undo(@chapters, old @anchor, old @queue, turn))
+
   claim (result is :queued | :taken_back)
     == (old @queue.size > 0 or (old self).needed_for(turn) is not none)
+
+  // Taking a turn back changes neither where the turns lead nor which are refused.
+  claim every fuller: Turner {
+    if result == :taken_back
+        and @agrees_with(fuller)
+        and turning.are_all_measured(fuller.chapters) {
+      all = old @queue + [turn]
+      @destination(fuller)
+          == turning.after_turns(fuller.chapters, old @anchor, all, @layout.columns)
+        and @refusals(fuller)
+          == turning.turns_refused(fuller.chapters, old @anchor, all, @layout.columns)
+    }
+  } by {
+    turning.turns_can_be_taken_back(fuller.chapters, old @anchor, old @queue, turn, @layout.columns)
+  }
 
   proof turning.turns_to_the_neighbor(@chapters, @anchor, turn, @layout.columns, @direction)
   if @queue.is_empty() {
@@ -442,17 +466,6 @@ spec fn Turner.has_only_moved(self, earlier: Turner) -> Bool {
     queue: @queue,
     forward_count: @forward_count,
   })
-}
-
-// Whether the reader's spread is on screen, the waiting turns all go against this one, and there's
-// a chapter for each of them to go into.
-spec fn Turner.undoes_waiting_turn(self, turn: Turn) -> Bool {
-  @spread() is not none and @queue.size > 0 and every at, waiting in @queue {
-    waiting != turn and match waiting {
-      :forward => @anchor.chapter + at + 1 < @chapters.size
-      :back => @anchor.chapter - at - 1 >= 0
-    }
-  }
 }
 
 // The chapter that a turn can't be taken without: the reader's own if that isn't measured, or else
