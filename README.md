@@ -150,9 +150,11 @@ The **anchor** is the character that marks the reader's place. A name in bracket
 
 **Turns**
 - Turning forward from the start hands you every page exactly once, in order, however the turns are interleaved with answers and direction changes (`read_while_measuring`). If you give a valid answer whenever the reader waits, they reach the last page (`read_through`).
-- A turn in either direction goes to the neighboring spread, puts the anchor on its first character, and is refused only at the book's start or end.
-- Queued turns are taken in order. The oldest waits only for the reader's own chapter or the one that it leads into. Only a jump drops them. The reader ends up where the same turns lead in a book that had those pages from the start (`turn_in_both`).
-- `supply` returns the reader's own spread if that's new or changed, and then one for each queued turn that moved. The last is the one on screen, and if there are none, the screen is as it was. Repeating a chapter's latest answer changes nothing, and returns no spread.
+- A turn that moves, in either direction, goes to the neighboring spread and puts the anchor on its first character. A turn is refused only at the book's start or end.
+- A turn takes back the newest waiting one on just the three conditions above. The screen stays as it is, and so does the anchor, unless no turn is left waiting. Then it goes to the spread's first character.
+- Queued turns are taken in order. The oldest waits only for the reader's own chapter or the one that it leads into. Unless it's taken back, only a jump drops one. The reader ends up where the same turns, including those taken back, lead in a book that had those pages from the start (`turn_in_both`).
+- Every turn that's refused at a cover is reported exactly once: as `:at_edge`, or if it waited, by the answer that takes it. Once no turn is waiting, the reports are those of a book that had its pages from the start, in the same order (`turn_in_both`).
+- `supply` returns the reader's own spread if that's new or changed, and then one for each queued turn that moved. The last is the one on screen, and if there are none, the screen is as it was. Repeating a chapter's latest answer changes nothing, and returns no spread or refused turn.
 - The next request is for the chapter that the reader is waiting for, or else the nearest unmeasured one, and the later of two that are equally near.
 
 **What's drawn,** whether it comes from `spread` or from `supply`
@@ -174,7 +176,7 @@ No length or offset causes an overflow or an index out of range.
 
 ## Where the proofs stop
 - "Every page exactly once" is about a reading with no jump, turn back, size change or edit. It counts every spread that `supply` returns, so if you draw only the last, the reader misses the others.
-- That queued turns end where they would have in a measured book is proved when only turns and answers happen meanwhile. After a size change or an edit, they're proved to be kept, and they turn the new pages.
+- That queued turns end where they would have in a measured book, and that the same ones are refused, is proved when only turns and answers happen meanwhile. After a size change or an edit, they're proved to be kept, and they turn the new pages, or are reported if they meet a cover.
 - Neither of those two rules covers a second answer that gives a chapter different pages, or puts them on different sides. For "every page exactly once", that only matters in the chapter on screen.
 - The package never sees the text, so it trusts your measurements and edits. Only the pictures that you list are kept whole.
 - It also trusts you to hand each request back unaltered, and to give each opening a number of its own.
@@ -184,6 +186,6 @@ No length or offset causes an overflow or an index out of range.
 - That marks, facing ranges and `chapters_open_trailing` leave the estimates alone.
 - Which `Problem` a refused call fails with, which offset it gives, and the fraction read.
 
-tests/model.tests compares generated mixes of calls, new openings, late answers, layouts, marks and facing ranges with a plain model, and tests/estimates.tests compares the estimates with another. Both also compare the anchor, `is_waiting` and the next request after every call. tests/pictures.tests draws breaks and pictures that may clash, and tests/sides.tests has examples of marks, facing ranges and chapters that open on the right, and draws marks that may clash. proved.tests runs the laws on turns, pictures, sides and outdated pages with small books. test/large_book.stet reads a million pages in 10,000 chapters, test/many_pictures.stet a million pictures in one, and test/many_marks.stet a million marks and a million facing ranges. test/import.sh adds the package to a new project, runs the first example above, and proves a program that makes every call.
+tests/model.tests compares generated mixes of calls, new openings, late answers, layouts, marks and facing ranges with a plain model, and turns that wait with those in a measured book. tests/estimates.tests compares the estimates with another. Both also compare the anchor, `is_waiting` and the next request after every call. tests/pictures.tests draws breaks and pictures that may clash, and tests/sides.tests has examples of marks, facing ranges and chapters that open on the right, and draws marks that may clash. proved.tests runs the laws on turns, pictures, sides and outdated pages with small books. test/large_book.stet reads a million pages in 10,000 chapters, test/many_pictures.stet a million pictures in one, and test/many_marks.stet a million marks and a million facing ranges. test/many_turns.stet takes back two million turns. test/import.sh adds the package to a new project, runs the first example above, and proves a program that makes every call.
 
 Two things are checked at run time: that a `page_length_guess` is at least 1, and that a chapter's count of revisions fits in an Int.

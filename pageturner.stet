@@ -571,6 +571,23 @@ pub fn Turner.supply(
     )
   }
 
+  // Nor does it change which of them meet a cover. Those that it doesn't list are still to come.
+  claim every fuller: Turner {
+    if succeeds and result is :accepted(_, refused) and @agrees_with(fuller) {
+      refused + @refusals(fuller) == (old self).refusals(fuller)
+    }
+  } by {
+    turning.turns_can_wait(
+      @chapters,
+      fuller.chapters,
+      old @anchor,
+      old @queue,
+      @anchor,
+      @queue,
+      @layout.columns,
+    )
+  }
+
   claim if fails or not is_current { identical(self, old self) }
   claim succeeds
     == if is_current {

@@ -174,16 +174,21 @@ pub type Browsing = turn(Turn) | supply(Request, Answer)
 
 // Two readers make the same turns, in either direction. One has the whole book measured, and the
 // other's answers come at any time. It returns whether those always gave the same pages. If so,
-// once no turn is left waiting, both readers are on the same character.
+// once no turn is left waiting, both readers are on the same character, and have been told of the
+// same turns that met a cover, in the same order. Those are added to `told` and `measured_told`.
 pub fn turn_in_both(
   edit book: Turner,
   edit measured: Turner,
   events: [Browsing],
+  edit told: List<Turn>,
+  edit measured_told: List<Turn>,
 ) -> ProofOnly<Bool> {
   require book.anchor == measured.anchor and book.queue.is_empty()
-  require measured.next_request() is none
+  require measured.next_request() is none and told == measured_told
 
-  claim if result and book.queue.is_empty() { book.anchor == measured.anchor }
+  claim if result and book.queue.is_empty() {
+    book.anchor == measured.anchor and told == measured_told
+  }
 
   spec var has_agreed = book.agrees_with(measured)
   for event in events {
@@ -192,12 +197,17 @@ pub fn turn_in_both(
       book.agrees_with(measured) and book.destination(measured) == measured.anchor
     }
 
+    invariant if has_agreed { told + book.refusals(measured) == measured_told }
+
     match event {
       :turn(turn) => {
-        book.turn(turn)
-        measured.turn(turn)
+        if book.turn(turn) == :at_edge { told.push(turn) }
+        if measured.turn(turn) == :at_edge { measured_told.push(turn) }
       }
-      :supply(request, answer) => _ = answer.give(edit book, request) catch _ { continue }
+      :supply(request, answer) => {
+        supplied = answer.give(edit book, request) catch _ { continue }
+        if supplied is :accepted(_, refused) { told.append(refused) }
+      }
     }
 
     spec has_agreed = has_agreed and book.agrees_with(measured)

@@ -42,8 +42,10 @@ test "a reader who waited ends up beside one who didn't" {
     :turn(:back),
     :supply(book.request(1), Answer { breaks: [10] }),
   ]
-  _ = turn_in_both(edit book, edit measured, events)
+  var told = List<Turn>(), measured_told = List<Turn>()
+  _ = turn_in_both(edit book, edit measured, events, edit told, edit measured_told)
   expect book.anchor == Place { chapter: 0, offset: 10 } and measured.anchor == book.anchor
+  expect told == [:back] and measured_told == told
 }
 
 test "a picture is watched through turns, jumps and direction changes, until it's measured again" {

@@ -355,7 +355,12 @@ pub proof fn turns_can_wait(
   require has_taken_turns(chapters, from, queue, to, rest, columns)
     and is_measured_further(chapters, later)
 
+  spec refused = turns_refused(chapters, from, queue[..queue.size - rest.size], columns)
+
   claim after_turns(later, to, rest, columns) == after_turns(later, from, queue, columns)
+  claim refused + turns_refused(later, to, rest, columns)
+    == turns_refused(later, from, queue, columns)
+
   decreases queue.size
 
   turn = queue.last() else return
