@@ -56,7 +56,7 @@ demo/main.stet is a fuller reader, with word wrapping, a cover, facing pages and
 - A picture's `end` is the first offset after it, as a page's is. It has to lie within its chapter, and an empty chapter counts as one offset. Pictures may come in any order, and may repeat or overlap.
 - A break may be at a picture's start or end. An answer with one between them fails with `:break_in_picture(offset)`, and you can answer the request again.
 - If an edit removes the anchor's character, as when you report a reload as replacing the whole chapter, the anchor keeps its offset. But it goes no further than the first character after the inserted text, or the chapter's last character, so a plain deletion leaves it at the gap. **This is a guess,** since nothing says where the character went. If you know just what changed, report only that. Report a replacement as one edit, and not as a deletion and then an insertion.
-- Measuring may take as long as it likes, and answers may come in any order. `next_request` gives the same request until it's answered, and answering it twice does no harm.
+- Measuring may take as long as it likes, and answers may come in any order. `next_request` doesn't move on just because you've called it, so it may give a request that you're still working on. Answering one twice does no harm.
 - Give a book a new number each time that you open or reopen it, as from a counter. An answer to a request with another number is `:stale`, and is never refused. **Two openings with the same number can't be told apart,** and nor can two copies of one Turner, so each may accept the other's answers.
 - Bad input fails with a `Problem`, and changes nothing. The exception is a `page_length_guess` below 1, which panics where you build the `Layout`. If you work it out from the window's size, pass `max(guess, 1)`.
 - A turn takes time in the logarithm of its chapter's page count. `progress`, `place_at`, `next_request`, `resize` and edits may look at every chapter.
@@ -70,6 +70,10 @@ A turn is queued if it needs a chapter that isn't measured, or if other turns ar
 The screen stays as it is. If no turn is left waiting, the anchor goes to the spread's first character.
 
 A turn that waits may then meet a cover. The answer that takes it lists it in `refused`, in order, as `:forward` or `:back`. So to learn that a book is finished, look for `:forward` there, as well as for `:at_edge` from a turn forward. A turn that a jump drops is never refused or listed.
+
+**A chapter that can't be measured** goes on being requested, ahead of farther ones, and a turn into it goes on waiting. There are two ways out:
+- Give an answer with no breaks, as in `book.supply(request, [])`. That makes the chapter one page, where you can show an error, and the requests move on. You can replace that answer later.
+- Jump to the anchor, as in `book.jump(book.anchor)`. That drops the waiting turns and keeps the reader's place. The chapter is still requested.
 
 ## Which side a page goes on
 With two columns, a chapter's pages pair up from its start. An answer can change that, as for a cover, a chapter that opens on the right, or a figure and its caption:

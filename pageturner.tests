@@ -365,6 +365,23 @@ test "the chapter that a turn is waiting for is asked for first" {
   expect book.is_waiting() and book.next_request()?.chapter == 0
 }
 
+test "a chapter whose answer is refused is asked for until an answer makes it one page" {
+  var book = at_end_of_first([30, 30, 30, 30])
+  request = book.request(1)
+  expect book.supply(request, [40]) fails :outside_chapter(40)
+  expect book.next_request() == request
+  expect book.supply(request, []) == :accepted([], []) and book.next_request()?.chapter == 2
+  expect book.turn(:forward) == :moved and book.screen() == "1:0-30"
+}
+
+test "a jump to the anchor drops the waiting turns, and keeps the place" {
+  var book = at_end_of_first([30, 30])
+  for turn in [Turn.forward, :forward, :back] { expect book.turn(turn) == :queued }
+  book.jump(book.anchor)
+  expect not book.is_waiting() and book.anchor == at(0, 25) and book.screen() == "0:20-30"
+  expect book.next_request()?.chapter == 1
+}
+
 fn Turner.page_numbers(self) -> Text {
   now = @progress()
   "{now.first_page}-{now.last_page} of {if now.is_exact { "" } else { "about " }}{now.page_count}"
