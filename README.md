@@ -52,7 +52,7 @@ demo/main.stet is a fuller reader, with word wrapping, a cover, facing pages and
 | `progress()` | Returns the position by content, and page numbers that are estimates until `is_exact`. |
 | `place_at(position)` | Turns a slider's position, from 0 to `progress().length`, into a place to jump to. It's none for any other position. |
 
-- Offsets may be bytes, characters or any other unit. Give each picture at least one offset, since two pages can't start at the same one.
+- Offsets may be bytes, characters or any other unit. Give each picture at least one offset, since two pages can't start at the same one. Give a full-page picture about as many as a page of text, or the progress can be far off (see "How pages are estimated").
 - A picture's `end` is the first offset after it, as a page's is. It has to lie within its chapter, and an empty chapter counts as one offset. Pictures may come in any order, and may repeat or overlap.
 - A break may be at a picture's start or end. An answer with one between them fails with `:break_in_picture(offset)`, and you can answer the request again.
 - If an edit removes the anchor's character, as when you report a reload as replacing the whole chapter, the anchor keeps its offset. But it goes no further than the first character after the inserted text, or the chapter's last character, so a plain deletion leaves it at the gap. **This is a guess,** since nothing says where the character went. If you know just what changed, report only that. Report a replacement as one edit, and not as a deletion and then an insertion.
@@ -141,6 +141,8 @@ A measured chapter counts its true pages. The rest are estimated from the mean l
 A chapter is **short** if its length is less than a quarter of the book's mean chapter length. The mean is `progress().length` divided by the number of chapters, with no rounding, and exactly a quarter isn't short. Today's lengths decide, so an edit to any chapter can change which are short.
 
 So a few pictures or title pages at the front don't set the estimate for a novel. But a long chapter that's unlike the rest can still mislead it. So can chapters whose text is nearly all on their last page, such as a picture followed by a poem.
+
+**Pictures with one offset each count for almost nothing beside text,** both in the estimate and in the fraction read, which go by offsets. Take a comic with twenty chapters of 24 such pictures, and then an afterword of 30,000 characters. Once its first chapter is measured, its 500 pages are estimated at 63. Page 480 is under 2% read, however much is measured. So give a full-page picture about as many offsets as a page of text. With 1,500 each, that comic is estimated at 500 pages, and page 480 is about 96% read.
 
 ## What's proved
 The **anchor** is the character that marks the reader's place. A name in brackets is that rule's proof in proved.stet, and the other proofs are beside the code. The rules all hold whatever marks and facing ranges the answers give, and with `chapters_open_trailing` on or off.

@@ -427,6 +427,17 @@ test "a comic's chapters are learned from, since none is short beside the others
   expect count_after_first(List.filled(8, 24), List.filled_by(24, offset => offset)) == 192
 }
 
+test "a comic with an afterword shows its progress only if a picture is as long as a page of text" {
+  (picture_length, numbers, position, length) =
+    each((1, "43-43 of about 63", 479, 30_480), (1500, "480-480 of about 500", 718_500, 750_000))
+
+  var book = Turner(List.filled(20, 24 * picture_length) + [30_000], opening: 1)
+  book.measure(0, picture_length)
+  book.jump(at(19, 23 * picture_length))
+  expect book.page_numbers() == numbers
+  expect book.progress().position == position and book.progress().length == length
+}
+
 test "exactly a quarter of the mean isn't short, and an edit elsewhere can change that" {
   var book = Turner([100, 700], opening: 1)
   book.supply(book.request(0), [10])
