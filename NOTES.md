@@ -1,8 +1,5 @@
 # Notes
 
-## Open questions
-- Should `chapters_open_trailing` overrule what a book says about a chapter's first page? The ticket puts every first page on the trailing side, but doesn't mention marks, facing ranges or a double-width first page, and rules 3 and 9 already place those. So for now the setting gives way to them, as rule 11 says.
-
 ## Rules that must always hold
 1. However often I change the type size or rotate the screen, the same character stays on screen until I turn or jump.
 2. Turning forward through the book shows me every page exactly once, in order.
