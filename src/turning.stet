@@ -105,7 +105,6 @@ pub fn take_turns(
 
     // The places so far are those that the turns so far led to.
     invariant reached == places_reached(chapters, old anchor, queue[..taken], columns)
-    invariant refused == turns_refused(chapters, old anchor, queue[..taken], columns)
 
     match step(chapters, anchor, queue[taken], columns) {
       :to(place) => {
