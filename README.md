@@ -69,7 +69,7 @@ A turn is queued if it needs a chapter that isn't measured, or if other turns ar
 
 The screen stays as it is. If no turn is left waiting, the anchor goes to the spread's first character.
 
-A turn that waits may then meet a cover. The answer that takes it lists it in `refused`, in order, as `:forward` or `:back`. So to learn that a book is finished, look for `:forward` there, as well as for `:at_edge` from a turn forward. A turn that a jump drops is never refused or listed.
+A waiting turn may meet a cover when an answer lets it go on. That answer lists it in `refused`, in order, as `:forward` or `:back`. So to learn that a book is finished, look for `:forward` there, as well as for `:at_edge` from a turn forward. A turn that a jump drops is never refused or listed.
 
 **A chapter that can't be measured** goes on being requested, ahead of farther ones, and a turn into it goes on waiting. There are two ways out:
 - Give an answer with no breaks, as in `book.supply(request, [])`. That makes the chapter one page, where you can show an error, and the requests move on. You can replace that answer later.
@@ -192,6 +192,6 @@ No length or offset causes an overflow or an index out of range.
 - That marks, facing ranges and `chapters_open_trailing` leave the estimates alone.
 - Which `Problem` a refused call fails with, which offset it gives, and the fraction read.
 
-tests/model.tests compares generated mixes of calls, new openings, late answers, layouts, marks and facing ranges with a plain model, and turns that wait with those in a measured book. tests/estimates.tests compares the estimates with another. Both also compare the anchor, `is_waiting` and the next request after every call. tests/pictures.tests draws breaks and pictures that may clash, and tests/sides.tests has examples of marks, facing ranges and chapters that open on the right, and draws marks that may clash. proved.tests runs the laws on turns, pictures, sides and outdated pages with small books. test/large_book.stet reads a million pages in 10,000 chapters, test/many_pictures.stet a million pictures in one, and test/many_marks.stet a million marks and a million facing ranges. test/many_turns.stet takes back two million turns. test/import.sh adds the package to a new project, runs the first example above, and proves a program that makes every call.
+tests/model.tests compares generated mixes of calls, new openings, late answers, layouts, marks and facing ranges with a plain model, and turns that wait with those in a measured book. tests/estimates.tests compares the estimates with another model. Both also compare the anchor, `is_waiting` and the next request after every call. tests/pictures.tests draws breaks and pictures that may clash, and tests/sides.tests has examples of marks, facing ranges and chapters that open on the right, and draws marks that may clash. proved.tests runs the laws on turns, pictures, sides and outdated pages with small books. test/large_book.stet reads a million pages in 10,000 chapters, test/many_pictures.stet a million pictures in one, and test/many_marks.stet a million marks and a million facing ranges. test/many_turns.stet takes back two million turns. test/import.sh adds the package to a new project, runs the first example above, and proves a program that makes every call.
 
 Two things are checked at run time: that a `page_length_guess` is at least 1, and that a chapter's count of revisions fits in an Int.
