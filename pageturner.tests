@@ -187,6 +187,33 @@ test "an outdated answer with a break inside a picture is ignored, and not refus
   expect book.supply(late, [15], [picture(10, 20)]) == :stale
 }
 
+// Answers for a chapter of 30, and returns the words of the problem if there is one.
+fn verdict(breaks: [Int], wide: [Picture], marks: [Mark], facing: [FacingRange]) -> Text {
+  var book = Turner([30], opening: 1)
+  supplied = book.supply(book.request(0), breaks, wide, marks, facing) catch fault {
+    return "{fault}"
+  }
+
+  if supplied is :accepted(_, _) { "accepted" } else { "stale" }
+}
+
+test "an answer's faults are reported one at a time, and a break inside a picture comes last" {
+  wide = [picture(5, 15), picture(25, 25)]
+  marks = [Mark { offset: 3, placement: :leading }, Mark { offset: 3, placement: :trailing }]
+  facing = [FacingRange { start: 7, end: 7 }]
+  expect verdict([20, 10], wide, marks, facing)
+    == "the page break at 10 isn't after the one before it"
+  expect verdict([10, 20], wide, marks, facing)
+    == "the picture at 25 has to take up at least one offset"
+  expect verdict([10, 20], wide[..1], marks, facing)
+    == "offset 3 is marked with two different placements"
+  expect verdict([10, 20], wide[..1], [], facing)
+    == "the facing range at 7 has to have at least one offset"
+  expect verdict([10, 20], wide[..1], [], [])
+    == "the page break at 10 is inside a double-width picture"
+  expect verdict([10, 20], [], [], []) == "accepted"
+}
+
 test "changing direction swaps the sides, with nothing to measure" {
   var book = Turner([20], opening: 1, two_up)
   book.measure(0, 10)
@@ -265,6 +292,16 @@ test "an answer lists the turns that met either cover, in order" {
     and refused == [:back, :forward, :forward, :back]
 }
 
+test "each answer lists only the refused turns that it took" {
+  var book = Turner([20, 10], opening: 1)
+  for turn in [Turn.back, :forward, :forward, :forward] { expect book.turn(turn) == :queued }
+  expect book.measure(0, 10)
+    == :accepted([:single(page(0, 0, 10)), :single(page(1, 10, 20))], [:back])
+  expect book.queue == [:forward, :forward]
+  expect book.measure(1, 10)
+    == :accepted([:single(Page { chapter: 1, index: 0, start: 0, end: 10 })], [:forward])
+}
+
 test "a turn can't overtake one that's waiting" {
   var book = Turner([20, 10], opening: 1)
   book.measure(0, 10)
@@ -321,6 +358,48 @@ test "no turn is taken back with nothing on screen, or while the waiting ones go
   for turn in [Turn.forward, :back, :forward] { expect book.turn(turn) == :queued }
   expect shown_by(book.measure(0, 10)) == ["0:20-30"]
   expect book.turn(each(Turn.all)) == :queued
+}
+
+test "taking a turn back goes to the first of two pages, when reading right to left" {
+  var book = Turner([40, 40], opening: 1, two_up, :right_to_left)
+  book.measure(0, 10)
+  book.jump(at(0, 35))
+  last = Spread.pair(page(3, 30, 40), page(2, 20, 30))
+  expect book.spread() == last
+  expect book.turn(:forward) == :queued
+  expect book.turn(:back) == :taken_back and book.spread() == last and book.anchor == at(0, 20)
+  expect book.turn(:back) == :moved and book.spread() == :pair(page(1, 10, 20), page(0, 0, 10))
+}
+
+test "a turn can be taken back once an answer has taken those that went the other way" {
+  var book = Turner([10, 10, 10], opening: 1)
+  for turn in [Turn.back, :forward, :forward] { expect book.turn(turn) == :queued }
+  expect book.measure(0, 10) == :accepted([:single(page(0, 0, 10))], [:back])
+  expect book.turn(:back) == :taken_back and book.queue == [:forward]
+  expect shown_by(book.measure(1, 10)) == ["1:0-10"] and book.queue.is_empty()
+}
+
+test "the turns that a jump dropped don't stop a later one from being taken back" {
+  var book = Turner([10, 10, 10], opening: 1)
+  book.measure(1, 10)
+  book.jump(at(1, 5))
+  for _ in 0..2 { expect book.turn(:forward) == :queued }
+  book.jump(book.anchor)
+  expect book.queue.is_empty()
+  expect book.turn(:back) == :queued
+  expect book.turn(:forward) == :taken_back
+  expect not book.is_waiting() and book.anchor == at(1, 0)
+}
+
+test "no turn is taken back after an edit has cleared the screen" {
+  var book = at_end_of_first([30, 30])
+  expect book.turn(:forward) == :queued
+  book.edit_chapter(0, Edit { start: 0, end: 30, inserted: 40 })
+  expect book.anchor == at(0, 25)
+  expect book.turn(:back) == :queued
+  supplied = book.measure(0, 10)
+  expect shown_by(supplied) == ["0:20-30", "0:30-40", "0:20-30"] and book.anchor == at(0, 20)
+  expect supplied is :accepted(_, refused) and refused.is_empty()
 }
 
 test "a queued turn outlasts a size change, but not a jump" {
