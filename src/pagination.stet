@@ -49,9 +49,14 @@ pub fn Pagination.new(
   }
 
   check_breaks(length, breaks)
-  for picture in wide { check_picture(length, picture) }
+  for picture in wide {
+    check_range(length, picture.start, picture.end, :empty_picture(picture.start))
+  }
+
   check_marks(length, marks)
-  for range in facing { check_facing_range(length, range) }
+  for range in facing {
+    check_range(length, range.start, range.end, :empty_facing_range(range.start))
+  }
 
   starts: List<Int> = [0] + breaks.filter(offset => 0 < offset < length)
   check_whole(starts, wide)
@@ -70,9 +75,9 @@ pub spec fn is_valid_measurement(
   facing: [FacingRange],
 ) -> Bool {
   are_valid_breaks(length, breaks)
-    and (every picture in wide { picture.fits(length) })
+    and (every picture in wide { is_valid_range(length, picture.start, picture.end) })
     and are_valid_marks(length, marks)
-    and (every range in facing { range.fits(length) })
+    and (every range in facing { is_valid_range(length, range.start, range.end) })
     and every picture in wide { picture.is_whole(breaks) }
 }
 
@@ -123,32 +128,22 @@ fn check_breaks(length: Int, breaks: [Int]) fails Problem {
   }
 }
 
-spec fn Picture.fits(self, length: Int) -> Bool { 0 <= @start < @end <= extent(length) }
-
-spec fn Picture.is_whole(self, breaks: [Int]) -> Bool {
-  every offset in breaks { not (@start < offset < @end) }
+// Whether a picture or a facing range has at least one offset, and lies within its chapter.
+spec fn is_valid_range(length: Int, start: Int, end: Int) -> Bool {
+  0 <= start < end <= extent(length)
 }
 
-fn check_picture(length: Int, picture: Picture) fails Problem {
-  claim succeeds == picture.fits(length)
+fn check_range(length: Int, start: Int, end: Int, if_empty: Problem) fails Problem {
+  claim succeeds == is_valid_range(length, start, end)
 
-  check_ends(length, picture.start, picture.end)
-  if picture.end == picture.start { fail :empty_picture(picture.start) }
-}
-
-spec fn FacingRange.fits(self, length: Int) -> Bool { 0 <= @start < @end <= extent(length) }
-
-fn check_facing_range(length: Int, range: FacingRange) fails Problem {
-  claim succeeds == range.fits(length)
-
-  check_ends(length, range.start, range.end)
-  if range.end == range.start { fail :empty_facing_range(range.start) }
-}
-
-fn check_ends(length: Int, start: Int, end: Int) fails Problem {
   if not (0 <= start < extent(length)) { fail :outside_chapter(start) }
   if end > extent(length) { fail :outside_chapter(end) }
   if end < start { fail :reversed_range }
+  if end == start { fail if_empty }
+}
+
+spec fn Picture.is_whole(self, breaks: [Int]) -> Bool {
+  every offset in breaks { not (@start < offset < @end) }
 }
 
 spec fn are_valid_marks(length: Int, marks: [Mark]) -> Bool {
