@@ -9,9 +9,11 @@ pub module
 // Offsets and lengths come from the book, so no value of theirs may crash the reader.
 must only panic explicitly
 
+import ./src/answers { is_valid_measurement }
 import ./src/chapter { Chapter, extent_before, is_in_book, nearest_unmeasured, total_extent }
 import ./src/editing
-import ./src/pagination { Pagination, extent, is_valid_measurement }
+import ./src/offsets { extent }
+import ./src/pagination { Pagination }
 import ./src/pairing
 import ./src/problem
 import ./src/progress
@@ -24,10 +26,10 @@ import ./src/turning {
 pub type Columns = pagination.Columns
 pub type Direction = spread.Direction
 pub type Edit = editing.Edit
-pub type FacingRange = pagination.FacingRange
-pub type Mark = pagination.Mark
+pub type FacingRange = answers.FacingRange
+pub type Mark = answers.Mark
 pub type Page = spread.Page
-pub type Picture = pagination.Picture
+pub type Picture = answers.Picture
 pub type Place = chapter.Place
 pub type Placement = pairing.Placement
 pub type Problem = problem.Problem

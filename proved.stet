@@ -5,9 +5,11 @@ import ./pageturner {
   Direction, Edit, FacingRange, Layout, Mark, Page, Picture, Place, Request, Spread, Supplied, Turn,
   Turned, Turner, has_character,
 }
-import ./src/pagination { are_consistent, holds, wishes_of }
+import ./src/answers { are_consistent }
+import ./src/offsets { holds }
 import ./src/pairing { Wish, half_of, is_kept }
 import ./src/spread { leading_page, trailing_page }
+import ./src/wishes { wishes_of }
 
 const first_character = Place { chapter: 0, offset: 0 }
 

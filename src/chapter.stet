@@ -1,6 +1,7 @@
 // What's known about a chapter, and places in a list of chapters.
 
-import ./pagination { Pagination, extent }
+import ./offsets { extent }
+import ./pagination { Pagination }
 
 // A character of the book. Chapters and offsets both count from 0.
 pub data Place { chapter: Int, offset: Int }

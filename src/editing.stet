@@ -1,6 +1,6 @@
 // Changes to a chapter's text, and what they do to an offset.
 
-import ./pagination { extent }
+import ./offsets { extent }
 import ./problem { Problem }
 
 // The characters from start up to, but not including, end are replaced by `inserted` new ones.

@@ -1,3 +1,5 @@
+import ./answers { Picture }
+
 test "a break is the first character of its page" {
   pages = Pagination(25, [10, 20])
   expect [0, 9, 10, 19, 20, 24].map(offset => pages.page_at(offset)) == [0, 0, 1, 1, 2, 2]

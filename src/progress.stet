@@ -1,7 +1,8 @@
 // How far through the book a place is, by content and by pages.
 
 import ./chapter { Chapter, Place, extent_before, extents_add_up, is_in_book, total_extent }
-import ./pagination { Columns, Span, extent }
+import ./offsets { extent }
+import ./pagination { Columns, Span }
 
 pub data Progress {
   // How many offsets come before the anchor, and how many the book has. An empty chapter counts as

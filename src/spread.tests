@@ -1,4 +1,4 @@
-import ./pagination { Picture }
+import ./answers { Picture }
 
 fn page(index: Int) -> Page {
   Page { chapter: 7, index, start: index * 10, end: index * 10 + 10 }

@@ -1,4 +1,5 @@
-import ./pagination { Pagination, Picture }
+import ./answers { Picture }
+import ./pagination { Pagination }
 
 fn at(chapter: Int, offset: Int) -> Place { Place { chapter, offset } }
 
