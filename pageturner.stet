@@ -9,7 +9,7 @@ pub module
 // Offsets and lengths come from the book, so no value of theirs may crash the reader.
 must only panic explicitly
 
-import ./src/answers { is_valid_measurement }
+import ./src/answers { Answer, SpecAnswer }
 import ./src/chapter { Chapter, extent_before, is_in_book, nearest_unmeasured, total_extent }
 import ./src/editing
 import ./src/offsets { extent }
@@ -606,11 +606,7 @@ pub fn Turner.supply(
   }
 
   claim if succeeds { (result is :stale) == not is_current }
-  claim if succeeds and is_current {
-    length = (old @chapters)[index].length
-    @chapters[index].pagination is some(pages)
-      and pages.is_measured_as(length, breaks, wide, marks, facing, @layout.chapters_open_trailing)
-  }
+  claim if succeeds and is_current { @has_answer(index, breaks, wide, marks, facing) }
 
   claim if succeeds and is_current and not (old self).is_measured(index) {
     @unmeasured_count() == (old self).unmeasured_count() - 1
@@ -680,8 +676,8 @@ pub fn Turner.supply(
   if request.revision != @chapters[request.chapter].revision { return :stale }
 
   on_screen = @spread()
-  opens_trailing = @layout.chapters_open_trailing
-  pages = Pagination(@chapters[request.chapter].length, breaks, wide, marks, facing, opens_trailing)
+  answer = Answer { breaks, wide, marks, facing }
+  pages = Pagination(@chapters[request.chapter].length, answer, @layout.chapters_open_trailing)
   @chapters[request.chapter] = @chapters[request.chapter].measured(pages)
   proof progress.short_chapter_has_no_say(
     old @chapters,
@@ -700,7 +696,10 @@ pub fn Turner.supply(
     if (old @chapters)[index].pagination is some(earlier)
         and @chapters[index].pagination is some(later) {
       pagination.one_answer_has_one_pagination(
-        earlier, later, earlier.length, breaks, wide, marks, facing, opens_trailing,
+        earlier,
+        later,
+        answer.as_spec(),
+        @layout.chapters_open_trailing,
       )
     }
   }
@@ -754,7 +753,7 @@ pub spec fn Turner.is_valid_answer(
   facing: [FacingRange],
 ) -> Bool {
   0 <= index < @chapters.size
-    and is_valid_measurement(@chapters[index].length, breaks, wide, marks, facing)
+    and SpecAnswer { breaks, wide, marks, facing }.is_valid(@chapters[index].length)
 }
 
 // Whether a chapter's pages are those that an answer describes, in the present layout.
@@ -766,9 +765,11 @@ pub spec fn Turner.has_answer(
   marks: [Mark],
   facing: [FacingRange],
 ) -> Bool {
-  opens_trailing = @layout.chapters_open_trailing
   @chapters.get(index)?.pagination is some(pages)
-    and pages.is_measured_as(@chapters[index].length, breaks, wide, marks, facing, opens_trailing)
+    and pages.is_measured_as(
+      SpecAnswer { breaks, wide, marks, facing },
+      @layout.chapters_open_trailing,
+    )
 }
 
 spec fn Turner.are_spreads_at(self, spreads: [Spread], places: [Place]) -> Bool {

@@ -2,10 +2,10 @@
 // package's users can't import it.
 
 import ./pageturner {
-  Direction, Edit, FacingRange, Layout, Mark, Page, Picture, Place, Request, Spread, Supplied, Turn,
-  Turned, Turner, has_character,
+  Direction, Edit, Layout, Page, Picture, Place, Request, Spread, Supplied, Turn, Turned, Turner,
+  has_character,
 }
-import ./src/answers { are_consistent }
+import ./src/answers { Answer, are_consistent }
 import ./src/offsets { holds }
 import ./src/pairing { Wish, half_of, is_kept }
 import ./src/spread { leading_page, trailing_page }
@@ -13,23 +13,17 @@ import ./src/wishes { wishes_of }
 
 const first_character = Place { chapter: 0, offset: 0 }
 
-pub data Answer {
-  breaks: List<Int> = [],
-  wide: List<Picture> = [],
-  marks: List<Mark> = [],
-  facing: List<FacingRange> = [],
+// A caller passes an answer's lists one by one, so these three do too.
+fn give(edit book: Turner, request: Request, answer: Answer) -> Supplied {
+  book.supply(request, answer.breaks, answer.wide, answer.marks, answer.facing)
 }
 
-fn Answer.give(self, edit book: Turner, request: Request) -> Supplied {
-  book.supply(request, @breaks, @wide, @marks, @facing)
+spec fn is_valid(book: Turner, chapter: Int, answer: Answer) -> Bool {
+  book.is_valid_answer(chapter, answer.breaks, answer.wide, answer.marks, answer.facing)
 }
 
-spec fn Answer.is_valid(self, book: Turner, chapter: Int) -> Bool {
-  book.is_valid_answer(chapter, @breaks, @wide, @marks, @facing)
-}
-
-spec fn Answer.is_held(self, book: Turner, chapter: Int) -> Bool {
-  book.has_answer(chapter, @breaks, @wide, @marks, @facing)
+spec fn is_held(book: Turner, chapter: Int, answer: Answer) -> Bool {
+  book.has_answer(chapter, answer.breaks, answer.wide, answer.marks, answer.facing)
 }
 
 // Anything that happens while the reader only changes settings. An answer may be late or invalid.
@@ -51,7 +45,7 @@ pub fn reflow(edit book: Turner, changes: [Reflow]) {
     match change {
       :resize(layout) => book.resize(layout)
       :set_direction(direction) => book.set_direction(direction)
-      :supply(request, answer) => _ = answer.give(edit book, request) catch _ { continue }
+      :supply(request, answer) => _ = give(edit book, request, answer) catch _ { continue }
     }
   }
 }
@@ -113,7 +107,7 @@ pub fn read_through(edit book: Turner, events: [Reading], answers: [Answer]) -> 
 
 pub spec fn has_valid_answers(book: Turner, answers: [Answer]) -> Bool {
   answers.size == book.chapter_count()
-    and every index, answer in answers { answer.is_valid(book, index) }
+    and every index, answer in answers { is_valid(book, index, answer) }
 }
 
 spec fn has_read_to_screen(book: Turner, seen: [Page]) -> Bool {
@@ -153,11 +147,11 @@ fn supply_and_read(edit book: Turner, edit seen: List<Page>, request: Request, a
   proved require has_read_to_screen(book, seen) and not is_redraw(book, request)
 
   claim has_read_to_screen(book, seen)
-  claim if (old book).next_request() == request and answer.is_valid(old book, request.chapter) {
+  claim if (old book).next_request() == request and is_valid(old book, request.chapter, answer) {
     book.unmeasured_count() < (old book).unmeasured_count()
   }
 
-  supplied = answer.give(edit book, request) catch _ { return }
+  supplied = give(edit book, request, answer) catch _ { return }
   :accepted(spreads, _) = supplied else return
   for at, shown in spreads {
     invariant if at == 0 {
@@ -207,7 +201,7 @@ pub fn turn_in_both(
         if measured.turn(turn) == :at_edge { measured_told.push(turn) }
       }
       :supply(request, answer) => {
-        supplied = answer.give(edit book, request) catch _ { continue }
+        supplied = give(edit book, request, answer) catch _ { continue }
         if supplied is :accepted(_, refused) { told.append(refused) }
       }
     }
@@ -237,7 +231,7 @@ fn make(edit book: Turner, call: Call) -> List<Spread>? {
     :set_direction(direction) => book.set_direction(direction)
     :edit_chapter(index, change) => book.edit_chapter(index, change)
     :set_length(index, length) => book.set_length(index, length)
-    :supply(request, answer) => if answer.give(edit book, request) is :accepted(shown, _) {
+    :supply(request, answer) => if give(edit book, request, answer) is :accepted(shown, _) {
       return shown
     }
   }
@@ -296,7 +290,7 @@ pub fn look_at_pictures(
     }
   }
 
-  :accepted(handed, _) = answer.give(edit book, request) else return []
+  :accepted(handed, _) = give(edit book, request, answer) else return []
   spec answered = book
   screens = handed + watch(edit book, request.chapter, later)
   prove every shown in screens {
@@ -312,7 +306,7 @@ pub fn look_at_pictures(
 
 // No page starts inside a picture, so the page that it starts on is the only one that it touches.
 proof fn answer_keeps_pictures_whole(book: Turner, chapter: Int, answer: Answer, shown: Spread) {
-  require answer.is_held(book, chapter) and answer.is_valid(book, chapter)
+  require is_held(book, chapter, answer) and is_valid(book, chapter, answer)
   require every page in shown.pages() {
     page.chapter != chapter or book.is_as_measured(shown, page)
   }
@@ -351,7 +345,7 @@ pub fn look_at_sides(
     every shown in result { is_as_wished(book, request.chapter, answer, shown) }
   }
 
-  :accepted(first, _) = answer.give(edit book, request) else return []
+  :accepted(first, _) = give(edit book, request, answer) else return []
   var handed = first
   for call in later {
     // A size change or an edit may drop the answer, but then none of its pages are shown.
@@ -376,7 +370,7 @@ pub fn look_at_sides(
 
 spec fn has_no_other_answer(book: Turner, chapter: Int, answer: Answer) -> Bool {
   if book.is_measured(chapter) {
-    answer.is_held(book, chapter) and answer.is_valid(book, chapter)
+    is_held(book, chapter, answer) and is_valid(book, chapter, answer)
   }
 }
 
@@ -386,7 +380,7 @@ proof fn answer_places_pages(book: Turner, chapter: Int, answer: Answer, shown: 
   claim is_as_wished(book, chapter, answer, shown)
 
   if book.layout.columns == :one { return }
-  wishes = wishes_of(book.page_starts(chapter), answer.wide, answer.marks, answer.facing)
+  wishes = wishes_of(book.page_starts(chapter), answer.as_spec())
   opens_trailing = book.layout.chapters_open_trailing
   prove every page in shown.pages() {
     if page.chapter == chapter {
@@ -459,13 +453,7 @@ proof fn rules_follow_marks(
   opens_trailing: Bool,
   direction: Direction,
 ) {
-  require follows_rules(
-    shown,
-    page,
-    wishes_of(starts, answer.wide, answer.marks, answer.facing),
-    opens_trailing,
-    direction,
-  )
+  require follows_rules(shown, page, wishes_of(starts, answer.as_spec()), opens_trailing, direction)
   require every picture in answer.wide {
     has_offset(page, picture.start) == holds(starts, page.index, picture.start)
   }
@@ -481,7 +469,7 @@ proof fn rules_follow_marks(
 
 spec fn is_as_wished(book: Turner, chapter: Int, answer: Answer, shown: Spread) -> Bool {
   if book.layout.columns == :one { return shown is :single(_) | :wide(_) }
-  wishes = wishes_of(book.page_starts(chapter), answer.wide, answer.marks, answer.facing)
+  wishes = wishes_of(book.page_starts(chapter), answer.as_spec())
   opens_trailing = book.layout.chapters_open_trailing
   every page in shown.pages() {
     if page.chapter == chapter {
@@ -609,7 +597,7 @@ pub fn answer_late(
     _ = make(edit book, call) catch _ { continue }
   }
 
-  answer.give(edit book, request)
+  give(edit book, request, answer)
 }
 
 pub fn reflows(call: Call, chapter: Int) -> Bool {
@@ -657,5 +645,5 @@ pub fn answer_another_opening(
     none => try other.next_request()
   }
 
-  answer.give(edit book, request)
+  give(edit book, request, answer)
 }

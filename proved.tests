@@ -1,6 +1,8 @@
 // These show that a real book meets each law's conditions, and that the law then has pages to
 // speak of.
 
+import ./pageturner { FacingRange, Mark }
+
 fn starts(pages: [Page]) -> List<(Int, Int)> { pages.map(page => (page.chapter, page.start)) }
 
 test "answers that are outdated, invalid, early or repeated hand over no page twice" {

@@ -19,18 +19,60 @@ pub spec fn FacingRange.lies_on_two(self, starts: [Int], page: Int) -> Bool {
   holds(starts, page, @start) and holds(starts, page + 1, @end - 1)
 }
 
-pub spec fn is_valid_measurement(
-  length: Int,
-  breaks: [Int],
-  wide: [Picture],
-  marks: [Mark],
-  facing: [FacingRange],
-) -> Bool {
-  are_valid_breaks(length, breaks)
-    and (every picture in wide { is_valid_range(length, picture.start, picture.end) })
-    and are_valid_marks(length, marks)
-    and (every range in facing { is_valid_range(length, range.start, range.end) })
-    and every picture in wide { picture.is_whole(breaks) }
+// The arguments of one call of `supply`. It borrows the caller's lists, which may be very long.
+pub data Answer {
+  breaks: [Int] = [],
+  wide: [Picture] = [],
+  marks: [Mark] = [],
+  facing: [FacingRange] = [],
+}
+
+// An Answer as claims see it. A caller's claim may pass `is_valid_answer` or `has_answer` a list
+// such as `a + b`, which has no limit on its size, and so can't be put in an ordinary record.
+pub spec data SpecAnswer { breaks: [Int], wide: [Picture], marks: [Mark], facing: [FacingRange] }
+
+pub spec fn Answer.as_spec(self) -> SpecAnswer {
+  SpecAnswer { breaks: @breaks, wide: @wide, marks: @marks, facing: @facing }
+}
+
+pub spec fn SpecAnswer.is_valid(self, length: Int) -> Bool {
+  are_valid_breaks(length, @breaks)
+    and (every picture in @wide { is_valid_range(length, picture.start, picture.end) })
+    and are_valid_marks(length, @marks)
+    and (every range in @facing { is_valid_range(length, range.start, range.end) })
+    and every picture in @wide { picture.is_whole(@breaks) }
+}
+
+// Returns the first offset of each page, or fails with the answer's first fault. The chapter's own
+// start and end may be listed as breaks or left out.
+pub fn Answer.checked_starts(self, length: Int) -> List<Int> fails Problem {
+  require length >= 0
+
+  claim succeeds == @as_spec().is_valid(length)
+  claim if succeeds {
+    @as_spec().has_starts(length, result) and are_page_starts(result)
+  }
+
+  check_breaks(length, @breaks)
+  for picture in @wide {
+    check_range(length, picture.start, picture.end, :empty_picture(picture.start))
+  }
+
+  check_marks(length, @marks)
+  for range in @facing {
+    check_range(length, range.start, range.end, :empty_facing_range(range.start))
+  }
+
+  starts: List<Int> = [0] + @breaks.filter(offset => 0 < offset < length)
+  check_whole(starts, @wide)
+  starts
+}
+
+// Whether pages start at just the answer's breaks, and at none inside a picture.
+pub spec fn SpecAnswer.has_starts(self, length: Int, starts: [Int]) -> Bool {
+  starts == [0] + @breaks.filter(offset => 0 < offset < length)
+    and (every start in starts { start == 0 or @breaks.has(start) })
+    and every picture in @wide { picture.is_whole(starts) }
 }
 
 spec fn are_valid_breaks(length: Int, breaks: [Int]) -> Bool {
@@ -38,7 +80,7 @@ spec fn are_valid_breaks(length: Int, breaks: [Int]) -> Bool {
     and every i in 1..breaks.size { breaks[i - 1] < breaks[i] }
 }
 
-pub fn check_breaks(length: Int, breaks: [Int]) fails Problem {
+fn check_breaks(length: Int, breaks: [Int]) fails Problem {
   claim succeeds == are_valid_breaks(length, breaks)
 
   for index, offset in breaks {
@@ -52,7 +94,7 @@ spec fn is_valid_range(length: Int, start: Int, end: Int) -> Bool {
   0 <= start < end <= extent(length)
 }
 
-pub fn check_range(length: Int, start: Int, end: Int, if_empty: Problem) fails Problem {
+fn check_range(length: Int, start: Int, end: Int, if_empty: Problem) fails Problem {
   claim succeeds == is_valid_range(length, start, end)
 
   if not (0 <= start < extent(length)) { fail :outside_chapter(start) }
@@ -61,7 +103,7 @@ pub fn check_range(length: Int, start: Int, end: Int, if_empty: Problem) fails P
   if end == start { fail if_empty }
 }
 
-internal spec fn Picture.is_whole(self, breaks: [Int]) -> Bool {
+spec fn Picture.is_whole(self, breaks: [Int]) -> Bool {
   every offset in breaks { not (@start < offset < @end) }
 }
 
@@ -76,7 +118,7 @@ pub spec fn are_consistent(marks: [Mark]) -> Bool {
 }
 
 // If several offsets have two placements, this fails with the earliest.
-pub fn check_marks(length: Int, marks: [Mark]) fails Problem {
+fn check_marks(length: Int, marks: [Mark]) fails Problem {
   claim succeeds == are_valid_marks(length, marks)
 
   var latest = Map<Int, Placement>()
@@ -90,7 +132,7 @@ pub fn check_marks(length: Int, marks: [Mark]) fails Problem {
 }
 
 // Fails with the earliest page start that's inside a picture.
-pub fn check_whole(starts: [Int], wide: [Picture]) fails Problem {
+fn check_whole(starts: [Int], wide: [Picture]) fails Problem {
   proved require are_page_starts(starts) and every picture in wide { picture.start >= 0 }
 
   claim succeeds == every picture in wide { picture.is_whole(starts) }

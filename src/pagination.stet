@@ -1,9 +1,6 @@
 // One chapter's pages at one size.
 
-import ./answers {
-  FacingRange, Mark, Picture, check_breaks, check_marks, check_range, check_whole,
-  is_valid_measurement,
-}
+import ./answers { Answer, SpecAnswer }
 import ./offsets { extent, find_page, holds }
 import ./pairing { Half, is_paired, pair_up }
 import ./problem { Problem }
@@ -23,71 +20,34 @@ pub type Pagination {
 
   claim @halves.size == @starts.size
 
-// Cuts a chapter at each of the breaks. The chapter's own start and end may be listed or left out.
-// A page is double-width if it holds one of the pictures in `wide`.
-pub fn Pagination.new(
-  length: Int,
-  breaks: [Int],
-  wide: [Picture] = [],
-  marks: [Mark] = [],
-  facing: [FacingRange] = [],
-  opens_trailing: Bool = false,
-) -> Pagination fails Problem {
+// Cuts a chapter at each of the answer's breaks, and gives each page its half of a spread.
+pub fn Pagination.new(length: Int, answer: Answer, opens_trailing: Bool = false) -> Pagination
+    fails Problem {
   require length >= 0
 
-  claim succeeds == is_valid_measurement(length, breaks, wide, marks, facing)
+  claim succeeds == answer.as_spec().is_valid(length)
   claim if succeeds {
-    result.is_measured_as(length, breaks, wide, marks, facing, opens_trailing)
+    result.length == length and result.is_measured_as(answer.as_spec(), opens_trailing)
   }
 
-  check_breaks(length, breaks)
-  for picture in wide {
-    check_range(length, picture.start, picture.end, :empty_picture(picture.start))
-  }
-
-  check_marks(length, marks)
-  for range in facing {
-    check_range(length, range.start, range.end, :empty_facing_range(range.start))
-  }
-
-  starts: List<Int> = [0] + breaks.filter(offset => 0 < offset < length)
-  check_whole(starts, wide)
-  Pagination {
-    length,
-    starts,
-    halves: pair_up(find_wishes(starts, wide, marks, facing), opens_trailing),
-  }
+  starts = answer.checked_starts(length)
+  Pagination { length, starts, halves: pair_up(find_wishes(starts, answer), opens_trailing) }
 }
 
-pub spec fn Pagination.is_measured_as(
-  self,
-  length: Int,
-  breaks: [Int],
-  wide: [Picture],
-  marks: [Mark],
-  facing: [FacingRange],
-  opens_trailing: Bool,
-) -> Bool {
-  @length == length
-    and @starts == [0] + breaks.filter(offset => 0 < offset < length)
-    and (every start in @starts { start == 0 or breaks.has(start) })
-    and (every picture in wide { picture.is_whole(@starts) })
-    and is_paired(wishes_of(@starts, wide, marks, facing), opens_trailing, @halves)
+pub spec fn Pagination.is_measured_as(self, answer: SpecAnswer, opens_trailing: Bool) -> Bool {
+  answer.has_starts(@length, @starts)
+    and is_paired(wishes_of(@starts, answer), opens_trailing, @halves)
 }
 
 // An answer and the side that chapters open on decide the half that every page takes.
 pub proof fn one_answer_has_one_pagination(
   a: Pagination,
   b: Pagination,
-  length: Int,
-  breaks: [Int],
-  wide: [Picture],
-  marks: [Mark],
-  facing: [FacingRange],
+  answer: SpecAnswer,
   opens_trailing: Bool,
 ) {
-  require a.is_measured_as(length, breaks, wide, marks, facing, opens_trailing)
-    and b.is_measured_as(length, breaks, wide, marks, facing, opens_trailing)
+  require a.length == b.length
+  require a.is_measured_as(answer, opens_trailing) and b.is_measured_as(answer, opens_trailing)
 
   claim identical(a, b)
 }

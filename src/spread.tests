@@ -1,4 +1,4 @@
-import ./answers { Picture }
+import ./answers { Answer, Picture }
 
 fn page(index: Int) -> Page {
   Page { chapter: 7, index, start: index * 10, end: index * 10 + 10 }
@@ -6,7 +6,7 @@ fn page(index: Int) -> Page {
 
 // Pages 0 and 1 are a pair, page 2 has no partner, and page 3 is double-width.
 fn spread_of(index: Int, columns: Columns, direction: Direction) -> Spread {
-  pages = Pagination(40, [10, 20, 30], wide: [Picture { start: 30, end: 40 }])
+  pages = Pagination(40, Answer { breaks: [10, 20, 30], wide: [Picture { start: 30, end: 40 }] })
   arrange(7, pages, index, columns, direction)
 }
 

@@ -1,4 +1,4 @@
-import ./answers { Picture }
+import ./answers { Answer, Picture }
 import ./pagination { Pagination }
 
 fn at(chapter: Int, offset: Int) -> Place { Place { chapter, offset } }
@@ -6,8 +6,11 @@ fn at(chapter: Int, offset: Int) -> Place { Place { chapter, offset } }
 // Two measured chapters with ten characters on a page, and then one that isn't measured.
 fn book() -> List<Chapter> {
   [
-    Chapter(35).measured(Pagination(35, [10, 20, 30])),
-    Chapter(25).measured(Pagination(25, [10, 20], wide: [Picture { start: 10, end: 20 }])),
+    Chapter(35).measured(Pagination(35, Answer { breaks: [10, 20, 30] })),
+    Chapter(25).measured(Pagination(25, Answer {
+      breaks: [10, 20],
+      wide: [Picture { start: 10, end: 20 }],
+    })),
     Chapter(50),
   ]
 }

@@ -1,20 +1,16 @@
 // Works out what an answer's pictures, marks and facing ranges ask of each page.
 
-import ./answers { FacingRange, Mark, Picture, are_consistent }
+import ./answers { Answer, FacingRange, Mark, Picture, SpecAnswer, are_consistent }
 import ./offsets { are_page_starts, find_page, holds }
 import ./pairing { Wish }
 
 // What an answer says about each of its pages.
-pub spec fn wishes_of(
-  starts: [Int],
-  wide: [Picture],
-  marks: [Mark],
-  facing: [FacingRange],
-) -> [Wish] {
+pub spec fn wishes_of(starts: [Int], answer: SpecAnswer) -> [Wish] {
+  marks = answer.marks
   range_list(0, starts.size).map(page => Wish {
-    is_wide: any picture in wide { holds(starts, page, picture.start) },
+    is_wide: any picture in answer.wide { holds(starts, page, picture.start) },
     placement: marks.first_where(mark => is_earliest(starts, marks, page, mark))?.placement,
-    faces_next: any range in facing { range.lies_on_two(starts, page) },
+    faces_next: any range in answer.facing { range.lies_on_two(starts, page) },
   })
 }
 
@@ -24,21 +20,16 @@ spec fn is_earliest(starts: [Int], marks: [Mark], page: Int, mark: Mark) -> Bool
   }
 }
 
-pub fn find_wishes(
-  starts: [Int],
-  wide: [Picture],
-  marks: [Mark],
-  facing: [FacingRange],
-) -> List<Wish> {
-  proved require are_page_starts(starts) and every picture in wide { picture.start >= 0 }
-  proved require (every mark in marks { mark.offset >= 0 }) and are_consistent(marks)
-  proved require every range in facing { 0 <= range.start < range.end }
+pub fn find_wishes(starts: [Int], answer: Answer) -> List<Wish> {
+  proved require are_page_starts(starts) and every picture in answer.wide { picture.start >= 0 }
+  proved require (every mark in answer.marks { mark.offset >= 0 }) and are_consistent(answer.marks)
+  proved require every range in answer.facing { 0 <= range.start < range.end }
 
-  claim result == wishes_of(starts, wide, marks, facing)
+  claim result == wishes_of(starts, answer.as_spec())
 
-  is_wide = wide_pages(starts, wide)
-  earliest = earliest_marks(starts, marks)
-  faces_next = facing_pages(starts, facing)
+  is_wide = wide_pages(starts, answer.wide)
+  earliest = earliest_marks(starts, answer.marks)
+  faces_next = facing_pages(starts, answer.facing)
   List.filled_by(starts.size, page => Wish {
     is_wide: is_wide[page],
     placement: earliest.get(page)?.placement,

@@ -18,7 +18,7 @@ stet run > printed.txt
 diff expected.txt printed.txt
 stet prove
 
-# A program only proves what it reaches, so this one makes every call, and has a claim of its own.
+# A program only proves what it reaches, so this one makes every call, and has claims of its own.
 cat > src/main.stet <<'END'
 must only panic explicitly
 
@@ -35,8 +35,18 @@ fn rotate(edit book: Turner, breaks: [Int]) {
   if book.next_request() is some(request) { book.supply(request, breaks) }
 }
 
+// A claim may name lists that are too long for a program to hold.
+fn compare_answers(book: Turner, breaks: [Int], a: [Picture], b: [Picture]) {
+  claim if book.is_valid_answer(0, breaks, a + b, [], []) {
+    book.is_valid_answer(0, breaks, a, [], [])
+  }
+
+  claim if book.has_answer(0, breaks, a + b, [], []) { book.is_measured(0) }
+}
+
 fn main() {
   var book = Turner.new([900, 2500], opening: 1)
+  compare_answers(book, [], [], [])
   rotate(edit book, [500])
   book.resize(Layout { ..book.layout, chapters_open_trailing: true })
   book.set_direction(:right_to_left)
