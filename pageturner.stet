@@ -18,10 +18,10 @@ import ./src/pairing
 import ./src/problem
 import ./src/progress
 import ./src/spread
-import ./src/turning {
-  Taken, count_forward, has_taken_turns, is_at_edge, is_next_spread, spread_at, starts_at, step,
-  take_turns,
-}
+import ./src/turning { Taken, count_forward, spread_at, step, take_turns }
+import ./src/turning/neighbors { is_at_edge, is_next_spread, starts_at }
+import ./src/turning/taking_back
+import ./src/turning/walks { has_taken_turns }
 
 pub type Columns = pagination.Columns
 pub type Direction = spread.Direction
@@ -156,7 +156,7 @@ pub fn Turner.spread(self) -> Spread? {
 // What's true of every spread that the caller is handed.
 pub spec fn Turner.is_fit_to_draw(self, shown: Spread) -> Bool {
   spread.suits(shown, @layout.columns, @direction)
-    and turning.is_unbroken(@chapters, shown)
+    and neighbors.is_unbroken(@chapters, shown)
     and every page in shown.pages() {
       @is_as_measured(shown, page) and @is_on_its_side(shown, page)
     }
@@ -186,11 +186,11 @@ pub spec fn has_character(page: Page, place: Place) -> Bool {
 }
 
 pub spec fn Turner.is_next_page(self, page: Page, next: Page) -> Bool {
-  turning.is_next_page(@chapters, page, next)
+  neighbors.is_next_page(@chapters, page, next)
 }
 
 pub spec fn Turner.is_last_page(self, page: Page) -> Bool {
-  page.chapter == @chapters.size - 1 and turning.closes_chapter(@chapters, page)
+  page.chapter == @chapters.size - 1 and neighbors.closes_chapter(@chapters, page)
 }
 
 pub spec fn Turner.is_measured(self, index: Int) -> Bool {
@@ -210,18 +210,17 @@ pub spec fn Turner.unmeasured_count(self) -> Int {
 // Whether another Turner has the same chapters and columns, and every measurement that this one
 // has.
 pub spec fn Turner.agrees_with(self, fuller: Turner) -> Bool {
-  @layout.columns == fuller.layout.columns
-    and turning.is_measured_further(@chapters, fuller.chapters)
+  @layout.columns == fuller.layout.columns and walks.is_measured_further(@chapters, fuller.chapters)
 }
 
 // Where the queued turns would lead with another Turner's measurements.
 pub spec fn Turner.destination(self, fuller: Turner) -> Place? {
-  turning.after_turns(fuller.chapters, @anchor, @queue, @layout.columns)
+  walks.after_turns(fuller.chapters, @anchor, @queue, @layout.columns)
 }
 
 // Which of the queued turns would meet a cover with another Turner's measurements.
 pub spec fn Turner.refusals(self, fuller: Turner) -> [Turn] {
-  turning.turns_refused(fuller.chapters, @anchor, @queue, @layout.columns)
+  walks.turns_refused(fuller.chapters, @anchor, @queue, @layout.columns)
 }
 
 // Says how far through the book the reader is. It always has an answer, however little is measured.
@@ -407,7 +406,7 @@ pub fn Turner.turn(edit self, turn: Turn) -> ignorable Turned {
   claim (result == :taken_back)
     == (before is not none
       and old @queue.size > 0
-      and turning.can_undo(@chapters, old @anchor, old @queue, turn))
+      and taking_back.can_undo(@chapters, old @anchor, old @queue, turn))
 
   claim (result is :queued | :taken_back)
     == (old @queue.size > 0 or (old self).needed_for(turn) is not none)
@@ -416,18 +415,23 @@ pub fn Turner.turn(edit self, turn: Turn) -> ignorable Turned {
   claim every fuller: Turner {
     if result == :taken_back
         and @agrees_with(fuller)
-        and turning.are_all_measured(fuller.chapters) {
+        and taking_back.are_all_measured(fuller.chapters) {
       all = old @queue + [turn]
-      @destination(fuller)
-          == turning.after_turns(fuller.chapters, old @anchor, all, @layout.columns)
+      @destination(fuller) == walks.after_turns(fuller.chapters, old @anchor, all, @layout.columns)
         and @refusals(fuller)
-          == turning.turns_refused(fuller.chapters, old @anchor, all, @layout.columns)
+          == walks.turns_refused(fuller.chapters, old @anchor, all, @layout.columns)
     }
   } by {
-    turning.turns_can_be_taken_back(fuller.chapters, old @anchor, old @queue, turn, @layout.columns)
+    taking_back.turns_can_be_taken_back(
+      fuller.chapters,
+      old @anchor,
+      old @queue,
+      turn,
+      @layout.columns,
+    )
   }
 
-  proof turning.turns_to_the_neighbor(@chapters, @anchor, turn, @layout.columns, @direction)
+  proof neighbors.turns_to_the_neighbor(@chapters, @anchor, turn, @layout.columns, @direction)
   if @queue.is_empty() {
     match step(@chapters, @anchor, turn, @layout.columns) {
       :to(place) => {
@@ -474,7 +478,7 @@ spec fn Turner.has_only_moved(self, earlier: Turner) -> Bool {
 // an unmeasured one that the turn leads into. This goes by the screen, and not by `step`.
 spec fn Turner.needed_for(self, turn: Turn) -> Int? {
   shown = @spread() else return @anchor.chapter
-  if not turning.leaves_chapter(@chapters, shown, turn) { return none }
+  if not neighbors.leaves_chapter(@chapters, shown, turn) { return none }
   index = if turn == :forward { @anchor.chapter + 1 } else { @anchor.chapter - 1 }
   if 0 <= index < @chapters.size and not @is_measured(index) { index } else { none }
 }
@@ -562,7 +566,7 @@ pub fn Turner.supply(
   claim every fuller: Turner {
     if @agrees_with(fuller) { @destination(fuller) == (old self).destination(fuller) }
   } by {
-    turning.turns_can_wait(
+    walks.turns_can_wait(
       @chapters,
       fuller.chapters,
       old @anchor,
@@ -579,7 +583,7 @@ pub fn Turner.supply(
       refused + @refusals(fuller) == (old self).refusals(fuller)
     }
   } by {
-    turning.turns_can_wait(
+    walks.turns_can_wait(
       @chapters,
       fuller.chapters,
       old @anchor,
@@ -615,7 +619,7 @@ pub fn Turner.supply(
   // It returns the reader's own spread if that's new, and then one for each turn that moved.
   claim if succeeds and result is :accepted(shown, _) {
     taken = (old @queue)[..old @queue.size - @queue.size]
-    moves = turning.places_reached(@chapters, old @anchor, taken, @layout.columns)
+    moves = walks.places_reached(@chapters, old @anchor, taken, @layout.columns)
     is_new = spread_at(@chapters, old @anchor, @layout.columns, @direction) != (old self).spread()
     @are_spreads_at(shown, if is_new { [old @anchor] + moves } else { moves })
   }
@@ -623,7 +627,7 @@ pub fn Turner.supply(
   // It lists each of the turns that it took and that met a cover.
   claim if succeeds and result is :accepted(_, refused) {
     taken = (old @queue)[..old @queue.size - @queue.size]
-    refused == turning.turns_refused(@chapters, old @anchor, taken, @layout.columns)
+    refused == walks.turns_refused(@chapters, old @anchor, taken, @layout.columns)
   }
 
   // A caller who draws the last of them, or nothing if there are none, has the right screen.
@@ -645,13 +649,13 @@ pub fn Turner.supply(
   }
 
   // If the reader has only turned forward, they carry on from the screen with no gap or repeat.
-  claim if succeeds and result is :accepted(shown, _) and turning.are_forward(old @queue) {
+  claim if succeeds and result is :accepted(shown, _) and walks.are_forward(old @queue) {
     every at in 1..shown.size { is_next_spread(@chapters, shown[at - 1], shown[at]) }
   }
 
   claim if succeeds
       and result is :accepted(shown, _)
-      and turning.are_forward(old @queue)
+      and walks.are_forward(old @queue)
       and index != old @anchor.chapter
       and shown.size > 0 {
     (old self).spread() is some(before) and is_next_spread(@chapters, before, shown[0])
@@ -711,21 +715,15 @@ pub fn Turner.supply(
 
   Taken { reached, refused } =
     take_turns(@chapters, edit @anchor, edit @queue, edit @forward_count, @layout.columns)
-  proof turning.walks_through_neighbors(
-    @chapters,
-    old @anchor,
-    reached,
-    @layout.columns,
-    @direction,
-  )
+  proof walks.walks_through_neighbors(@chapters, old @anchor, reached, @layout.columns, @direction)
 
   // A turn that moves leaves the spread that it started from.
   prove if reached.first() is some(place) {
     spread_at(@chapters, place, @layout.columns, @direction)
       != spread_at(@chapters, old @anchor, @layout.columns, @direction)
   } by {
-    turning.turns_to_the_neighbor(@chapters, old @anchor, :forward, @layout.columns, @direction)
-    turning.turns_to_the_neighbor(@chapters, old @anchor, :back, @layout.columns, @direction)
+    neighbors.turns_to_the_neighbor(@chapters, old @anchor, :forward, @layout.columns, @direction)
+    neighbors.turns_to_the_neighbor(@chapters, old @anchor, :back, @layout.columns, @direction)
   }
 
   places.append(reached)
