@@ -18,10 +18,11 @@ import ./src/pairing
 import ./src/problem
 import ./src/progress
 import ./src/spread
-import ./src/turning { Taken, count_forward, spread_at, step, take_turns }
+import ./src/turning { Taken, spread_at, step, take_turns }
 import ./src/turning/neighbors { is_at_edge, is_next_spread, starts_at }
 import ./src/turning/taking_back
 import ./src/turning/walks { has_taken_turns }
+import ./src/waiting
 
 pub type Columns = pagination.Columns
 pub type Direction = spread.Direction
@@ -80,12 +81,12 @@ pub type Turner {
   pub readonly direction: Direction,
   // The turns that are waiting for a measurement, oldest first.
   pub readonly queue: List<Turn>,
-  // How many of them go forward. It saves a turn from searching the queue.
+  // How many of them go forward. Only src/waiting.stet changes this or the queue.
   forward_count: Int,
 }
   claim is_in_book(@chapters, @anchor)
   claim total_extent(@chapters) <= Int.max_value()
-  claim @forward_count == count_forward(@queue)
+  claim @forward_count == waiting.count_forward(@queue)
 
   // No turn waits unless it has to.
   claim if @queue.size > 0 {
@@ -378,7 +379,7 @@ pub fn Turner.set_direction(edit self, direction: Direction) {
 pub fn Turner.turn(edit self, turn: Turn) -> ignorable Turned {
   spec before = (old self).spread()
 
-  claim @has_only_moved(old self)
+  claim identical(@chapters, old @chapters)
   claim @queue == match result {
     :queued => old @queue + [turn]
     :taken_back => (old @queue)[..old @queue.size - 1]
@@ -442,7 +443,7 @@ pub fn Turner.turn(edit self, turn: Turn) -> ignorable Turned {
       :needs(_) => {}
     }
   } else if @can_take_back(turn) {
-    if @queue.pop() == :forward { @forward_count -= 1 }
+    waiting.drop_newest(edit @queue, edit @forward_count)
     if @queue.is_empty() {
       @anchor = turning.start_of_spread(@chapters, @anchor, @layout.columns)
     }
@@ -450,28 +451,17 @@ pub fn Turner.turn(edit self, turn: Turn) -> ignorable Turned {
     return :taken_back
   }
 
-  @queue.push(turn)
-  if turn == :forward { @forward_count += 1 }
+  waiting.push(edit @queue, edit @forward_count, turn)
   :queued
 }
 
 // A turn doesn't undo one that's refused at a cover. But every chapter has a spread, so none of the
 // waiting turns can be refused if there's a chapter for each.
 fn Turner.can_take_back(self, turn: Turn) -> Bool {
-  @chapters[@anchor.chapter].pagination is not none and match turn {
-    :back => @forward_count == @queue.size and @queue.size < @chapters.size - @anchor.chapter
-    :forward => @forward_count == 0 and @queue.size <= @anchor.chapter
-  }
-}
-
-// Whether nothing differs from an earlier state but the anchor and the waiting turns.
-spec fn Turner.has_only_moved(self, earlier: Turner) -> Bool {
-  identical(self, Turner {
-    ..earlier,
-    anchor: @anchor,
-    queue: @queue,
-    forward_count: @forward_count,
-  })
+  beyond = if turn == :back { @chapters.size - 1 - @anchor.chapter } else { @anchor.chapter }
+  @chapters[@anchor.chapter].pagination is not none
+    and waiting.are_all_against(@queue, @forward_count, turn)
+    and @queue.size <= beyond
 }
 
 // The chapter that a turn can't be taken without: the reader's own if that isn't measured, or else
@@ -487,7 +477,7 @@ spec fn Turner.needed_for(self, turn: Turn) -> Int? {
 pub fn Turner.jump(edit self, place: Place) fails Problem {
   claim succeeds == is_in_book(old @chapters, place)
   claim if succeeds { @anchor == place and @queue.size == 0 } else { identical(self, old self) }
-  claim @has_only_moved(old self)
+  claim identical(@chapters, old @chapters)
 
   @check_chapter(place.chapter)
   if not (0 <= place.offset < extent(@chapters[place.chapter].length)) {
@@ -495,8 +485,7 @@ pub fn Turner.jump(edit self, place: Place) fails Problem {
   }
 
   @anchor = place
-  @queue.clear()
-  @forward_count = 0
+  waiting.clear(edit @queue, edit @forward_count)
 }
 
 // Whether the reader is waiting for the next request, because there's nothing to draw or a turn is
@@ -713,8 +702,8 @@ pub fn Turner.supply(
     places.push(@anchor)
   }
 
-  Taken { reached, refused } =
-    take_turns(@chapters, edit @anchor, edit @queue, edit @forward_count, @layout.columns)
+  Taken { count, reached, refused } = take_turns(@chapters, edit @anchor, @queue, @layout.columns)
+  waiting.drop_oldest(edit @queue, edit @forward_count, count)
   proof walks.walks_through_neighbors(@chapters, old @anchor, reached, @layout.columns, @direction)
 
   // A turn that moves leaves the spread that it started from.

@@ -5,9 +5,7 @@ import ./chapter { Chapter, Place, is_in_book }
 import ./pagination { Columns }
 import ./spread { Direction, Spread, arrange }
 import ./turning/neighbors { is_unbroken }
-import ./turning/walks {
-  after_turns, are_forward, has_taken_turns, is_forward_walk, places_reached, turns_refused,
-}
+import ./turning/walks { after_turns, are_forward, is_forward_walk, places_reached, turns_refused }
 
 pub type Turn = forward | back
 
@@ -70,32 +68,33 @@ pub fn step(chapters: [Chapter], from: Place, turn: Turn, columns: Columns) -> S
   :to(Place { chapter: index, offset: entered.spread_start(entry, columns) })
 }
 
-// What became of some turns: the places that they led to, and the turns that met a cover.
-pub data Taken { reached: List<Place>, refused: List<Turn> }
+// How many turns were taken, the places that they led to, and those that met an end of the book.
+pub data Taken { count: Int, reached: List<Place>, refused: List<Turn> }
 
-// Takes turns from the front of the queue until one has to wait. The turns can't be netted off,
-// since one that meets the edge of the book does nothing.
+// Takes turns from the front of the queue until one has to wait, and leaves the caller to drop
+// them. Each is taken by itself, even if the next goes the other way, since one that meets an end
+// of the book does nothing. Those that were sure to cancel have already been taken back by
+// `Turner.turn`, and aren't in the queue.
 pub fn take_turns(
   chapters: [Chapter],
   edit anchor: Place,
-  edit queue: List<Turn>,
-  edit forward_count: Int,
+  queue: [Turn],
   columns: Columns,
 ) -> Taken {
-  proved require is_in_book(chapters, anchor) and forward_count == count_forward(queue)
+  proved require is_in_book(chapters, anchor)
 
-  claim is_in_book(chapters, anchor) and forward_count == count_forward(queue)
-  claim has_taken_turns(chapters, old anchor, old queue, anchor, queue, columns)
-  claim result.reached
-    == places_reached(chapters, old anchor, (old queue)[..old queue.size - queue.size], columns)
-  claim result.refused
-    == turns_refused(chapters, old anchor, (old queue)[..old queue.size - queue.size], columns)
+  claim is_in_book(chapters, anchor) and 0 <= result.count <= queue.size
+  claim anchor == after_turns(chapters, old anchor, queue[..result.count], columns)
+  claim result.reached == places_reached(chapters, old anchor, queue[..result.count], columns)
+  claim result.refused == turns_refused(chapters, old anchor, queue[..result.count], columns)
   claim anchor == (result.reached.last() else old anchor)
   claim if chapters[old anchor.chapter].pagination is none { result.reached.size == 0 }
-  claim if queue.size > 0 { step(chapters, anchor, queue[0], columns) is :needs(_) }
-  claim if (old queue).size == 0
-      or step(chapters, old anchor, (old queue)[0], columns) is :needs(_) {
-    result.reached.size == 0 and queue == old queue
+  claim if result.count < queue.size {
+    step(chapters, anchor, queue[result.count], columns) is :needs(_)
+  }
+
+  claim if queue.size == 0 or step(chapters, old anchor, queue[0], columns) is :needs(_) {
+    result.reached.size == 0 and result.count == 0
   }
 
   claim if result.reached.first() is some(place) {
@@ -103,7 +102,7 @@ pub fn take_turns(
       or step(chapters, old anchor, :back, columns) == :to(place)
   }
 
-  claim if are_forward(old queue) {
+  claim if are_forward(queue) {
     is_forward_walk(chapters, old anchor, result.reached, columns)
   }
 
@@ -112,7 +111,6 @@ pub fn take_turns(
   var reached = List<Place>(), refused = List<Turn>(), taken = 0
   while taken < queue.size {
     invariant after_turns(chapters, old anchor, queue[..taken], columns) == anchor
-    invariant forward_count == count_forward(queue[taken..])
 
     // The places so far are those that the turns so far led to.
     invariant reached == places_reached(chapters, old anchor, queue[..taken], columns)
@@ -126,12 +124,8 @@ pub fn take_turns(
       :needs(_) => break
     }
 
-    if queue[taken] == :forward { forward_count -= 1 }
     taken += 1
   }
 
-  queue.remove_range(0, taken)
-  Taken { reached, refused }
+  Taken { count: taken, reached, refused }
 }
-
-pub spec fn count_forward(turns: [Turn]) -> Int { turns.count(turn => turn == :forward) }
