@@ -9,6 +9,8 @@ pub module
 // Offsets and lengths come from the book, so no value of theirs may crash the reader.
 must only panic explicitly
 
+part src/supply_lemmas
+
 import ./src/answers { Answer, SpecAnswer }
 import ./src/chapter { Chapter, extent_before, is_in_book, nearest_unmeasured, total_extent }
 import ./src/editing
@@ -21,7 +23,7 @@ import ./src/spread
 import ./src/turning { Taken, spread_at, step, take_turns }
 import ./src/turning/neighbors { is_at_edge, is_next_spread, starts_at }
 import ./src/turning/taking_back
-import ./src/turning/walks { has_taken_turns }
+import ./src/turning/walks
 import ./src/waiting
 
 pub type Columns = pagination.Columns
@@ -544,122 +546,76 @@ pub fn Turner.supply(
   marks: [Mark] = [],
   facing: [FacingRange] = [],
 ) -> ignorable Supplied fails Problem {
+  spec before = old self
   spec index = request.chapter
-  spec is_current = (old self).is_current(request)
+  spec is_current = before.is_current(request)
+  spec given = SpecAnswer { breaks, wide, marks, facing }
 
-  // Turns leave the queue from the front, and nothing else moves the anchor.
-  claim has_taken_turns(@chapters, old @anchor, old @queue, @anchor, @queue, @layout.columns)
-  claim if old @queue.size == 0 { @anchor == old @anchor }
-
-  // Taking some of them now doesn't change where they all lead.
-  claim every fuller: Turner {
-    if @agrees_with(fuller) { @destination(fuller) == (old self).destination(fuller) }
-  } by {
-    walks.turns_can_wait(
-      @chapters,
-      fuller.chapters,
-      old @anchor,
-      old @queue,
-      @anchor,
-      @queue,
-      @layout.columns,
-    )
-  }
-
-  // Nor does it change which of them meet a cover. Those that it doesn't list are still to come.
-  claim every fuller: Turner {
-    if succeeds and result is :accepted(_, refused) and @agrees_with(fuller) {
-      refused + @refusals(fuller) == (old self).refusals(fuller)
-    }
-  } by {
-    walks.turns_can_wait(
-      @chapters,
-      fuller.chapters,
-      old @anchor,
-      old @queue,
-      @anchor,
-      @queue,
-      @layout.columns,
-    )
-  }
-
-  claim if fails or not is_current { identical(self, old self) }
+  // Which answers are accepted. One that fails or is stale changes nothing.
   claim succeeds
     == if is_current {
-      (old self).is_valid_answer(index, breaks, wide, marks, facing)
+      before.is_valid_answer(index, breaks, wide, marks, facing)
     } else {
       request.opening != @opening or 0 <= index < @chapters.size
     }
 
-  claim @chapters.size == old @chapters.size
-  claim every at, after in @chapters {
-    after.length == (old @chapters)[at].length
-      and after.revision == (old @chapters)[at].revision
-      and (at == index or identical(after, (old @chapters)[at]))
-  }
-
   claim if succeeds { (result is :stale) == not is_current }
-  claim if succeeds and is_current { @has_answer(index, breaks, wide, marks, facing) }
+  claim if fails or not is_current { identical(self, before) }
 
-  claim if succeeds and is_current and not (old self).is_measured(index) {
-    @unmeasured_count() == (old self).unmeasured_count() - 1
+  // What it does to the chapters. Only this one's pages change. If it's short, the other chapters'
+  // estimates don't change either.
+  claim @differs_only_in_pages(before, index)
+  claim if succeeds and is_current { @holds_answer(index, given) }
+  claim if succeeds and is_current and not before.is_measured(index) {
+    @unmeasured_count() == before.unmeasured_count() - 1
   }
 
-  // It returns the reader's own spread if that's new, and then one for each turn that moved.
-  claim if succeeds and result is :accepted(shown, _) {
-    taken = (old @queue)[..old @queue.size - @queue.size]
-    moves = walks.places_reached(@chapters, old @anchor, taken, @layout.columns)
-    is_new = spread_at(@chapters, old @anchor, @layout.columns, @direction) != (old self).spread()
-    @are_spreads_at(shown, if is_new { [old @anchor] + moves } else { moves })
-  }
-
-  // It lists each of the turns that it took and that met a cover.
-  claim if succeeds and result is :accepted(_, refused) {
-    taken = (old @queue)[..old @queue.size - @queue.size]
-    refused == walks.turns_refused(@chapters, old @anchor, taken, @layout.columns)
-  }
-
-  // A caller who draws the last of them, or nothing if there are none, has the right screen.
-  claim if succeeds and result is :accepted(shown, _) {
-    @spread() == (shown.last() else (old self).spread())
-  }
-
-  // The reader is never handed the spread that they're already looking at.
-  claim if succeeds and result is :accepted(shown, _) and shown.first() is some(first) {
-    (old self).spread() != first
+  claim if progress.is_short(before.chapters, index) {
+    progress.differ_only_at(before.page_counts(), @page_counts(), index)
+  } by {
+    progress.short_chapter_has_no_say(before.chapters, @chapters, index, @layout.page_length_guess)
   }
 
   // Repeating a chapter's answer does nothing at all.
-  claim if succeeds and is_current and (old self).has_answer(index, breaks, wide, marks, facing) {
-    identical(self, old self)
+  claim if succeeds and is_current and before.holds_answer(index, given) {
+    identical(self, before)
       and result is :accepted(shown, refused)
       and shown.size == 0
       and refused.size == 0
+  } by {
+    same_answer_gives_same_chapters(before, self, index, given)
   }
 
-  // If the reader has only turned forward, they carry on from the screen with no gap or repeat.
-  claim if succeeds and result is :accepted(shown, _) and walks.are_forward(old @queue) {
-    every at in 1..shown.size { is_next_spread(@chapters, shown[at - 1], shown[at]) }
+  // What it does to the waiting turns. They leave the queue from the front, and nothing else moves
+  // the anchor.
+  claim @has_taken_turns(before)
+  claim if before.queue.size == 0 { @anchor == before.anchor }
+  claim if @anchor != before.anchor { @spread() is some(shown) and starts_at(shown, @anchor) }
+
+  // Taking some turns now changes neither where they all lead nor which of them are refused.
+  claim every fuller: Turner {
+    if @agrees_with(fuller) {
+      @destination(fuller) == before.destination(fuller)
+        and if succeeds and result is :accepted(_, refused) {
+          refused + @refusals(fuller) == before.refusals(fuller)
+        }
+    }
+  } by {
+    turns_can_wait(before, self, fuller)
   }
 
-  claim if succeeds
-      and result is :accepted(shown, _)
-      and walks.are_forward(old @queue)
-      and index != old @anchor.chapter
-      and shown.size > 0 {
-    (old self).spread() is some(before) and is_next_spread(@chapters, before, shown[0])
+  // What it returns.
+  claim if succeeds and result is :accepted(shown, refused) {
+    @is_full_report(before, shown, refused)
   }
 
   claim if succeeds and result is :accepted(shown, _) {
-    every each in shown { @is_fit_to_draw(each) }
-  }
-
-  // A turn that waited leaves the anchor on its spread's first character, as any other does.
-  claim if @anchor != old @anchor { @spread() is some(shown) and starts_at(shown, @anchor) }
-
-  // Measuring a short chapter never changes how many pages another is estimated to have.
-  claim if progress.is_short(old @chapters, index) {
-    progress.differ_only_at((old self).page_counts(), @page_counts(), index)
+    @brings_screen_up_to_date(before, shown)
+      and (every each in shown { @is_fit_to_draw(each) })
+      and if walks.are_forward(before.queue) { @reads_on(before, index, shown) }
+  } by {
+    places = @places_reached(before)
+    walks.walks_through_neighbors(@chapters, before.anchor, places, @layout.columns, @direction)
   }
 
   // This comes first, since another opening's request may be for a chapter that this book lacks.
@@ -672,30 +628,6 @@ pub fn Turner.supply(
   answer = Answer { breaks, wide, marks, facing }
   pages = Pagination(@chapters[request.chapter].length, answer, @layout.chapters_open_trailing)
   @chapters[request.chapter] = @chapters[request.chapter].measured(pages)
-  proof progress.short_chapter_has_no_say(
-    old @chapters,
-    @chapters,
-    index,
-    @layout.page_length_guess,
-  )
-
-  prove if index != @anchor.chapter {
-    spread_at(@chapters, @anchor, @layout.columns, @direction) == on_screen
-  }
-
-  prove if (old self).has_answer(index, breaks, wide, marks, facing) {
-    identical(@chapters, old @chapters)
-  } by {
-    if (old @chapters)[index].pagination is some(earlier)
-        and @chapters[index].pagination is some(later) {
-      pagination.one_answer_has_one_pagination(
-        earlier,
-        later,
-        answer.as_spec(),
-        @layout.chapters_open_trailing,
-      )
-    }
-  }
 
   var places = List<Place>()
   if spread_at(@chapters, @anchor, @layout.columns, @direction) != on_screen {
@@ -704,19 +636,69 @@ pub fn Turner.supply(
 
   Taken { count, reached, refused } = take_turns(@chapters, edit @anchor, @queue, @layout.columns)
   waiting.drop_oldest(edit @queue, edit @forward_count, count)
-  proof walks.walks_through_neighbors(@chapters, old @anchor, reached, @layout.columns, @direction)
-
-  // A turn that moves leaves the spread that it started from.
-  prove if reached.first() is some(place) {
-    spread_at(@chapters, place, @layout.columns, @direction)
-      != spread_at(@chapters, old @anchor, @layout.columns, @direction)
-  } by {
-    neighbors.turns_to_the_neighbor(@chapters, old @anchor, :forward, @layout.columns, @direction)
-    neighbors.turns_to_the_neighbor(@chapters, old @anchor, :back, @layout.columns, @direction)
-  }
-
   places.append(reached)
   :accepted(places.map(place => @measured_spread(place)), refused)
+}
+
+// Whether the chapters are as they were in an earlier state, apart from the pages of one.
+spec fn Turner.differs_only_in_pages(self, before: Turner, index: Int) -> Bool {
+  @chapters.size == before.chapters.size and every at, after in @chapters {
+    after.length == before.chapters[at].length
+      and after.revision == before.chapters[at].revision
+      and (at == index or identical(after, before.chapters[at]))
+  }
+}
+
+// Whether the turns that have left the queue's front lead from the earlier anchor to this one.
+spec fn Turner.has_taken_turns(self, before: Turner) -> Bool {
+  walks.has_taken_turns(@chapters, before.anchor, before.queue, @anchor, @queue, @layout.columns)
+}
+
+spec fn Turner.turns_taken(self, before: Turner) -> [Turn] {
+  require @queue.size <= before.queue.size
+
+  before.queue[..before.queue.size - @queue.size]
+}
+
+spec fn Turner.places_reached(self, before: Turner) -> [Place] {
+  require @queue.size <= before.queue.size
+
+  walks.places_reached(@chapters, before.anchor, @turns_taken(before), @layout.columns)
+}
+
+// `shown` has the reader's own spread if that's new, and then one for each turn that moved.
+// `refused` has each turn that met an end of the book.
+spec fn Turner.is_full_report(self, before: Turner, shown: [Spread], refused: [Turn]) -> Bool {
+  require @queue.size <= before.queue.size and is_in_book(@chapters, before.anchor)
+
+  moves = @places_reached(before)
+  is_new = spread_at(@chapters, before.anchor, @layout.columns, @direction) != before.spread()
+  @are_spreads_at(shown, if is_new { [before.anchor] + moves } else { moves })
+    and refused
+      == walks.turns_refused(@chapters, before.anchor, @turns_taken(before), @layout.columns)
+}
+
+spec fn Turner.are_spreads_at(self, spreads: [Spread], places: [Place]) -> Bool {
+  spreads.size == places.size and every at, place in places {
+    is_in_book(@chapters, place)
+      and spread_at(@chapters, place, @layout.columns, @direction) == spreads[at]
+  }
+}
+
+// A caller who draws the last of these spreads, or nothing if there are none, has the right screen.
+// The first isn't the one that the reader was already looking at.
+spec fn Turner.brings_screen_up_to_date(self, before: Turner, shown: [Spread]) -> Bool {
+  @spread() == (shown.last() else before.spread())
+    and if shown.first() is some(first) { before.spread() != first }
+}
+
+// The spreads follow one another with no gap or repeat. They carry on from the earlier screen too,
+// unless it was the reader's own chapter that was measured.
+spec fn Turner.reads_on(self, before: Turner, index: Int, shown: [Spread]) -> Bool {
+  (every at in 1..shown.size { is_next_spread(@chapters, shown[at - 1], shown[at]) })
+    and if index != before.anchor.chapter and shown.size > 0 {
+      before.spread() is some(screen) and is_next_spread(@chapters, screen, shown[0])
+    }
 }
 
 pub spec fn Turner.is_current(self, request: Request) -> Bool {
@@ -752,18 +734,12 @@ pub spec fn Turner.has_answer(
   marks: [Mark],
   facing: [FacingRange],
 ) -> Bool {
-  @chapters.get(index)?.pagination is some(pages)
-    and pages.is_measured_as(
-      SpecAnswer { breaks, wide, marks, facing },
-      @layout.chapters_open_trailing,
-    )
+  @holds_answer(index, SpecAnswer { breaks, wide, marks, facing })
 }
 
-spec fn Turner.are_spreads_at(self, spreads: [Spread], places: [Place]) -> Bool {
-  spreads.size == places.size and every at, place in places {
-    is_in_book(@chapters, place)
-      and spread_at(@chapters, place, @layout.columns, @direction) == spreads[at]
-  }
+spec fn Turner.holds_answer(self, index: Int, answer: SpecAnswer) -> Bool {
+  @chapters.get(index)?.pagination is some(pages)
+    and pages.is_measured_as(answer, @layout.chapters_open_trailing)
 }
 
 fn Turner.measured_spread(self, place: Place) -> Spread {

@@ -92,6 +92,18 @@ pub proof fn walks_through_neighbors(
   columns: Columns,
   direction: Direction,
 ) {
+  require is_in_book(chapters, from)
+
+  // A turn that moves leaves the spread that it started from.
+  claim if places.first() is some(place)
+      and (step(chapters, from, :forward, columns) == :to(place)
+        or step(chapters, from, :back, columns) == :to(place)) {
+    spread_at(chapters, place, columns, direction) != spread_at(chapters, from, columns, direction)
+  } by {
+    turns_to_the_neighbor(chapters, from, :forward, columns, direction)
+    turns_to_the_neighbor(chapters, from, :back, columns, direction)
+  }
+
   claim every at, place in places {
     previous = if at == 0 { from } else { places[at - 1] }
     if is_forward_walk(chapters, from, places, columns) {
