@@ -1,0 +1,230 @@
+// Which side each page is drawn on, and where the blanks are.
+
+part of proved
+
+// Whatever calls follow an answer, its chapter's pages are where its marks and facing ranges say,
+// it opens on the side that the layout says, and it has no other blanks than those call for. This
+// returns what the last call handed over and left on screen, or nothing once the chapter's next
+// answer is accepted, since it then holds of that one.
+pub fn look_at_sides(
+  edit book: Turner,
+  request: Request,
+  answer: Answer,
+  later: [Call],
+) -> List<Spread> {
+  claim if succeeds {
+    every shown in result { is_as_wished(book, request.chapter, answer, shown) }
+  }
+
+  :accepted(first, _) = give(edit book, request, answer) else return []
+  var handed = first
+  for call in later {
+    // A size change or an edit may drop the answer, but then none of its pages are shown.
+    invariant has_no_other_answer(book, request.chapter, answer)
+    invariant every shown in handed { book.is_fit_to_draw(shown) }
+
+    accepted = make(edit book, call) catch _ { none }
+    if accepted is not none and call is :supply(next, _) and next.chapter == request.chapter {
+      return []
+    }
+
+    handed = accepted else []
+  }
+
+  screens = handed + on_screen(book)
+  prove every shown in screens { is_as_wished(book, request.chapter, answer, shown) } by {
+    answer_places_pages(book, request.chapter, answer, shown)
+  }
+
+  screens
+}
+
+spec fn has_no_other_answer(book: Turner, chapter: Int, answer: Answer) -> Bool {
+  if book.is_measured(chapter) {
+    is_held(book, chapter, answer) and is_valid(book, chapter, answer)
+  }
+}
+
+proof fn answer_places_pages(book: Turner, chapter: Int, answer: Answer, shown: Spread) {
+  require book.is_fit_to_draw(shown) and has_no_other_answer(book, chapter, answer)
+
+  claim is_as_wished(book, chapter, answer, shown)
+
+  if book.layout.columns == :one { return }
+  wishes = wishes_of(book.page_starts(chapter), answer.as_spec())
+  opens_trailing = book.layout.chapters_open_trailing
+  prove every page in shown.pages() {
+    if page.chapter == chapter {
+      is_as_marked(shown, page, answer, book.direction)
+        and is_with_its_partner(shown, page, wishes)
+        and has_only_needed_blank(shown, page, wishes, opens_trailing, book.direction)
+        and opens_as_set(shown, page, wishes, opens_trailing, book.direction)
+    }
+  } by {
+    if page.chapter == chapter {
+      prove follows_rules(shown, page, wishes, opens_trailing, book.direction)
+      rules_keep_partners(shown, page, wishes, opens_trailing, book.direction)
+      rules_follow_marks(
+        shown,
+        page,
+        book.page_starts(chapter),
+        answer,
+        opens_trailing,
+        book.direction,
+      )
+    }
+  }
+}
+
+// A page is in the half that the rules give it, and faces its neighbor if that has the other half.
+spec fn follows_rules(
+  shown: Spread,
+  page: Page,
+  wishes: [Wish],
+  opens_trailing: Bool,
+  direction: Direction,
+) -> Bool {
+  half = half_of(wishes, opens_trailing, page.index) else return false
+  match half {
+    :first => leading_page(shown, direction) == page
+      and if trailing_page(shown, direction) is some(next) {
+        next.chapter == page.chapter and next.index == page.index + 1
+      } else {
+        half_of(wishes, opens_trailing, page.index + 1) != :second
+      }
+    :second => trailing_page(shown, direction) == page
+      and if leading_page(shown, direction) is some(before) {
+        before.chapter == page.chapter and before.index == page.index - 1
+      } else {
+        half_of(wishes, opens_trailing, page.index - 1) != :first
+      }
+    :both => shown == :wide(page)
+    :middle => shown == :centered(page)
+  }
+}
+
+proof fn rules_keep_partners(
+  shown: Spread,
+  page: Page,
+  wishes: [Wish],
+  opens_trailing: Bool,
+  direction: Direction,
+) {
+  require follows_rules(shown, page, wishes, opens_trailing, direction)
+
+  claim is_with_its_partner(shown, page, wishes)
+  claim has_only_needed_blank(shown, page, wishes, opens_trailing, direction)
+}
+
+proof fn rules_follow_marks(
+  shown: Spread,
+  page: Page,
+  starts: [Int],
+  answer: Answer,
+  opens_trailing: Bool,
+  direction: Direction,
+) {
+  require follows_rules(shown, page, wishes_of(starts, answer.as_spec()), opens_trailing, direction)
+  require every picture in answer.wide {
+    has_offset(page, picture.start) == holds(starts, page.index, picture.start)
+  }
+
+  require every mark in answer.marks {
+    has_offset(page, mark.offset) == holds(starts, page.index, mark.offset)
+  }
+
+  require are_consistent(answer.marks)
+
+  claim is_as_marked(shown, page, answer, direction)
+}
+
+spec fn is_as_wished(book: Turner, chapter: Int, answer: Answer, shown: Spread) -> Bool {
+  if book.layout.columns == :one { return shown is :single(_) | :wide(_) }
+  wishes = wishes_of(book.page_starts(chapter), answer.as_spec())
+  opens_trailing = book.layout.chapters_open_trailing
+  every page in shown.pages() {
+    if page.chapter == chapter {
+      is_as_marked(shown, page, answer, book.direction)
+        and is_with_its_partner(shown, page, wishes)
+        and has_only_needed_blank(shown, page, wishes, opens_trailing, book.direction)
+        and opens_as_set(shown, page, wishes, opens_trailing, book.direction)
+    }
+  }
+}
+
+spec fn has_offset(page: Page, offset: Int) -> Bool { page.start <= offset < max(page.end, 1) }
+
+// A page with no picture is where its earliest mark says, and isn't centered unless it's marked.
+spec fn is_as_marked(shown: Spread, page: Page, answer: Answer, direction: Direction) -> Bool {
+  if any picture in answer.wide { has_offset(page, picture.start) } { return shown == :wide(page) }
+  if every mark in answer.marks { not has_offset(page, mark.offset) } {
+    return shown is :pair(_, _)
+  }
+
+  every mark in answer.marks {
+    is_earliest = every other in answer.marks {
+      mark.offset <= other.offset or not has_offset(page, other.offset)
+    }
+
+    if has_offset(page, mark.offset) and is_earliest {
+      match mark.placement {
+        :leading => leading_page(shown, direction) == page
+        :trailing => trailing_page(shown, direction) == page
+        :centered => shown == :centered(page)
+      }
+    }
+  }
+}
+
+// Neither page of a facing range that's kept is ever seen without the other.
+spec fn is_with_its_partner(shown: Spread, page: Page, wishes: [Wish]) -> Bool {
+  (if is_kept(wishes, page.index) { has_page(shown, page.chapter, page.index + 1) })
+    and if is_kept(wishes, page.index - 1) { has_page(shown, page.chapter, page.index - 1) }
+}
+
+spec fn has_page(shown: Spread, chapter: Int, index: Int) -> Bool {
+  any page in shown.pages() { page.chapter == chapter and page.index == index }
+}
+
+// If nothing in its answer places a chapter's first page, the layout does. It's then on the
+// trailing side and faces a blank if chapters open that way, and is otherwise on the leading side.
+spec fn opens_as_set(
+  shown: Spread,
+  page: Page,
+  wishes: [Wish],
+  opens_trailing: Bool,
+  direction: Direction,
+) -> Bool {
+  wish = wishes.get(page.index) else return false
+  if page.index > 0 or wish.is_wide or wish.placement is not none or is_kept(wishes, 0) {
+    return true
+  }
+
+  if opens_trailing {
+    trailing_page(shown, direction) == page and leading_page(shown, direction) is none
+  } else {
+    leading_page(shown, direction) == page
+  }
+}
+
+// A blank after a page means that the next one, if the chapter has one, can't be put there. A blank
+// before a page means that it opens a chapter while those open trailing, or else that it's marked
+// trailing, and has no leading page to go beside.
+spec fn has_only_needed_blank(
+  shown: Spread,
+  page: Page,
+  wishes: [Wish],
+  opens_trailing: Bool,
+  direction: Direction,
+) -> Bool {
+  if shown is not :pair(_, _) { return true }
+  if leading_page(shown, direction) is none {
+    if page.index == 0 and opens_trailing { return true }
+    return wishes.get(page.index)?.placement == :trailing
+      and half_of(wishes, opens_trailing, page.index - 1) != :first
+  }
+
+  if trailing_page(shown, direction) is none and wishes.get(page.index + 1) is some(next) {
+    next.is_wide or next.placement is some(:leading | :centered) or is_kept(wishes, page.index + 1)
+  }
+}
