@@ -185,7 +185,7 @@ pub spec fn Turner.has_no_new_pages(self, earlier: Turner, index: Int) -> Bool {
 
 // Whether a character is on a page. An empty chapter's one page counts as having its offset 0.
 pub spec fn has_character(page: Page, place: Place) -> Bool {
-  page.chapter == place.chapter and page.start <= place.offset < max(page.end, 1)
+  page.chapter == place.chapter and spread.has_offset(page, place.offset)
 }
 
 pub spec fn Turner.is_next_page(self, page: Page, next: Page) -> Bool {

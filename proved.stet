@@ -10,8 +10,8 @@ import ./pageturner {
 }
 import ./src/answers { Answer, are_consistent }
 import ./src/offsets { holds }
-import ./src/pairing { Wish, half_of, is_kept }
-import ./src/spread { leading_page, trailing_page }
+import ./src/pairing { Half, Wish, half_of, is_kept }
+import ./src/spread { has_offset, leading_page, offsets_end, trailing_page }
 import ./src/wishes { wishes_of }
 
 // A caller passes an answer's lists one by one, so these three do too.

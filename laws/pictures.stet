@@ -55,7 +55,7 @@ spec fn is_cut_at(page: Page, breaks: [Int]) -> Bool {
 
 spec fn keeps_pictures_whole(shown: Spread, chapter: Int, wide: [Picture]) -> Bool {
   every page in shown.pages() {
-    end = max(page.end, 1)  // An empty chapter's one page has its offset 0.
+    end = offsets_end(page)
     every picture in wide {
       if page.chapter == chapter and page.start < picture.end and picture.start < end {
         page.start <= picture.start and picture.end <= end and shown == :wide(page)

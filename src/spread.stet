@@ -8,6 +8,11 @@ pub type Direction = left_to_right | right_to_left
 // chapter's pages from 0.
 pub data Page { chapter: Int, index: Int, start: Int, end: Int }
 
+// The offset just past a page's last. An empty chapter's one page counts as having its offset 0.
+pub spec fn offsets_end(page: Page) -> Int { max(page.end, 1) }
+
+pub spec fn has_offset(page: Page, offset: Int) -> Bool { page.start <= offset < offsets_end(page) }
+
 pub type Spread =
   // The only page on a screen that has room for one.
   | single(Page)
