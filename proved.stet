@@ -54,32 +54,58 @@ fn make(edit book: Turner, call: Call) -> List<Spread>? {
   none
 }
 
-// Returns every spread that's on screen or handed over, from now until an answer for the chapter is
-// accepted.
-fn watch(edit book: Turner, chapter: Int, calls: [Call]) -> List<Spread> {
-  claim are_as_measured(old book, chapter, result)
+// A spread that was handed over or on screen, and the book as it was then.
+pub data Sight { book: Turner, shown: Spread }
 
-  var screens = on_screen(book)
+// Returns what's seen from now until an answer for the chapter is accepted.
+fn watch(edit book: Turner, chapter: Int, calls: [Call]) -> List<Sight> {
+  claim every sight in result { sight.has_nothing_new(old book, chapter) }
+
+  var seen = on_screen(book)
   for call in calls {
-    invariant book.has_no_new_pages(old book, chapter)
-      and are_as_measured(old book, chapter, screens)
+    invariant is_unchanged_or_outdated(book, old book, chapter)
+    invariant every sight in seen { sight.has_nothing_new(old book, chapter) }
 
     handed = make(edit book, call) catch _ { none }
-    if handed is some(spreads) {
-      if call is :supply(request, _) and request.chapter == chapter { break }
-      screens.append(spreads)
-    }
-
-    screens.append(on_screen(book))
+    if handed is not none and call is :supply(request, _) and request.chapter == chapter { break }
+    if handed is some(spreads) { seen.append(sights(book, spreads)) }
+    seen.append(on_screen(book))
   }
 
-  screens
+  seen
 }
 
-fn on_screen(book: Turner) -> List<Spread> { [book.spread() else return []] }
+fn sights(book: Turner, spreads: [Spread]) -> List<Sight> {
+  spreads.map(shown => Sight { book, shown })
+}
 
-spec fn are_as_measured(book: Turner, chapter: Int, screens: [Spread]) -> Bool {
-  every shown in screens {
-    every page in shown.pages() { page.chapter != chapter or book.is_as_measured(shown, page) }
+fn on_screen(book: Turner) -> List<Sight> { [Sight { book, shown: book.spread() else return [] }] }
+
+spec fn Sight.has_nothing_new(self, earlier: Turner, chapter: Int) -> Bool {
+  @book.is_fit_to_draw(@shown) and is_unchanged_or_outdated(@book, earlier, chapter)
+}
+
+// A size change or an edit may drop a chapter's pages, but then none of them are shown.
+spec fn is_unchanged_or_outdated(book: Turner, earlier: Turner, chapter: Int) -> Bool {
+  book.has_no_new_pages(earlier, chapter)
+    and if book.is_measured(chapter) { book.layout == earlier.layout }
+}
+
+// Gives an answer, and returns what's seen until its chapter's next answer is accepted.
+fn watch_answer(edit book: Turner, request: Request, answer: Answer, later: [Call]) -> List<Sight> {
+  claim if succeeds {
+    every sight in result { sight.is_drawn_from(request.chapter, answer) }
   }
+
+  :accepted(handed, _) = give(edit book, request, answer) else return []
+  first = sights(book, handed)
+  first + watch(edit book, request.chapter, later)
+}
+
+// Whether any of the chapter's pages that are seen come from this answer.
+spec fn Sight.is_drawn_from(self, chapter: Int, answer: Answer) -> Bool {
+  @book.is_fit_to_draw(@shown)
+    and if @book.is_measured(chapter) {
+      is_held(@book, chapter, answer) and is_valid(@book, chapter, answer)
+    }
 }

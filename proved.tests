@@ -89,15 +89,24 @@ test "marks and facing ranges are followed through other calls, until the chapte
   }
 
   later: List<Call> = [:turn(:forward), :set_direction(:right_to_left), last]
-  screens = look_at_sides(edit book, book.request(0), answer, later)
-  expect starts(screens.flat_map(shown => shown.pages())) == expected
+  seen = look_at_sides(edit book, book.request(0), answer, later)
+
+  // The first page is handed over and on screen, and the facing pages are then seen both ways.
+  earlier: List<(Int, Int)> = [(0, 0), (0, 0), (0, 10), (0, 20), (0, 10), (0, 20)]
+  expect starts(seen.flat_map(sight => sight.shown.pages())) == earlier + expected
+}
+
+fn page_of_ten(index: Int) -> Page {
+  Page { chapter: 0, index, start: index * 10, end: index * 10 + 10 }
 }
 
 test "a chapter's first page is watched while chapters open on the trailing side" {
   var book = Turner([30], opening: 1, Layout { columns: :two, chapters_open_trailing: true })
   later: List<Call> = [:turn(:forward), :set_direction(:right_to_left), :turn(:back)]
-  expect look_at_sides(edit book, book.request(0), Answer { breaks: [10, 20] }, later)
-    == [:pair(Page { chapter: 0, index: 0, start: 0, end: 10 }, none)]
+  seen = look_at_sides(edit book, book.request(0), Answer { breaks: [10, 20] }, later)
+  (a, b, c) = (page_of_ten(0), page_of_ten(1), page_of_ten(2))
+  expect seen.map(sight => sight.shown)
+    == [:pair(none, a), :pair(none, a), :pair(b, c), :pair(c, b), :pair(a, none)]
 }
 
 test "going back to the old size and length doesn't bring back the old pages or requests" {

@@ -18,7 +18,7 @@ pub fn look_after_change(
   }
 
   _ = make(edit book, change)
-  watch(edit book, chapter, later)
+  watch(edit book, chapter, later).map(sight => sight.shown)
 }
 
 // And that can't be an answer to a request from before the change, however long it takes to come.
@@ -68,7 +68,7 @@ pub fn look_after_opening(
   }
 
   var book = Turner(lengths, opening, layout, direction)
-  watch(edit book, chapter, later)
+  watch(edit book, chapter, later).map(sight => sight.shown)
 }
 
 // And that can't be an answer to a request from an opening with another number, whatever either has

@@ -23,29 +23,27 @@ pub fn look_at_pictures(
     }
   }
 
-  :accepted(handed, _) = give(edit book, request, answer) else return []
-  spec answered = book
-  screens = handed + watch(edit book, request.chapter, later)
-  prove every shown in screens {
-    keeps_pictures_whole(shown, request.chapter, answer.wide) and every page in shown.pages() {
-      page.chapter != request.chapter or is_cut_at(page, answer.breaks)
-    }
+  seen = watch_answer(edit book, request, answer, later)
+  prove every sight in seen {
+    keeps_pictures_whole(sight.shown, request.chapter, answer.wide)
+      and every page in sight.shown.pages() {
+        page.chapter != request.chapter or is_cut_at(page, answer.breaks)
+      }
   } by {
-    answer_keeps_pictures_whole(answered, request.chapter, answer, shown)
+    answer_keeps_pictures_whole(sight, request.chapter, answer)
   }
 
-  screens
+  seen.map(sight => sight.shown)
 }
 
 // No page starts inside a picture, so the page that it starts on is the only one that it touches.
-proof fn answer_keeps_pictures_whole(book: Turner, chapter: Int, answer: Answer, shown: Spread) {
-  require is_held(book, chapter, answer) and is_valid(book, chapter, answer)
-  require every page in shown.pages() {
-    page.chapter != chapter or book.is_as_measured(shown, page)
-  }
+proof fn answer_keeps_pictures_whole(sight: Sight, chapter: Int, answer: Answer) {
+  require sight.is_drawn_from(chapter, answer)
 
-  claim keeps_pictures_whole(shown, chapter, answer.wide)
-  claim every page in shown.pages() { page.chapter != chapter or is_cut_at(page, answer.breaks) }
+  claim keeps_pictures_whole(sight.shown, chapter, answer.wide)
+  claim every page in sight.shown.pages() {
+    page.chapter != chapter or is_cut_at(page, answer.breaks)
+  }
 }
 
 spec fn is_cut_at(page: Page, breaks: [Int]) -> Bool {

@@ -3,46 +3,28 @@
 part of proved
 
 // Whatever calls follow an answer, its chapter's pages are where its marks and facing ranges say,
-// it opens on the side that the layout says, and it has no other blanks than those call for. This
-// returns what the last call handed over and left on screen, or nothing once the chapter's next
-// answer is accepted, since it then holds of that one.
+// it opens on the side that the layout says, and it has no other blanks than those call for. That
+// lasts until the chapter's next answer is accepted, and then holds of that one.
 pub fn look_at_sides(
   edit book: Turner,
   request: Request,
   answer: Answer,
   later: [Call],
-) -> List<Spread> {
+) -> List<Sight> {
   claim if succeeds {
-    every shown in result { is_as_wished(book, request.chapter, answer, shown) }
-  }
-
-  :accepted(first, _) = give(edit book, request, answer) else return []
-  var handed = first
-  for call in later {
-    // A size change or an edit may drop the answer, but then none of its pages are shown.
-    invariant has_no_other_answer(book, request.chapter, answer)
-    invariant every shown in handed { book.is_fit_to_draw(shown) }
-
-    accepted = make(edit book, call) catch _ { none }
-    if accepted is not none and call is :supply(next, _) and next.chapter == request.chapter {
-      return []
+    every sight in result {
+      is_as_wished(sight.book, request.chapter, answer, sight.shown)
     }
-
-    handed = accepted else []
   }
 
-  screens = handed + on_screen(book)
-  prove every shown in screens { is_as_wished(book, request.chapter, answer, shown) } by {
-    answer_places_pages(book, request.chapter, answer, shown)
+  seen = watch_answer(edit book, request, answer, later)
+  prove every sight in seen {
+    is_as_wished(sight.book, request.chapter, answer, sight.shown)
+  } by {
+    answer_places_pages(sight.book, request.chapter, answer, sight.shown)
   }
 
-  screens
-}
-
-spec fn has_no_other_answer(book: Turner, chapter: Int, answer: Answer) -> Bool {
-  if book.is_measured(chapter) {
-    is_held(book, chapter, answer) and is_valid(book, chapter, answer)
-  }
+  seen
 }
 
 // What decides where a chapter's pages are drawn.
@@ -145,7 +127,7 @@ spec fn has_only_needed_blank(shown: Spread, page: Page, rules: Rules) -> Bool {
 // The rest of this file is the proof.
 
 proof fn answer_places_pages(book: Turner, chapter: Int, answer: Answer, shown: Spread) {
-  require book.is_fit_to_draw(shown) and has_no_other_answer(book, chapter, answer)
+  require Sight { book, shown }.is_drawn_from(chapter, answer)
 
   claim is_as_wished(book, chapter, answer, shown)
 
