@@ -1,27 +1,11 @@
-const two_up = Layout { columns: :two }
-
-fn at(chapter: Int, offset: Int) -> Place { Place { chapter, offset } }
-
-fn picture(start: Int, end: Int) -> Picture { Picture { start, end } }
-
-// Measures a chapter as if every page held the same number of characters.
-fn Turner.measure(edit self, index: Int, page_length: Int) -> ignorable Supplied {
-  count = @chapters[index].length.ceil_div(page_length)
-  @supply(@request(index), List.filled_by(count, page => page * page_length))
-}
-
-// Describes the screen, as in "1:20-40" for the characters 20 to 39 of chapter 1.
-fn Turner.screen(self) -> Text { describe(@spread() else return "nothing") }
-
-fn describe(shown: Spread) -> Text {
-  pages = shown.pages()
-  "{pages[0].chapter}:{pages[0].start}-{pages[pages.size - 1].end}"
+import ./tests/helpers {
+  all_spreads, at, at_end_of_first, measure, page, picture, screen, shown_by, two_up,
 }
 
 test "a book opens at its start, with nothing to draw until that's measured" {
   var book = Turner([25, 40], opening: 1)
-  expect book.screen() == "nothing"
-  expect book.measure(0, 10) is :accepted(_, _)
+  expect screen(book) == "nothing"
+  expect measure(edit book, 0, 10) is :accepted(_, _)
   expect book.spread() == :single(Page { chapter: 0, index: 0, start: 0, end: 10 })
 }
 
@@ -35,7 +19,7 @@ test "an opening keeps its number, which may be any Int, and its requests give i
   var book = Turner([25, 40], opening)
   book.resize(two_up)
   book.set_length(1, 50)
-  book.measure(0, 10)
+  measure(edit book, 0, 10)
   expect book.opening == opening
   expect book.request(0).opening == opening and book.next_request()?.opening == opening
 }
@@ -51,9 +35,9 @@ test "the place doesn't drift through many size changes" {
     (10, Layout {}, "0:50-60"),
   ] {
     book.resize(layout)
-    expect book.screen() == "nothing"
-    book.measure(0, page_length)
-    expect book.screen() == expected and book.anchor == at(0, 57)
+    expect screen(book) == "nothing"
+    measure(edit book, 0, page_length)
+    expect screen(book) == expected and book.anchor == at(0, 57)
   }
 }
 
@@ -61,19 +45,19 @@ test "a measurement that was begun before a size change is ignored" {
   var book = Turner([100], opening: 1)
   late = book.request(0)
   book.resize(Layout {})
-  expect book.supply(late, [50]) == :stale and book.screen() == "nothing"
-  book.measure(0, 10)
-  expect book.supply(late, [50]) == :stale and book.screen() == "0:0-10"
+  expect book.supply(late, [50]) == :stale and screen(book) == "nothing"
+  measure(edit book, 0, 10)
+  expect book.supply(late, [50]) == :stale and screen(book) == "0:0-10"
 }
 
 test "a late answer from the last book is ignored, even one that this book would refuse" {
   closed = Turner([1000, 1000, 1000], opening: 1)
   var book = Turner([9000, 4000], opening: 2)
   expect book.supply(closed.request(0), [500]) == :stale
-  expect book.screen() == "nothing" and book.next_request()?.chapter == 0
+  expect screen(book) == "nothing" and book.next_request()?.chapter == 0
   expect book.supply(closed.request(2), [500, 100]) == :stale
   expect book.supply(closed.request(1), [500, 100]) == :stale
-  expect shown_by(book.measure(0, 1500)) == ["0:0-1500"] and book.screen() == "0:0-1500"
+  expect shown_by(measure(edit book, 0, 1500)) == ["0:0-1500"] and screen(book) == "0:0-1500"
 }
 
 test "a late answer from before the book was reopened doesn't take a queued turn" {
@@ -92,13 +76,13 @@ test "a second answer replaces the first, unless it's refused" {
   book.supply(request, [10])
   book.supply(request, [20])
   expect book.supply(request, [30, 30]) fails :break_out_of_order(30)
-  expect book.screen() == "0:0-20"
+  expect screen(book) == "0:0-20"
 }
 
 test "a request that's answered twice hands over no page twice" {
   var book = Turner([10, 20], opening: 1)
   var asked = List<Request>()
-  var shown = shown_by(book.measure(0, 10))
+  var shown = shown_by(measure(edit book, 0, 10))
 
   // The caller starts measuring after each turn, and the second comes before the first answer.
   for _ in 0..2 {
@@ -126,7 +110,7 @@ test "a picture has to take up at least one offset, and lie within its chapter" 
   expect book.supply(request, [20], [picture(15, 10)]) fails :reversed_range
   expect book.supply(request, [20], [picture(-1, 5)]) fails :outside_chapter(-1)
   expect book.supply(request, [20], [picture(25, 31)]) fails :outside_chapter(31)
-  expect book.screen() == "nothing"
+  expect screen(book) == "nothing"
   expect shown_by(book.supply(request, [20], [picture(20, 30)])) == ["0:0-20"]
 
   book.jump(at(1, 0))
@@ -135,24 +119,12 @@ test "a picture has to take up at least one offset, and lie within its chapter" 
     == :accepted([:wide(Page { chapter: 1, index: 0, start: 0, end: 0 })], [])
 }
 
-// Returns every spread of a measured book, from its first to its last.
-fn all_spreads(take book: Turner) -> List<Spread> {
-  book.jump(at(0, 0))
-  var spreads = List<Spread>()
-  loop {
-    spreads.push(book.spread() else panic("the book is measured"))
-    if book.turn(:forward) == :at_edge { return spreads }
-  }
-}
-
-fn page(index: Int, start: Int, end: Int) -> Page { Page { chapter: 0, index, start, end } }
-
 test "a break inside a picture is refused, and the request can be answered again" {
   var book = Turner([30], opening: 1, two_up)
   request = book.request(0)
   wide = [picture(10, 20)]
   expect book.supply(request, [10, 15, 20], wide) fails :break_in_picture(15)
-  expect book.screen() == "nothing" and book.next_request() == request
+  expect screen(book) == "nothing" and book.next_request() == request
 
   book.supply(request, [10, 20], wide)
   spreads: List<Spread> = [
@@ -216,7 +188,7 @@ test "an answer's faults are reported one at a time, and a break inside a pictur
 
 test "changing direction swaps the sides, with nothing to measure" {
   var book = Turner([20], opening: 1, two_up)
-  book.measure(0, 10)
+  measure(edit book, 0, 10)
   :pair(left, right) = book.spread() else panic("expected a pair")
   book.set_direction(:right_to_left)
   expect book.spread() == :pair(right, left)
@@ -235,43 +207,38 @@ test "a place or a chapter outside the book is refused" {
   expect book.jump(at(1, 0)) succeeds
 }
 
-fn shown_by(supplied: Supplied) -> List<Text> {
-  :accepted(spreads, _) = supplied else panic("the answer was stale")
-  spreads.map(describe)
-}
-
 test "turns go from cover to cover, and a refused one leaves the anchor alone" {
   var book = Turner([30, 10], opening: 1, two_up)
-  for index in 0..2 { book.measure(index, 10) }
+  for index in 0..2 { measure(edit book, index, 10) }
   book.jump(at(0, 15))
   expect book.turn(:back) == :at_edge and book.anchor == at(0, 15)
-  expect book.turn(:forward) == :moved and book.screen() == "0:20-30"
-  expect book.turn(:forward) == :moved and book.screen() == "1:0-10"
+  expect book.turn(:forward) == :moved and screen(book) == "0:20-30"
+  expect book.turn(:forward) == :moved and screen(book) == "1:0-10"
   expect book.turn(:forward) == :at_edge and book.anchor == at(1, 0)
 }
 
 test "turns into unmeasured chapters wait, and then pass through each spread" {
   var book = Turner([10, 20, 30], opening: 1)
-  expect shown_by(book.measure(0, 10)) == ["0:0-10"]
+  expect shown_by(measure(edit book, 0, 10)) == ["0:0-10"]
   for _ in 0..4 { expect book.turn(:forward) == :queued }
-  expect book.screen() == "0:0-10"
-  expect shown_by(book.measure(1, 10)) == ["1:0-10", "1:10-20"] and book.queue.size == 2
-  expect shown_by(book.measure(2, 10)) == ["2:0-10", "2:10-20"] and book.queue.is_empty()
-  expect book.screen() == "2:10-20"
+  expect screen(book) == "0:0-10"
+  expect shown_by(measure(edit book, 1, 10)) == ["1:0-10", "1:10-20"] and book.queue.size == 2
+  expect shown_by(measure(edit book, 2, 10)) == ["2:0-10", "2:10-20"] and book.queue.is_empty()
+  expect screen(book) == "2:10-20"
 }
 
 test "a turn back into an unmeasured chapter lands on its last spread" {
   var book = Turner([45, 10], opening: 1, two_up)
   book.jump(at(1, 0))
   book.turn(:back)
-  expect shown_by(book.measure(0, 10)).is_empty()
-  expect shown_by(book.measure(1, 10)) == ["1:0-10", "0:40-45"]
+  expect shown_by(measure(edit book, 0, 10)).is_empty()
+  expect shown_by(measure(edit book, 1, 10)) == ["1:0-10", "0:40-45"]
 }
 
 test "a queued turn past the end doesn't cancel a later turn back" {
   var book = Turner([20], opening: 1)
   for turn in [Turn.forward, :forward, :forward, :back] { book.turn(turn) }
-  expect shown_by(book.measure(0, 10)) == ["0:0-10", "0:10-20", "0:0-10"]
+  expect shown_by(measure(edit book, 0, 10)) == ["0:0-10", "0:10-20", "0:0-10"]
 }
 
 test "an answer says that a waiting turn met the end of the book" {
@@ -280,43 +247,35 @@ test "an answer says that a waiting turn met the end of the book" {
   var unturned = copy book
   last = Spread.single(page(2, 20, 30))
   expect book.turn(:forward) == :queued
-  expect book.measure(0, 10) == :accepted([last], [:forward]) and book.anchor == at(0, 25)
-  expect book.measure(0, 10) == :accepted([], [])
-  expect unturned.measure(0, 10) == :accepted([last], [])
+  expect measure(edit book, 0, 10) == :accepted([last], [:forward]) and book.anchor == at(0, 25)
+  expect measure(edit book, 0, 10) == :accepted([], [])
+  expect measure(edit unturned, 0, 10) == :accepted([last], [])
 }
 
 test "an answer lists the turns that met either cover, in order" {
   var book = Turner([20], opening: 1)
   for turn in [Turn.back, :forward, :forward, :forward, :back, :back] { book.turn(turn) }
-  expect book.measure(0, 10) is :accepted(_, refused)
+  expect measure(edit book, 0, 10) is :accepted(_, refused)
     and refused == [:back, :forward, :forward, :back]
 }
 
 test "each answer lists only the refused turns that it took" {
   var book = Turner([20, 10], opening: 1)
   for turn in [Turn.back, :forward, :forward, :forward] { expect book.turn(turn) == :queued }
-  expect book.measure(0, 10)
+  expect measure(edit book, 0, 10)
     == :accepted([:single(page(0, 0, 10)), :single(page(1, 10, 20))], [:back])
   expect book.queue == [:forward, :forward]
-  expect book.measure(1, 10)
+  expect measure(edit book, 1, 10)
     == :accepted([:single(Page { chapter: 1, index: 0, start: 0, end: 10 })], [:forward])
 }
 
 test "a turn can't overtake one that's waiting" {
   var book = Turner([20, 10], opening: 1)
-  book.measure(0, 10)
+  measure(edit book, 0, 10)
   book.turn(:forward)
   for turn in [Turn.forward, :forward, :back] { expect book.turn(turn) == :queued }
-  book.measure(1, 10)
-  expect book.screen() == "0:10-20"
-}
-
-// Opens a book on the last page of its first chapter, which is the only one that's measured.
-fn at_end_of_first(lengths: [Int]) -> Turner {
-  var book = Turner(lengths, opening: 1)
-  book.measure(0, 10)
-  book.jump(at(0, 25))
-  book
+  measure(edit book, 1, 10)
+  expect screen(book) == "0:10-20"
 }
 
 test "a reader can turn away from a chapter that isn't measured" {
@@ -324,30 +283,30 @@ test "a reader can turn away from a chapter that isn't measured" {
   expect book.turn(:forward) == :queued
   expect book.turn(:back) == :taken_back
   expect book.queue.is_empty() and not book.is_waiting()
-  expect book.screen() == "0:20-30" and book.anchor == at(0, 20)
-  expect book.turn(:back) == :moved and book.screen() == "0:10-20"
+  expect screen(book) == "0:20-30" and book.anchor == at(0, 20)
+  expect book.turn(:back) == :moved and screen(book) == "0:10-20"
 }
 
 test "only the newest waiting turn is taken back, and the anchor stays while another waits" {
   var book = at_end_of_first([30, 30, 30, 30])
   for _ in 0..2 { expect book.turn(:forward) == :queued }
   expect book.turn(:back) == :taken_back and book.queue == [:forward] and book.anchor == at(0, 25)
-  expect shown_by(book.measure(1, 10)) == ["1:0-10"]
+  expect shown_by(measure(edit book, 1, 10)) == ["1:0-10"]
 }
 
 test "a turn forward takes back a waiting turn back" {
   var book = Turner([30, 30, 30, 30], opening: 1)
-  book.measure(3, 10)
+  measure(edit book, 3, 10)
   book.jump(at(3, 0))
   for _ in 0..2 { expect book.turn(:back) == :queued }
   expect book.turn(:forward) == :taken_back
-  expect shown_by(book.measure(2, 10)) == ["2:20-30"]
+  expect shown_by(measure(edit book, 2, 10)) == ["2:20-30"]
 }
 
 test "a waiting turn that might meet a cover isn't taken back" {
   var book = at_end_of_first([30, 10])
   for turn in [Turn.forward, :forward, :back] { expect book.turn(turn) == :queued }
-  supplied = book.measure(1, 10)
+  supplied = measure(edit book, 1, 10)
   expect shown_by(supplied) == ["1:0-10", "0:20-30"] and book.anchor == at(0, 20)
   expect supplied is :accepted(_, refused) and refused == [:forward]
 }
@@ -356,13 +315,13 @@ test "no turn is taken back with nothing on screen, or while the waiting ones go
   var book = at_end_of_first(each([30, 10][..], [30, 10, 10, 10, 10][..]))
   book.resize(Layout {})
   for turn in [Turn.forward, :back, :forward] { expect book.turn(turn) == :queued }
-  expect shown_by(book.measure(0, 10)) == ["0:20-30"]
+  expect shown_by(measure(edit book, 0, 10)) == ["0:20-30"]
   expect book.turn(each(Turn.all)) == :queued
 }
 
 test "taking a turn back goes to the first of two pages, when reading right to left" {
   var book = Turner([40, 40], opening: 1, two_up, :right_to_left)
-  book.measure(0, 10)
+  measure(edit book, 0, 10)
   book.jump(at(0, 35))
   last = Spread.pair(page(3, 30, 40), page(2, 20, 30))
   expect book.spread() == last
@@ -374,14 +333,14 @@ test "taking a turn back goes to the first of two pages, when reading right to l
 test "a turn can be taken back once an answer has taken those that went the other way" {
   var book = Turner([10, 10, 10], opening: 1)
   for turn in [Turn.back, :forward, :forward] { expect book.turn(turn) == :queued }
-  expect book.measure(0, 10) == :accepted([:single(page(0, 0, 10))], [:back])
+  expect measure(edit book, 0, 10) == :accepted([:single(page(0, 0, 10))], [:back])
   expect book.turn(:back) == :taken_back and book.queue == [:forward]
-  expect shown_by(book.measure(1, 10)) == ["1:0-10"] and book.queue.is_empty()
+  expect shown_by(measure(edit book, 1, 10)) == ["1:0-10"] and book.queue.is_empty()
 }
 
 test "the turns that a jump dropped don't stop a later one from being taken back" {
   var book = Turner([10, 10, 10], opening: 1)
-  book.measure(1, 10)
+  measure(edit book, 1, 10)
   book.jump(at(1, 5))
   for _ in 0..2 { expect book.turn(:forward) == :queued }
   book.jump(book.anchor)
@@ -397,7 +356,7 @@ test "no turn is taken back after an edit has cleared the screen" {
   book.edit_chapter(0, Edit { start: 0, end: 30, inserted: 40 })
   expect book.anchor == at(0, 25)
   expect book.turn(:back) == :queued
-  supplied = book.measure(0, 10)
+  supplied = measure(edit book, 0, 10)
   expect shown_by(supplied) == ["0:20-30", "0:30-40", "0:20-30"] and book.anchor == at(0, 20)
   expect supplied is :accepted(_, refused) and refused.is_empty()
 }
@@ -406,23 +365,23 @@ test "a queued turn outlasts a size change, but not a jump" {
   var book = Turner([40], opening: 1)
   book.turn(:forward)
   book.resize(two_up)
-  book.measure(0, 5)
-  expect book.screen() == "0:10-20"
+  measure(edit book, 0, 5)
+  expect screen(book) == "0:10-20"
 
   book.resize(Layout {})
   book.turn(:forward)
   book.jump(at(0, 25))
-  book.measure(0, 10)
-  expect book.screen() == "0:20-30"
+  measure(edit book, 0, 10)
+  expect screen(book) == "0:20-30"
 }
 
 test "a queued turn skips no text when the pages shrink while it waits" {
   var book = Turner([1000, 1000], opening: 1)
-  book.measure(0, 500)
+  measure(edit book, 0, 500)
   book.turn(:forward)
   expect book.turn(:forward) == :queued
   if each(true, false) { book.resize(Layout {}) } else { book.set_length(0, 1100) }
-  expect shown_by(book.measure(0, 100)) == ["0:500-600", "0:600-700"]
+  expect shown_by(measure(edit book, 0, 100)) == ["0:500-600", "0:600-700"]
 }
 
 test "chapters are asked for outward from the reader, ahead first" {
@@ -439,7 +398,7 @@ test "chapters are asked for outward from the reader, ahead first" {
 test "the chapter that a turn is waiting for is asked for first" {
   var book = Turner([10, 10, 10], opening: 1)
   book.jump(at(1, 0))
-  book.measure(1, 10)
+  measure(edit book, 1, 10)
   book.turn(:back)
   expect book.is_waiting() and book.next_request()?.chapter == 0
 }
@@ -450,45 +409,45 @@ test "a chapter whose answer is refused is asked for until an answer makes it on
   expect book.supply(request, [40]) fails :outside_chapter(40)
   expect book.next_request() == request
   expect book.supply(request, []) == :accepted([], []) and book.next_request()?.chapter == 2
-  expect book.turn(:forward) == :moved and book.screen() == "1:0-30"
+  expect book.turn(:forward) == :moved and screen(book) == "1:0-30"
 }
 
 test "a jump to the anchor drops the waiting turns, and keeps the place" {
   var book = at_end_of_first([30, 30])
   for turn in [Turn.forward, :forward, :back] { expect book.turn(turn) == :queued }
   book.jump(book.anchor)
-  expect not book.is_waiting() and book.anchor == at(0, 25) and book.screen() == "0:20-30"
+  expect not book.is_waiting() and book.anchor == at(0, 25) and screen(book) == "0:20-30"
   expect book.next_request()?.chapter == 1
 }
 
-fn Turner.page_numbers(self) -> Text {
-  now = @progress()
+fn page_numbers(book: Turner) -> Text {
+  now = book.progress()
   "{now.first_page}-{now.last_page} of {if now.is_exact { "" } else { "about " }}{now.page_count}"
 }
 
 test "the estimate starts from the guess, learns from full pages and ends exact" {
   var book = Turner([3, 95, 200], opening: 1, Layout { columns: :two, page_length_guess: 50 })
   book.jump(at(2, 120))
-  expect book.page_numbers() == "6-6 of about 7"
-  book.measure(0, 10)  // A title page says nothing about how much a page holds.
-  expect book.page_numbers() == "6-6 of about 7"
-  book.measure(1, 10)
-  expect book.page_numbers() == "24-24 of about 31"
-  book.measure(2, 20)
-  expect book.page_numbers() == "18-19 of 21"
+  expect page_numbers(book) == "6-6 of about 7"
+  measure(edit book, 0, 10)  // A title page says nothing about how much a page holds.
+  expect page_numbers(book) == "6-6 of about 7"
+  measure(edit book, 1, 10)
+  expect page_numbers(book) == "24-24 of about 31"
+  measure(edit book, 2, 20)
+  expect page_numbers(book) == "18-19 of 21"
   book.resize(Layout { page_length_guess: 100 })
-  expect book.page_numbers() == "4-4 of about 4"
+  expect page_numbers(book) == "4-4 of about 4"
 }
 
 test "pictures at the front count as their own pages, and the text is learned from" {
   var book = Turner([6] + List.filled(20, 30_000), opening: 1)
-  expect book.page_numbers() == "1-1 of about 401"
-  book.measure(0, 1)
-  expect book.page_numbers() == "1-1 of about 406"
+  expect page_numbers(book) == "1-1 of about 401"
+  measure(edit book, 0, 1)
+  expect page_numbers(book) == "1-1 of about 406"
   book.jump(at(11, 15_000))
-  expect book.page_numbers() == "217-217 of about 406"
-  book.measure(1, 1000)
-  expect book.page_numbers() == "322-322 of about 606"
+  expect page_numbers(book) == "217-217 of about 406"
+  measure(edit book, 1, 1000)
+  expect page_numbers(book) == "322-322 of about 606"
 }
 
 // Returns a book's page count when only its first chapter is measured.
@@ -511,9 +470,9 @@ test "a comic with an afterword shows its progress only if a picture is as long 
     each((1, "43-43 of about 63", 479, 30_480), (1500, "480-480 of about 500", 718_500, 750_000))
 
   var book = Turner(List.filled(20, 24 * picture_length) + [30_000], opening: 1)
-  book.measure(0, picture_length)
+  measure(edit book, 0, picture_length)
   book.jump(at(19, 23 * picture_length))
-  expect book.page_numbers() == numbers
+  expect page_numbers(book) == numbers
   expect book.progress().position == position and book.progress().length == length
 }
 
@@ -529,10 +488,10 @@ test "exactly a quarter of the mean isn't short, and an edit elsewhere can chang
 
 test "a book with a short chapter still ends exact" {
   var book = Turner([6, 3000], opening: 1)
-  book.measure(0, 1)
-  expect book.page_numbers() == "1-1 of about 8"
-  book.measure(1, 1000)
-  expect book.page_numbers() == "1-1 of 9"
+  measure(edit book, 0, 1)
+  expect page_numbers(book) == "1-1 of about 8"
+  measure(edit book, 1, 1000)
+  expect page_numbers(book) == "1-1 of 9"
 }
 
 test "an empty chapter adds one offset to the length that the mean is taken of" {
@@ -578,7 +537,7 @@ test "a book may be as long as an Int can count, and no longer" {
   var book = Turner([most - 2, 2], opening: 1, Layout { page_length_guess: guess })
   book.jump(at(1, 1))
   expect book.progress().position == most - 1
-  book.measure(1, 1)
+  measure(edit book, 1, 1)
   expect book.progress().last_page == pages and book.progress().page_count == pages
 
   // Here a page for each offset is learned, and not guessed.
@@ -618,10 +577,10 @@ test "a reader keeps their offset through a reload, as far as the new text goes"
 
 test "only the edited chapter is measured again, and an answer for its old text is ignored" {
   var book = Turner([30, 30], opening: 1)
-  for index in 0..2 { book.measure(index, 10) }
+  for index in 0..2 { measure(edit book, index, 10) }
   late = book.request(1)
   book.edit_chapter(1, Edit { start: 0, end: 0, inserted: 5 })
-  expect book.screen() == "0:0-10" and book.next_request()?.chapter == 1
+  expect screen(book) == "0:0-10" and book.next_request()?.chapter == 1
   expect book.supply(late, [10, 20]) == :stale
 }
 

@@ -11,7 +11,7 @@ test "listing the chapter's start or end as a break adds no page" {
   expect Pagination(25, Answer { breaks: [10] }).starts == [0, 10]
 }
 
-test "an empty chapter has one blank page" {
+test "an empty chapter has one page, with nothing on it" {
   for pages in [Pagination(0, Answer {}), Pagination(0, Answer { breaks: [0] })] {
     expect pages.page_count() == 1 and pages.page_at(0) == 0 and pages.end(0) == 0
   }

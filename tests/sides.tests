@@ -5,8 +5,8 @@ import pageturner {
   Columns, Edit, FacingRange, Layout, Mark, Page, Picture, Place, Placement, Spread, Supplied,
   Turner,
 }
+import ./helpers { all_spreads, spreads_in, two_up }
 
-const two_up = Layout { columns: :two }
 const opening_trailing = Layout { columns: :two, chapters_open_trailing: true }
 
 fn leading(offset: Int) -> Mark { Mark { offset, placement: :leading } }
@@ -32,13 +32,15 @@ fn measured(
   book
 }
 
-// Pages are numbered through the book from 1. Any chapter before the last has three.
+// Each chapter's pages are numbered from 1. Those of a later chapter than 0 have it in front, so
+// "2:1" is the first page of chapter 2.
 fn number(side: Page?) -> Text {
   page = side else return "blank"
-  "{page.chapter * 3 + page.index + 1}"
+  if page.chapter == 0 { "{page.index + 1}" } else { "{page.chapter}:{page.index + 1}" }
 }
 
-fn describe(shown: Spread) -> Text {
+// Says which page is on which side, from left to right.
+fn sides(shown: Spread) -> Text {
   match shown {
     :single(page) => number(page)
     :wide(page) => "{number(page)} wide"
@@ -47,24 +49,11 @@ fn describe(shown: Spread) -> Text {
   }
 }
 
-fn screen(book: Turner) -> Text { describe(book.spread() else return "nothing") }
+fn sides_on_screen(book: Turner) -> Text { sides(book.spread() else return "nothing") }
 
-fn handed(supplied: Supplied) -> Text {
-  :accepted(spreads, _) = supplied else panic("the answer was stale")
-  spreads.map(describe).join(", ")
-}
+fn handed(supplied: Supplied) -> Text { spreads_in(supplied).map(sides).join(", ") }
 
-// Lists a measured book's spreads, and checks that turning back meets the same ones.
-fn spreads(take book: Turner) -> Text {
-  book.jump(Place { chapter: 0, offset: 0 })
-  var forward: List<Text> = [screen(book)]
-  while book.turn(:forward) == :moved { forward.push(screen(book)) }
-
-  var back: List<Text> = [screen(book)]
-  while book.turn(:back) == :moved { back.push(screen(book)) }
-  expect back.reversed() == forward
-  forward.join(", ")
-}
+fn spreads(book: Turner) -> Text { all_spreads(book).map(sides).join(", ") }
 
 test "a centered cover has a spread to itself, and is an ordinary page with one column" {
   wide = [Picture { start: 30, end: 40 }]
@@ -106,7 +95,7 @@ test "a mark outside its chapter is refused, and so is an offset with two placem
   expect book.supply(request, tens(30), marks: [leading(30)]) fails :outside_chapter(30)
   expect book.supply(request, tens(30), marks: [leading(-1)]) fails :outside_chapter(-1)
   expect book.supply(request, tens(30), marks: clash) fails :conflicting_marks(5)
-  expect screen(book) == "nothing"
+  expect sides_on_screen(book) == "nothing"
   expect book.supply(request, tens(30), marks: [trailing(5), trailing(5)]) is :accepted(_, _)
 
   book.resize(book.layout)
@@ -145,24 +134,25 @@ test "queued turns meet the spreads that the marks give" {
   var book = Turner([30, 30], opening: 1, two_up)
   book.supply(book.request(0), tens(30))
   book.turn(:forward)
-  expect screen(book) == "3|blank"
+  expect sides_on_screen(book) == "3|blank"
 
   for _ in 0..3 { expect book.turn(:forward) == :queued }
-  expect handed(book.supply(book.request(1), tens(30), marks: [trailing(0)])) == "blank|4, 5|6"
+  expect handed(book.supply(book.request(1), tens(30), marks: [trailing(0)]))
+    == "blank|1:1, 1:2|1:3"
   expect book.queue.is_empty() and book.anchor == Place { chapter: 1, offset: 10 }
-  expect book.turn(:back) == :moved and screen(book) == "blank|4"
-  expect book.turn(:back) == :moved and screen(book) == "3|blank"
+  expect book.turn(:back) == :moved and sides_on_screen(book) == "blank|1:1"
+  expect book.turn(:back) == :moved and sides_on_screen(book) == "3|blank"
 }
 
 test "a second answer replaces the marks, and a size change or an edit forgets them" {
   var book = measured(40)
   request = book.request(0)
   book.jump(Place { chapter: 0, offset: 25 })
-  expect screen(book) == "3|4"
+  expect sides_on_screen(book) == "3|4"
   expect handed(book.supply(request, tens(40), marks: [centered(0)])) == "2|3"
   expect book.anchor.offset == 25
   expect handed(book.supply(request, tens(40), marks: [trailing(0)])) == ""
-  expect book.turn(:back) == :moved and screen(book) == "blank|1"
+  expect book.turn(:back) == :moved and sides_on_screen(book) == "blank|1"
 
   if each(true, false) { book.resize(two_up) } else { book.set_length(0, 40) }
   expect handed(book.supply(book.request(0), tens(40))) == "1|2"
@@ -231,7 +221,7 @@ test "a facing range has to have at least one offset, and lie within its chapter
 
   split = [Picture { start: 5, end: 15 }]
   expect book.supply(request, tens(30), split, [], [range(15, 10)]) fails :reversed_range
-  expect screen(book) == "nothing"
+  expect sides_on_screen(book) == "nothing"
 
   book.resize(book.layout)
   for bad in [range(10, 10), range(15, 10), range(25, 31)] {
@@ -273,17 +263,12 @@ test "every chapter opens on the trailing side, even an empty one" {
   var book = Turner(lengths, opening: 1, opening_trailing)
   for chapter, length in lengths { book.supply(book.request(chapter), tens(length)) }
 
-  // These are the book's pages blank|1, 2|3, blank|4, blank|5 and 6|blank.
-  expected: List<Spread> = [
-    :pair(none, Page { chapter: 0, index: 0, start: 0, end: 10 }),
-    :pair(
-      Page { chapter: 0, index: 1, start: 10, end: 20 },
-      Page { chapter: 0, index: 2, start: 20, end: 30 },
-    ),
-    :pair(none, Page { chapter: 1, index: 0, start: 0, end: 0 }),
-    :pair(none, Page { chapter: 2, index: 0, start: 0, end: 10 }),
-    :pair(Page { chapter: 2, index: 1, start: 10, end: 20 }, none),
-  ]
+  expect spreads(book) == "blank|1, 2|3, blank|1:1, blank|2:1, 2:2|blank"
+
+  expected = all_spreads(book)
+  expect expected.flat_map(shown => shown.pages()).map(page => (page.start, page.end))
+    == [(0, 10), (10, 20), (20, 30), (0, 0), (0, 10), (10, 20)]
+
   for at, (first, last) in [(1, 1), (2, 3), (4, 4), (5, 5), (6, 6)] {
     progress = book.progress()
     expect book.spread() == expected[at]
@@ -305,12 +290,12 @@ test "the side that chapters open on has no effect with one column" {
 test "switching the side that chapters open on is a size change, and keeps the anchor" {
   var book = measured(60)
   book.jump(Place { chapter: 0, offset: 25 })
-  expect screen(book) == "3|4"
+  expect sides_on_screen(book) == "3|4"
 
   for (layout, expected) in [(opening_trailing, "2|3"), (two_up, "3|4")] {
     outdated = book.request(0)
     book.resize(layout)
-    expect book.layout == layout and screen(book) == "nothing"
+    expect book.layout == layout and sides_on_screen(book) == "nothing"
     expect book.supply(outdated, tens(60)) == :stale
     expect handed(book.supply(book.request(0), tens(60))) == expected
     expect book.anchor == Place { chapter: 0, offset: 25 }
@@ -321,13 +306,13 @@ test "queued turns meet a chapter that opens on the trailing side" {
   var book = Turner([30, 30], opening: 1, opening_trailing)
   book.supply(book.request(0), tens(30))
   book.turn(:forward)
-  expect screen(book) == "2|3"
+  expect sides_on_screen(book) == "2|3"
 
   for _ in 0..2 { expect book.turn(:forward) == :queued }
-  expect handed(book.supply(book.request(1), tens(30))) == "blank|4, 5|6"
+  expect handed(book.supply(book.request(1), tens(30))) == "blank|1:1, 1:2|1:3"
   expect book.anchor == Place { chapter: 1, offset: 10 }
-  expect book.turn(:back) == :moved and screen(book) == "blank|4"
-  expect book.turn(:back) == :moved and screen(book) == "2|3"
+  expect book.turn(:back) == :moved and sides_on_screen(book) == "blank|1:1"
+  expect book.turn(:back) == :moved and sides_on_screen(book) == "2|3"
 }
 
 test "edits and jumps leave chapters opening on the trailing side" {
