@@ -1,7 +1,63 @@
-// Draws breaks and pictures with no regard for each other, which model.tests never does, and looks
-// at each offset of each picture.
+// Double-width pictures, in examples and then in generated answers.
 
-import pageturner { Columns, Layout, Picture, Spread, Turner }
+import pageturner { Columns, Layout, Page, Picture, Spread, Turner }
+import ./helpers { all_spreads, at, page, picture, screen, shown_by, two_up }
+
+test "a picture has to take up at least one offset, and lie within its chapter" {
+  var book = Turner([30, 0], opening: 1)
+  request = book.request(0)
+  expect book.supply(request, [20], [picture(10, 10)]) fails :empty_picture(10)
+  expect book.supply(request, [20], [picture(15, 10)]) fails :reversed_range
+  expect book.supply(request, [20], [picture(-1, 5)]) fails :outside_chapter(-1)
+  expect book.supply(request, [20], [picture(25, 31)]) fails :outside_chapter(31)
+  expect screen(book) == "nothing"
+  expect shown_by(book.supply(request, [20], [picture(20, 30)])) == ["0:0-20"]
+
+  book.jump(at(1, 0))
+  expect book.supply(book.request(1), [], [picture(0, 2)]) fails :outside_chapter(2)
+  expect book.supply(book.request(1), [], [picture(0, 1)])
+    == :accepted([:wide(Page { chapter: 1, index: 0, start: 0, end: 0 })], [])
+}
+
+test "a break inside a picture is refused, and the request can be answered again" {
+  var book = Turner([30], opening: 1, two_up)
+  request = book.request(0)
+  wide = [picture(10, 20)]
+  expect book.supply(request, [10, 15, 20], wide) fails :break_in_picture(15)
+  expect screen(book) == "nothing" and book.next_request() == request
+
+  book.supply(request, [10, 20], wide)
+  spreads: List<Spread> = [
+    :pair(page(0, 0, 10), none),
+    :wide(page(1, 10, 20)),
+    :pair(page(2, 20, 30), none),
+  ]
+  expect all_spreads(book) == spreads
+
+  expect book.supply(request, [11], wide) fails :break_in_picture(11)
+  expect book.supply(request, [19], wide) fails :break_in_picture(19)
+  expect all_spreads(book) == spreads
+
+  book.supply(request, [5, 25], wide)
+  expect all_spreads(book)[1] == :wide(page(1, 5, 25))
+}
+
+test "pictures that overlap share one page, and no break may be inside either" {
+  var book = Turner([30], opening: 1)
+  request = book.request(0)
+  wide = [picture(12, 20), picture(5, 14)]
+  expect book.supply(request, [5, 14, 20], wide) fails :break_in_picture(14)
+  expect book.supply(request, [8, 9, 16], wide) fails :break_in_picture(8)
+  book.supply(request, [5, 20], wide)
+  expect all_spreads(book)[1] == :wide(page(1, 5, 20))
+}
+
+test "an outdated answer with a break inside a picture is ignored, and not refused" {
+  var book = Turner([30], opening: 1)
+  late = book.request(0)
+  book.resize(Layout {})
+  expect book.supply(late, [15], [picture(10, 20)]) == :stale
+}
 
 type Offset = Int where 0 <= it <= 12
 type Pictures = List<(Offset, Offset)> where it.size <= 4
@@ -13,6 +69,8 @@ fn spread_at(edit book: Turner, offset: Int) -> Spread? {
   book.spread()
 }
 
+// This draws breaks and pictures with no regard for each other, which model.tests never does, and
+// looks at each offset of each picture.
 test "an answer is refused just if it would split a picture, and each fills one spread" (
   length: Offset,
   drawn_breaks: List<Offset>,
