@@ -158,6 +158,40 @@ fn supply(edit book: Turner, answer: Answer) -> List<Spread> {
   shown
 }
 
+fn all_pages(contents: [Content], screen: Screen) -> List<Page> {
+  var pages = List<Page>()
+  for chapter, glyphs in contents { pages.append(pages_of(chapter, glyphs, screen)) }
+
+  pages
+}
+
+// A reader who only turns forward, and the spreads that they've been shown.
+type Reading {
+  contents: [Content],
+  screen: Screen,
+  wishes: Wishes,
+  book: Turner,
+  shown: List<Spread> = [],
+}
+
+fn Reading.new(contents: [Content], screen: Screen, wishes: Wishes) -> Reading {
+  Reading { contents, screen, wishes, book: open(contents, screen) }
+}
+
+fn Reading.turn(edit self) {
+  if @book.turn(:forward) == :moved { @shown.push(@book.spread() else panic("it moved there")) }
+}
+
+fn Reading.serve(edit self) {
+  @shown.append(serve(edit @book, @contents, @screen, @wishes))
+}
+
+// Answers until the reader isn't waiting. They should then have seen the whole book, in order.
+fn Reading.expect_every_page_once(edit self) {
+  while @book.is_waiting() { @serve() }
+  expect @shown.flat_map(spread => spread.pages()) == all_pages(@contents, @screen)
+}
+
 // is_served says for each turn whether one request is answered before it.
 test "however slow the measuring, reading on shows every page once" (
   contents: Contents,
@@ -165,17 +199,13 @@ test "however slow the measuring, reading on shows every page once" (
   wishes: Wishes,
   is_served: List<Bool>,
 ) {
-  var pages = List<Page>()
-  for chapter, glyphs in contents { pages.append(pages_of(chapter, glyphs, screen)) }
-
-  var book = open(contents, screen), shown = List<Spread>()
-  for turn in 0..pages.size {
-    if is_served.get(turn) == true { shown.append(serve(edit book, contents, screen, wishes)) }
-    if book.turn(:forward) == :moved { shown.push(book.spread() else panic("it moved there")) }
+  var reading = Reading(contents, screen, wishes)
+  for turn in 0..all_pages(contents, screen).size {
+    if is_served.get(turn) == true { reading.serve() }
+    reading.turn()
   }
 
-  while book.is_waiting() { shown.append(serve(edit book, contents, screen, wishes)) }
-  expect shown.flat_map(spread => spread.pages()) == pages
+  reading.expect_every_page_once()
 }
 
 // A u8 picks among the answers that have been measured so far, and may pick one again.
@@ -187,26 +217,20 @@ test "however answers overlap or repeat, reading on shows every page once" (
   wishes: Wishes,
   events: List<Overlap>,
 ) {
-  var pages = List<Page>()
-  for chapter, glyphs in contents { pages.append(pages_of(chapter, glyphs, screen)) }
-
-  var book = open(contents, screen), answers = List<Answer>(), shown = List<Spread>()
-  for event in events + List.filled(pages.size, Overlap.turn) {
+  var reading = Reading(contents, screen, wishes), answers = List<Answer>()
+  for event in events + List.filled(all_pages(contents, screen).size, Overlap.turn) {
     match event {
-      :turn => if book.turn(:forward) == :moved {
-        shown.push(book.spread() else panic("it moved there"))
-      }
-      :begin_measuring => if book.next_request() is some(request) {
+      :turn => reading.turn()
+      :begin_measuring => if reading.book.next_request() is some(request) {
         answers.push(measure(request, contents[request.chapter], screen, wishes))
       }
       :finish_measuring(pick) => if not answers.is_empty() {
-        shown.append(supply(edit book, answers[Int(pick) % answers.size]))
+        reading.shown.append(supply(edit reading.book, answers[Int(pick) % answers.size]))
       }
     }
   }
 
-  while book.is_waiting() { shown.append(serve(edit book, contents, screen, wishes)) }
-  expect shown.flat_map(spread => spread.pages()) == pages
+  reading.expect_every_page_once()
 }
 
 type Model {
@@ -304,8 +328,8 @@ fn Model.splice(edit self, chapter: Int, start: Int, end: Int, added: [Glyph]) {
   _ = @measured.swap_remove(chapter)
   if chapter != @anchor.chapter { return }
 
-  marks = List.filled_by(glyphs.size, offset => offset == @anchor.offset)
-  spliced = marks[..start] + List.filled(added.size, false) + marks[end..]
+  is_anchor = List.filled_by(glyphs.size, offset => offset == @anchor.offset)
+  spliced = is_anchor[..start] + List.filled(added.size, false) + is_anchor[end..]
   @anchor.offset =
     spliced.find(true) else min(min(@anchor.offset, start + added.size), max(spliced.size - 1, 0))
 }
@@ -394,9 +418,10 @@ test "any mix of calls agrees with the model" (
   }
 }
 
-// That test seldom has several turns waiting, and this one mostly does. A u8 picks a chapter.
+// A u8 picks a chapter.
 type Browsing = turn(Turn) | turn_twice(Turn) | answer(u8)
 
+// "any mix of calls agrees with the model" seldom has several turns waiting, and this mostly does.
 test "turns both ways agree with the model, and end and are refused as in a measured book" (
   contents: Contents,
   screen: Screen,
@@ -438,7 +463,7 @@ test "turns both ways agree with the model, and end and are refused as in a meas
   expect book.anchor == measured.anchor and reported == refused
 }
 
-// No other chapter is ever measured. Each has a page at least, so the turns can't reach a cover.
+// No other chapter is ever measured. Each has a page at least, so the turns can't be refused.
 test "a reader can always turn back to their spread, however long the other chapters take" (
   contents: Contents,
   screen: Screen,
@@ -460,7 +485,8 @@ test "a reader can always turn back to their spread, however long the other chap
   }
 }
 
-// Those tests seldom read a chapter through, and this one always does.
+// "any mix of calls agrees with the model" and "turns both ways agree with the model" seldom read a
+// chapter through, and this always does.
 test "a chapter's spreads are those of the model" (
   glyphs: Content,
   screen: Screen,
