@@ -109,19 +109,24 @@ pub proof fn short_chapter_has_no_say(before: [Chapter], after: [Chapter], index
   prove total_extent(after) == total_extent(before)
 }
 
+// A whole length is less than a quarter of the mean just when it's less than this.
+spec fn short_below_in(chapters: [Chapter]) -> Int {
+  require chapters.size >= 1
+
+  total_extent(chapters).ceil_div(4 * chapters.size)
+}
+
 // Learns from the chapters' samples, or uses the guess if they have no pages.
 fn likely_density(chapters: [Chapter], guess: Int) -> Density {
   require guess >= 1
   proved require chapters.size >= 1 and total_extent(chapters) <= Int.max_value()
 
-  spec least = total_extent(chapters).ceil_div(4 * chapters.size)
-  spec all_pages = chapters.sum(chapter => sample(chapter, least).pages)
-  spec all_length = chapters.sum(chapter => sample(chapter, least).length)
+  spec all_pages = chapters.sum(chapter => sample(chapter, short_below_in(chapters)).pages)
+  spec all_length = chapters.sum(chapter => sample(chapter, short_below_in(chapters)).length)
 
   claim result.pages == if all_pages == 0 { 1 } else { all_pages }
   claim result.length == if all_pages == 0 { guess } else { all_length }
 
-  // A whole length is less than a quarter of the mean just when it's less than this.
   short_below = extent_before(chapters, chapters.size).ceil_div(4 * chapters.size)
 
   var pages = 0, length = 0
@@ -225,6 +230,8 @@ pub fn place_at(chapters: [Chapter], position: Int) -> Place? {
     offset -= extent(chapter.length)
   }
 
+  // The position is now `offset` past the book's end. The end itself is a slider's far end, and
+  // gives the last character.
   if offset > 0 { return none }
   last = chapters.size - 1
   Place { chapter: last, offset: extent(chapters[last].length) - 1 }
