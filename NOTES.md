@@ -12,15 +12,11 @@
 9. With two columns, every page is on the side that README.md's rules give it, and I see a blank only where they call for one. So a page that isn't double-width is where its earliest mark says, and a facing range's two pages are seen together unless it gives way. With `chapters_open_trailing`, a chapter's first page is on the trailing side and faces a blank, unless it's double-width, is marked, or is in a facing range that's kept.
 
 ## Other rules
-- A spread never holds pages of two chapters, so pages don't swap sides as earlier chapters are measured. Pictures that should face each other go in one chapter, with an offset for each and a facing range over both.
-- With one column, a double-width picture is still shown whole, and the caller scales it.
 - A turn that's refused at either end of the book leaves the anchor alone.
-- A waiting turn that outlasts a size change or an edit may land somewhere other than a turn that hadn't waited.
-- An empty chapter has one page with nothing on it, which is counted and can be marked. When the chapter gains text, a reader who's in it stays at its start.
+- An empty chapter's one page can be marked. When the chapter gains text, a reader who's in it stays at its start.
 - A book with no chapters fails to open.
 - A chapter's start and end may be listed as breaks, and add no page.
 - An answer with several faults fails with the first of these: a bad break, a bad picture, a bad mark, a bad facing range, and a break inside a picture. Of several breaks inside pictures, or several offsets with two placements, the problem gives the earliest, whatever order they came in.
 - Two different placements for one offset fail even if neither mark would have counted.
-- A second answer that pairs the pages differently may show me one of them again.
 - An answer for a chapter that the book doesn't have fails if its request has this opening's number, and is stale if it has another.
 - The fraction read is the share of the content before the anchor, so it doesn't move with the size, and is short of 100% on the last spread. There, `last_page` equals `page_count`.
