@@ -57,8 +57,8 @@ pub data Request { opening: Int, chapter: Int, revision: Int }
 
 pub type Supplied =
   // `shown` has the spreads that came on screen, in order, so the last is the one to draw. Each
-  // queued turn that moved adds one. If it's empty, the screen is as it was. `refused` has the
-  // queued turns that met a cover, in order. Each would have been `:at_edge` if it hadn't waited.
+  // waiting turn that moved adds one. If it's empty, the screen is as it was. `refused` has those
+  // that met an end of the book, in order. Each would have been `:at_edge` if it hadn't waited.
   | accepted(shown: List<Spread>, refused: List<Turn>)
   // The answer was ignored, because the request is from another opening, or the size or the text
   // has changed since it was made.
@@ -216,12 +216,12 @@ pub spec fn Turner.agrees_with(self, fuller: Turner) -> Bool {
   @layout.columns == fuller.layout.columns and walks.is_measured_further(@chapters, fuller.chapters)
 }
 
-// Where the queued turns would lead with another Turner's measurements.
+// Where the waiting turns would lead with another Turner's measurements.
 pub spec fn Turner.destination(self, fuller: Turner) -> Place? {
   walks.after_turns(fuller.chapters, @anchor, @queue, @layout.columns)
 }
 
-// Which of the queued turns would meet a cover with another Turner's measurements.
+// Which of the waiting turns would be refused with another Turner's measurements.
 pub spec fn Turner.refusals(self, fuller: Turner) -> [Turn] {
   walks.turns_refused(fuller.chapters, @anchor, @queue, @layout.columns)
 }
@@ -270,8 +270,8 @@ pub fn Turner.place_at(self, position: Int) -> Place? {
 }
 
 // Call this when anything changes that could move page breaks, such as the type size or the window.
-// It also switches the layout's settings. Every chapter then has to be measured again. Queued turns
-// are kept, and turn the new pages.
+// It also switches the layout's settings. Every chapter then has to be measured again. Waiting
+// turns are kept, and turn the new pages.
 pub fn Turner.resize(edit self, layout: Layout) {
   claim @anchor == old @anchor and @queue == old @queue and @layout == layout
   claim @chapters.size == old @chapters.size
@@ -375,7 +375,7 @@ pub fn Turner.set_direction(edit self, direction: Direction) {
 }
 
 // Turns one spread, and moves the anchor to its first character. If the turn needs a chapter that
-// isn't measured, or earlier turns are waiting, it's queued and the screen stays as it is. A turn
+// isn't measured, or earlier turns are waiting, it waits too and the screen stays as it is. A turn
 // against all the waiting ones takes back the newest instead, as long as the reader's spread is on
 // screen, and there are at least as many chapters beyond theirs as waiting turns.
 pub fn Turner.turn(edit self, turn: Turn) -> ignorable Turned {
@@ -457,8 +457,8 @@ pub fn Turner.turn(edit self, turn: Turn) -> ignorable Turned {
   :queued
 }
 
-// A turn doesn't undo one that's refused at a cover. But every chapter has a spread, so none of the
-// waiting turns can be refused if there's a chapter for each.
+// A turn doesn't undo one that's refused at an end of the book. But every chapter has a spread, so
+// none of the waiting turns can be refused if there's a chapter for each.
 fn Turner.can_take_back(self, turn: Turn) -> Bool {
   beyond = if turn == :back { @chapters.size - 1 - @anchor.chapter } else { @anchor.chapter }
   @chapters[@anchor.chapter].pagination is not none
@@ -475,7 +475,7 @@ spec fn Turner.needed_for(self, turn: Turn) -> Int? {
   if 0 <= index < @chapters.size and not @is_measured(index) { index } else { none }
 }
 
-// Goes to a character, whether or not its chapter has been measured, and drops any queued turns.
+// Goes to a character, whether or not its chapter has been measured, and drops any waiting turns.
 pub fn Turner.jump(edit self, place: Place) fails Problem {
   claim succeeds == is_in_book(old @chapters, place)
   claim if succeeds { @anchor == place and @queue.size == 0 } else { identical(self, old self) }
@@ -490,8 +490,8 @@ pub fn Turner.jump(edit self, place: Place) fails Problem {
   waiting.clear(edit @queue, edit @forward_count)
 }
 
-// Whether the reader is waiting for the next request, because there's nothing to draw or a turn is
-// queued. Other requests only prepare for later turns and improve the estimates.
+// Whether the reader is waiting for the next request, because there's nothing to draw or a turn
+// waits. Other requests only prepare for later turns and improve the estimates.
 pub fn Turner.is_waiting(self) -> Bool {
   claim result == (@spread() is none or @queue.size > 0)
 
@@ -535,9 +535,9 @@ pub fn Turner.request(self, index: Int) -> Request fails Problem {
 
 // Answers a request. Each break is the offset of a page's first character, in rising order. `wide`
 // has the double-width pictures, which may be in any order, and may repeat or overlap. A break
-// inside one is refused. `marks` say which side pages go on, and `facing` which pages share a
-// spread. Those may be in any order too. A second answer to a request replaces the first. Queued
-// turns are then taken, as far as they can be, and any that meet a cover are listed.
+// inside one fails. `marks` say which side pages go on, and `facing` which pages share a
+// spread. Those may be in any order too. A second answer to a request replaces the first. Waiting
+// turns are then taken, as far as they can be, and any that meet an end of the book are listed.
 pub fn Turner.supply(
   edit self,
   request: Request,

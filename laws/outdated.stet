@@ -72,7 +72,7 @@ pub fn look_after_opening(
 }
 
 // And that can't be an answer to a request from an opening with another number, whatever either has
-// been through. It's never refused, and changes nothing. With no chapter, it's the next request.
+// been through. It never fails, and changes nothing. With no chapter, it's the next request.
 pub fn answer_another_opening(
   edit book: Turner,
   other: Turner,

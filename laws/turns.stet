@@ -149,7 +149,7 @@ pub type Browsing = turn(Turn) | supply(Request, Answer)
 // Two readers make the same turns, in either direction. One has the whole book measured, and the
 // other's answers come at any time. It returns whether those always gave the same pages. If so,
 // once no turn is left waiting, both readers are on the same character, and have been told of the
-// same turns that met a cover, in the same order. Those are added to `told` and `measured_told`.
+// same refused turns, in the same order. Those are added to `told` and `measured_told`.
 pub fn turn_in_both(
   edit book: Turner,
   edit measured: Turner,

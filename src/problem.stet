@@ -1,4 +1,4 @@
-// Why a call was refused. A call that's refused changes nothing.
+// Why a call failed. A call that fails changes nothing.
 pub type Problem =
   | no_chapters
   | negative_length(Int)

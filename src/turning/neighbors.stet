@@ -59,7 +59,7 @@ pub spec fn leaves_chapter(chapters: [Chapter], shown: Spread, turn: Turn) -> Bo
   }
 }
 
-// A turn skips nothing and repeats nothing, and is refused only at the book's covers.
+// A turn skips nothing and repeats nothing, and is refused only at the book's ends.
 pub proof fn turns_to_the_neighbor(
   chapters: [Chapter],
   from: Place,

@@ -38,7 +38,7 @@ pub spec fn after_turns(
   }
 }
 
-// Where each of those turns leads, in order. One that's refused at a cover adds nothing.
+// Where each of those turns leads, in order. One that's refused adds nothing.
 pub spec fn places_reached(
   chapters: [Chapter],
   from: Place,
@@ -53,7 +53,7 @@ pub spec fn places_reached(
   if step(chapters, place, turn, columns) is :to(next) { reached + [next] } else { reached }
 }
 
-// Those of the turns that are refused at a cover, in order.
+// Those of the turns that are refused at an end of the book, in order.
 pub spec fn turns_refused(
   chapters: [Chapter],
   from: Place,
