@@ -64,7 +64,6 @@ fn watch(edit book: Turner, chapter: Int, calls: [Call]) -> List<Sight> {
   var seen = on_screen(book)
   for call in calls {
     invariant is_unchanged_or_outdated(book, old book, chapter)
-    invariant every sight in seen { sight.has_nothing_new(old book, chapter) }
 
     handed = make(edit book, call) catch _ { none }
     if handed is not none and call is :supply(request, _) and request.chapter == chapter { break }

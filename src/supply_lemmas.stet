@@ -29,6 +29,7 @@ proof fn same_answer_gives_same_chapters(
 
   claim identical(after.chapters, before.chapters)
 
+  // Only this chapter could differ, and the answer decides all of its pages.
   if before.chapters[index].pagination is some(earlier)
       and after.chapters[index].pagination is some(later) {
     pagination.one_answer_has_one_pagination(
